@@ -1,0 +1,25 @@
+// The routes for founding an airline.
+import error
+import json { Json }
+import server/http { Created, Request, Response, SignedIn }
+import server/verbs { Verbs }
+import ./state { Airline, AirlineName, Code, database }
+
+pub fn add_routes(edit router: http.Router<Text>) { router.write("POST /airlines", found) }
+
+data Brand is Json { code: Code, name: AirlineName }
+
+fn found(caller: SignedIn<Text>, request: Request, brand: Brand) -> Response {
+  database.write(request, caller, (state, tx) => {
+    if state.airlines.count_by(it => it.owner, tx.user_id) > 0 {
+      fail error.conflict("You already run an airline.", code: "has_airline")
+    }
+
+    if state.airlines.has(brand.code) {
+      fail error.conflict("Another airline has that code.", code: "code_taken")
+    }
+
+    state.airlines.insert(brand.code, Airline { owner: tx.user_id, name: brand.name })
+    Created(brand).respond()
+  })
+}

@@ -1,0 +1,53 @@
+// The stored data, and the rules that every change to it follows.
+import server/saved_state { Tx }
+import server/store
+
+pub const max_airlines = 40
+
+// An airline's two-letter code, such as "MK".
+pub type Code = Text
+  where it.size == 2 and it.bytes.all(letter => letter is 'A'..='Z'), "must be two capital letters"
+
+pub type AirlineName = Text where it.size <= 200 and not it.is_blank(), "must be 1 to 200 bytes"
+
+// `owner` is the id of the member who runs it.
+pub data Airline { owner: Text, name: AirlineName }
+
+pub data AirlineIndexes { owner: store.Index<Text> }
+
+pub AirlineIndexes is store.Indexes<Text, Airline> {
+  fn add_keys(edit self, _code: Text, airline: Airline) { @owner.add_unique(airline.owner) }
+}
+
+pub type State {
+  pub airlines: store.Table<Text, Airline, store.InMemory, AirlineIndexes> = store.Table(),
+}
+
+pub State is store.Tables
+
+pub const database = saved_state.Database<State>.new()
+
+// Closes a removed member's airline. The library calls it as that member.
+pub fn State.remove_member(edit self, edit tx: Tx, _member_id: Str) {
+  State { airlines: _ } = self  // A new table won't compile until it's listed here.
+  (code, _) = @airlines.find(it => it.owner, tx.user_id) else return
+  @airlines.remove(code)
+}
+
+pub State is saved_state.Stored {
+  keeps_members = true
+
+  fn rules(before: State, after: State, edit tx: Tx) {
+    State { airlines } = after  // A new table won't compile until it's listed here.
+
+    only_owner = airlines.all_old_rows(before.airlines, airline => airline.owner == tx.user_id)
+      and airlines.all_new_values(before.airlines, airline => airline.owner, id => id == tx.user_id)
+    tx.guard_rule("only its owner can change an airline", only_owner)
+
+    tx.guard_rule(
+      "the game has a limited number of airlines",
+      airlines.size() <= max_airlines,
+      message: "The game is full.",
+    )
+  }
+}
