@@ -12,12 +12,14 @@ import server/http
 import server/members
 import server/saved_state
 import ./accounts
-import ./airlines
+import ./airline_routes
+import ./map_routes
 import ./state { database }
 
 fn add_routes(edit router: http.Router<Text>) {
   accounts.add_routes(edit router)
-  airlines.add_routes(edit router)
+  airline_routes.add_routes(edit router)
+  map_routes.add_routes(edit router)
   router.health("/healthz", () => true)
 }
 

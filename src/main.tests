@@ -60,7 +60,18 @@ test "an old session needs the password to leave, which frees the airline's code
   })
 }
 
-fn set_up_customer(name: Str) -> Customer { Customer { people: [player(name), log_in(name)] } }
+test "the map has each airport's stands and flight times" with scenarios {
+  with_server(() => {
+    map = sign_up("ann").get("/airports")
+    expect map.text_at("airports.6.name") == "naxos" and map.int_at("airports.6.stands") == 2
+    expect map.int_at("airports.6.minutes_to.athens") == 40
+  })
+}
+
+fn set_up_customer(name: Str) -> Customer {
+  (owner, spare) = (player(name), log_in(name))
+  Customer { people: [owner], leavers: [(spare, spare.new_request("POST", "/logout", ""))] }
+}
 
 test "no route lets a player change a rival's airline" with scenarios {
   set_time_limit(5m)
