@@ -1,6 +1,7 @@
 // Island Hopper Airlines: a game in which each member runs an airline of three small planes.
 //
 // What must never happen, and what stops it:
+// - A timetable has a plane depart from the wrong airport, or too soon. See Rotation's claims.
 // - Someone changes another member's airline. `State.rules` refuses that, whichever route tries.
 
 import cores
@@ -15,11 +16,13 @@ import ./accounts
 import ./airline_routes
 import ./map_routes
 import ./state { database }
+import ./timetable_routes
 
 fn add_routes(edit router: http.Router<Text>) {
   accounts.add_routes(edit router)
   airline_routes.add_routes(edit router)
   map_routes.add_routes(edit router)
+  timetable_routes.add_routes(edit router)
   router.health("/healthz", () => true)
 }
 

@@ -68,14 +68,68 @@ test "the map has each airport's stands and flight times" with scenarios {
   })
 }
 
+// One line of a timetable, which is flown every day.
+fn line(departs: Str, from: Str, to: Str, fare: Int = 50) -> Text {
+  json.object().put("departs", departs).put("from", from).put("to", to).put("fare", fare).finish()
+}
+
+fn publish(client: TestClient, code: Str, plane: Int, lines: [Text]) -> Reply {
+  client.put("/airlines/{code}/planes/{plane}", `{"flights":[` + lines.join(",") + "]}")
+}
+
+fn day_trip(island: Str) -> List<Text> {
+  [line("08:00", "athens", island), line("10:00", island, "athens")]
+}
+
+test "a published week reads back in a form that can be published again" with scenarios {
+  with_server(() => {
+    (ann, bo) = (player("ann"), player("bo"))
+    weekend: List<Text> = [
+      `{"days":["sun"],"departs":"06:00","from":"kos","to":"athens","fare":90}`,
+      `{"days":["sat"],"departs":"20:00","from":"athens","to":"kos","fare":80}`,
+    ]
+    expect publish(ann, "AN", 2, weekend + day_trip("naxos")).status() == 200
+
+    week = bo.get("/airlines/AN/planes/2")
+    expect week.int_at("flights.size") == 4 and week.int_at("flights.1.days.size") == 7
+    expect week.json_at("flights.0") == weekend[0]
+    expect ann.put("/airlines/AN/planes/2", week.body).body == week.body
+    expect bo.get("/airlines/AN/planes/1").int_at("flights.size") == 0
+  })
+}
+
+test "a week that can't be flown is refused, and the old one stays" with scenarios {
+  with_server(() => {
+    ann = player("ann")
+    before = publish(ann, "AN", 1, day_trip("naxos")).body
+    out = line("08:00", "athens", "naxos")
+
+    expect publish(ann, "AN", 1, [out, line("09:04", "naxos", "athens")]).text_at("message")
+      == "The flight from naxos on mon at 09:04 needs 25 minutes after the plane lands at naxos on mon at 08:40."
+    expect publish(ann, "AN", 1, [out]).text_at("error") == "plane_elsewhere"
+    for time in ["05:59", "20:01"] {
+      reply = publish(ann, "AN", 1, [out, line(time, "naxos", "athens")])
+      expect reply.text_at("error") == "outside_hours"
+    }
+
+    expect publish(ann, "AN", 1, [line("08:00", "kos", "kos")]).text_at("error") == "same_airport"
+    expect publish(ann, "AN", 1, [out, line("10:00", "naxos", "athens", fare: 0)]).status() == 400
+    expect publish(ann, "AN", 4, []).status() == 404
+    expect publish(ann, "ZZ", 1, []).status() == 404
+    expect publish(player("bo"), "AN", 1, []).status() == 403
+    expect ann.get("/airlines/AN/planes/1").body == before
+  })
+}
+
 fn set_up_customer(name: Str) -> Customer {
   (owner, spare) = (player(name), log_in(name))
+  expect publish(owner, code_of(name), 1, day_trip("naxos")).status() == 200
   Customer { people: [owner], leavers: [(spare, spare.new_request("POST", "/logout", ""))] }
 }
 
 test "no route lets a player change a rival's airline" with scenarios {
   set_time_limit(5m)
-  access_test.run(with_server, set_up_customer)
+  access_test.run(with_server, set_up_customer, [:shared("GET /*")])
 }
 
 test "no sequence of requests breaks a rule" (seed: request_search.Seed) with scenarios {

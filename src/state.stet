@@ -1,8 +1,11 @@
 // The stored data, and the rules that every change to it follows.
 import server/saved_state { Tx }
 import server/store
+import ./rotation { Rotation }
 
 pub const max_airlines = 40
+pub const planes_per_airline = 3
+pub type PlaneNumber = Int where 1 <= it <= planes_per_airline
 
 // An airline's two-letter code, such as "MK".
 pub type Code = Text
@@ -10,8 +13,11 @@ pub type Code = Text
 
 pub type AirlineName = Text where it.size <= 200 and not it.is_blank(), "must be 1 to 200 bytes"
 
-// `owner` is the id of the member who runs it.
-pub data Airline { owner: Text, name: AirlineName }
+pub data Airline {
+  owner: Text,  // The id of the member who runs it.
+  name: AirlineName,
+  rotations: [Rotation; planes_per_airline] = [Rotation.grounded(); planes_per_airline],
+}
 
 pub data AirlineIndexes { owner: store.Index<Text> }
 

@@ -1,0 +1,94 @@
+// The routes for publishing each plane's week, and for reading what's published.
+import error
+import json { Json }
+import server/http { Request, Response, SignedIn }
+import server/verbs { Verbs }
+import ./airports { Airport }
+import ./calendar { ClockTime, Weekday, clock }
+import ./rotation { Departure, Fare, Flight, Gap, Rotation, turnaround }
+import ./state { PlaneNumber, database }
+
+pub fn add_routes(edit router: http.Router<Text>) {
+  router.write("PUT /airlines/:code/planes/:plane", publish)
+  router.read("GET /airlines/:code/planes/:plane", show_week)
+}
+
+type Days = List<Weekday> where 1 <= it.size <= 7, "must have one to seven days"
+
+// One line of a timetable, which is flown on each of its days.
+data Line { days: Days = Weekday.all, departs: ClockTime, from: Airport, to: Airport, fare: Fare }
+
+data Week is Json { flights: List<Line> }
+
+fn Week.of(rotation: Rotation) -> Week {
+  var lines = List<Line>()
+  for Flight { weekday, departs, from, to, fare } in rotation.flights {
+    line = Line { days: [weekday], departs: clock(departs), from, to, fare }
+    match lines.find_where(other => Line { ..other, days: [weekday] } == line) {
+      some(at) => lines[at].days.push(weekday)
+      none => lines.push(line)
+    }
+  }
+
+  Week { flights: lines.sorted_by(line => line.departs.minute) }
+}
+
+fn Week.rotation(self) -> Rotation {
+  var flights = List<Flight>()
+  for Line { days, departs: time, from, to, fare } in @flights {
+    departs = Departure.of(time.minute)
+      else fail error.bad_request("Flights depart from 06:00 to 20:00.", code: "outside_hours")
+    if from == to {
+      fail error.bad_request("A flight from {from} has to go somewhere else.", code: "same_airport")
+    }
+
+    for weekday in days { flights.push(Flight { weekday, departs, from, to, fare }) }
+  }
+
+  flights.sort_by(flight => flight.departs_in_week())
+  Rotation.of(flights) catch gap { fail explain_gap(gap) }
+}
+
+fn explain_gap(gap: Gap) -> error.Error {
+  Gap { reason, previous, flight } = gap
+  leaving: error.Sentence = "The flight from {flight.from} on {at(flight.weekday, flight.departs)}"
+  landing: error.Sentence = "{previous.to} on {at(previous.weekday, previous.lands())}"
+  match reason {
+    :plane_elsewhere => error.bad_request(
+      "{leaving} has no plane, which last landed at {landing}.",
+      code: "plane_elsewhere",
+    )
+    :short_turnaround => error.bad_request(
+      "{leaving} needs {turnaround} minutes after the plane lands at {landing}.",
+      code: "short_turnaround",
+    )
+  }
+}
+
+// A time such as "mon at 08:05", for an error's message.
+fn at(weekday: Weekday, minute: calendar.Minute) -> error.Sentence {
+  "{weekday} at {minute / 600}{minute / 60 % 10}:{minute % 60 / 10}{minute % 10}"
+}
+
+fn publish(
+  caller: SignedIn<Text>,
+  request: Request,
+  code: Str,
+  plane: PlaneNumber,
+  week: Week,
+) -> Response {
+  rotation = week.rotation()
+  database.write(request, caller, (state, tx) => {
+    var airline = error.found(state.airlines.get(code))
+    if airline.owner != tx.user_id { fail error.forbidden() }
+    airline.rotations[plane - 1] = rotation
+    state.airlines.put(code, airline)
+    http.json_of(200, Week.of(rotation))
+  })
+}
+
+fn show_week(_: SignedIn<Text>, request: Request, code: Str, plane: PlaneNumber) -> Week {
+  database.read(request, state => {
+    Week.of(error.found(state.airlines.get(code)).rotations[plane - 1])
+  })
+}
