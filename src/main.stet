@@ -2,6 +2,7 @@
 //
 // What must never happen, and what stops it:
 // - A timetable has a plane depart from the wrong airport, or too soon. See Rotation's claims.
+// - The timetable needs more stands than an airport has. `State.rules` asks stands.find_clash.
 // - Someone changes another member's airline. `State.rules` refuses that, whichever route tries.
 
 import cores

@@ -121,9 +121,38 @@ test "a week that can't be flown is refused, and the old one stays" with scenari
   })
 }
 
+test "a stand belongs to whoever published first, until they give it up" with scenarios {
+  with_server(() => {
+    (ann, bo) = (player("ann"), player("bo"))
+    for _ in 0..2 {
+      expect publish(ann, "AN", 1, day_trip("astypalaia")).status() == 200
+    }
+
+    expect publish(ann, "AN", 2, day_trip("astypalaia")).status() == 409
+    expect publish(bo, "BO", 1, day_trip("astypalaia")).text_at("message")
+      == "Every stand at astypalaia is held on mon at 08:00."
+    expect bo.get("/airlines/BO/planes/1").int_at("flights.size") == 0
+
+    expect publish(ann, "AN", 1, []).status() == 200
+    expect publish(bo, "BO", 1, day_trip("astypalaia")).status() == 200
+  })
+}
+
+test "when three players race for two stands, two get one" with scenarios {
+  with_server(() => {
+    names = ["ann", "bo", "cy"]
+    players = names.map(name => player(name))
+    statuses = simulate(only: [], () => tasks.map_index(3, i => {
+      publish(players[i], code_of(names[i]), 1, day_trip("naxos")).status()
+    }))
+
+    expect statuses.sorted() == [200, 200, 409]
+  })
+}
+
 fn set_up_customer(name: Str) -> Customer {
   (owner, spare) = (player(name), log_in(name))
-  expect publish(owner, code_of(name), 1, day_trip("naxos")).status() == 200
+  expect publish(owner, code_of(name), 1, day_trip("rhodes")).status() == 200
   Customer { people: [owner], leavers: [(spare, spare.new_request("POST", "/logout", ""))] }
 }
 

@@ -2,6 +2,7 @@
 import server/saved_state { Tx }
 import server/store
 import ./rotation { Rotation }
+import ./stands
 
 pub const max_airlines = 40
 pub const planes_per_airline = 3
@@ -33,6 +34,13 @@ pub State is store.Tables
 
 pub const database = saved_state.Database<State>.new()
 
+// The published week of every plane in the game.
+pub fn State.rotations(self) -> List<Rotation> {
+  var rotations = List<Rotation>()
+  for row in @airlines.all() { rotations.extend(row.value().rotations) }
+  rotations
+}
+
 // Closes a removed member's airline. The library calls it as that member.
 pub fn State.remove_member(edit self, edit tx: Tx, _member_id: Str) {
   State { airlines: _ } = self  // A new table won't compile until it's listed here.
@@ -55,5 +63,13 @@ pub State is saved_state.Stored {
       airlines.size() <= max_airlines,
       message: "The game is full.",
     )
+
+    // A change that adds no flight needs no island's stand, and Athens has room for every plane.
+    adds_no_flight = airlines.all_changes(before.airlines, (_, _, airline) => {
+      airline is not some(saved) or saved.rotations.all(rotation => rotation.flights.is_empty())
+    })
+
+    fits = adds_no_flight or stands.find_clash(after.rotations()) is none
+    tx.guard_rule("the timetable needs no more stands than an airport has", fits)
   }
 }

@@ -1,5 +1,6 @@
 // These tests break each rule in `State.rules` on purpose. The routes never do, so nothing else
 // would notice if a rule were weakened or removed.
+import ./rotation { Flight }
 
 // Returns whether the rules let `user_id` make this edit.
 fn is_allowed(before: State, user_id: Str, make_edit: fn(edit State)) -> Bool {
@@ -34,6 +35,20 @@ test "the game has at most 40 airlines" {
   expect is_allowed(before, "ann", state => add_airline(edit state, "AN", "ann"))
   add_airline(edit before, "AN", "ann")
   expect not is_allowed(before, "bo", state => add_airline(edit state, "BO", "bo"))
+}
+
+fn visit_astypalaia(edit state: State, code: Str) {
+  out = Flight { weekday: :mon, departs: 480, from: :athens, to: :astypalaia, fare: 50 }
+  back = Flight { ..out, departs: 600, from: :astypalaia, to: :athens }
+  week = Rotation.of([out, back]) catch _ { panic("a plane can fly that") }
+  expect state.airlines.update(code, airline => { airline.rotations[2] = week })
+}
+
+test "the timetable needs no more stands than an airport has" {
+  var before = ann_and_bo()
+  expect is_allowed(before, "bo", state => visit_astypalaia(edit state, "BO"))
+  visit_astypalaia(edit before, "AN")
+  expect not is_allowed(before, "bo", state => visit_astypalaia(edit state, "BO"))
 }
 
 test "a removed member's airline is closed, and nobody else's is" {

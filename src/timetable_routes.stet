@@ -6,6 +6,7 @@ import server/verbs { Verbs }
 import ./airports { Airport }
 import ./calendar { ClockTime, Weekday, clock }
 import ./rotation { Departure, Fare, Flight, Gap, Rotation, turnaround }
+import ./stands { Clash }
 import ./state { PlaneNumber, database }
 
 pub fn add_routes(edit router: http.Router<Text>) {
@@ -65,6 +66,13 @@ fn explain_gap(gap: Gap) -> error.Error {
   }
 }
 
+fn explain_clash(clash: Clash) -> error.Error {
+  error.conflict(
+    "Every stand at {clash.airport} is held on {at(clash.weekday, clash.minute)}.",
+    code: "no_stand",
+  )
+}
+
 // A time such as "mon at 08:05", for an error's message.
 fn at(weekday: Weekday, minute: calendar.Minute) -> error.Sentence {
   "{weekday} at {minute / 600}{minute / 60 % 10}:{minute % 60 / 10}{minute % 10}"
@@ -83,6 +91,7 @@ fn publish(
     if airline.owner != tx.user_id { fail error.forbidden() }
     airline.rotations[plane - 1] = rotation
     state.airlines.put(code, airline)
+    if stands.find_clash(state.rotations()) is some(clash) { fail explain_clash(clash) }
     http.json_of(200, Week.of(rotation))
   })
 }

@@ -1,0 +1,116 @@
+// Who holds the stands on the published timetable.
+//
+// A plane never takes off without a stand to land on. So it holds one from the minute that it
+// leaves for an airport, through the minute that it leaves there again. Counting both of those
+// minutes means that no take-off on the timetable depends on another in the same minute.
+import ./airports { Airport }
+import ./calendar { Minute, Weekday }
+import ./rotation { Flight, Rotation }
+
+// `minute` counts from the start of the week, here and below.
+fn holds_stand(rotation: Rotation, airport: Airport, minute: Int) -> Bool {
+  flights = rotation.flights
+  first = flights.first() else return airport == :athens
+  if airport == first.from {
+    if minute <= first.departs_in_week() { return true }
+    if minute >= flights[flights.size - 1].departs_in_week() { return true }
+  }
+
+  any i in 1..flights.size {
+    flights[i].from == airport
+      and flights[i - 1].departs_in_week() <= minute <= flights[i].departs_in_week()
+  }
+}
+
+// A plane that's on the ground is always counted, between two flights or over the end of the week.
+pub proof fn parked_plane_holds_stand(rotation: Rotation, minute: Int) {
+  spec flights = rotation.flights
+  claim every i in 1..flights.size {
+    if flights[i - 1].lands_in_week() <= minute <= flights[i].departs_in_week() {
+      holds_stand(rotation, flights[i - 1].to, minute)
+    }
+  }
+
+  claim if flights.first() is some(first) and flights.last() is some(last) {
+    if minute <= first.departs_in_week() or minute >= last.lands_in_week() {
+      holds_stand(rotation, last.to, minute)
+    }
+  }
+}
+
+fn stands_held(rotations: [Rotation], airport: Airport, minute: Int) -> Int {
+  rotations.count(rotation => holds_stand(rotation, airport, minute))
+}
+
+// A time at which an airport would need more stands than it has.
+pub data Clash { airport: Airport, weekday: Weekday, minute: Minute }
+
+// Returns none if all of these planes can be given the stands that they need.
+pub fn find_clash(rotations: [Rotation]) -> Clash? {
+  claim if result is none {
+    every airport: Airport {
+      every minute in 0..calendar.minutes_per_week {
+        stands_held(rotations, airport, minute) <= airport.stands
+      }
+    }
+  }
+
+  claim if result is some(clash) {
+    stands_held(rotations, clash.airport, clash.weekday.at(clash.minute)) > clash.airport.stands
+  }
+
+  if Airport.all.first_where(it => stands_held(rotations, it, 0) > it.stands) is some(airport) {
+    return Clash { airport, weekday: :mon, minute: 0 }
+  }
+
+  // An airport only gets fuller when a plane leaves for it.
+  for done, rotation in rotations {
+    invariant every i in 0..done {
+      every it in rotations[i].flights { has_stand(rotations, it) }
+    }
+
+    if rotation.flights.first_where(it => not has_stand(rotations, it)) is some(flight) {
+      return Clash { airport: flight.to, weekday: flight.weekday, minute: flight.departs }
+    }
+  }
+
+  prove every airport: Airport { stands_held(rotations, airport, 0) <= airport.stands }
+  prove every rotation in rotations {
+    every flight in rotation.flights { has_stand(rotations, flight) }
+  }
+
+  prove every airport: Airport {
+    every minute in 0..calendar.minutes_per_week {
+      stands_held(rotations, airport, minute) <= airport.stands
+    }
+  } by {
+    departures_suffice(rotations, airport, minute)
+  }
+
+  none
+}
+
+fn has_stand(rotations: [Rotation], flight: Flight) -> Bool {
+  stands_held(rotations, flight.to, flight.departs_in_week()) <= flight.to.stands
+}
+
+proof fn departures_suffice(rotations: [Rotation], airport: Airport, minute: Int) {
+  require 0 <= minute < calendar.minutes_per_week
+  require stands_held(rotations, airport, 0) <= airport.stands
+  require every rotation in rotations {
+    every flight in rotation.flights { has_stand(rotations, flight) }
+  }
+
+  claim stands_held(rotations, airport, minute) <= airport.stands
+
+  is_departure = any rotation in rotations {
+    any flight in rotation.flights { flight.to == airport and flight.departs_in_week() == minute }
+  }
+
+  if minute > 0 and not is_departure {
+    departures_suffice(rotations, airport, minute - 1)
+    prove every rotation in rotations {
+      if holds_stand(rotation, airport, minute) { holds_stand(rotation, airport, minute - 1) }
+    }
+  }
+}
