@@ -96,10 +96,13 @@ pub fn Fleet.obstacle(self, plane: Size, to: Airport) -> Obstacle? {
   none
 }
 
-pub fn Fleet.take_off(edit self, plane: Size, to: Airport) -> Hop {
-  require plane < @planes.size, @obstacle(plane, to) is none
-  claim @planes[plane].hops == old @planes[plane].hops + [result]
+// Returns none, and moves nothing, if there's an obstacle.
+pub fn Fleet.take_off(edit self, plane: Size, to: Airport) -> Hop? {
+  require plane < @planes.size
+  claim (result is none) == ((old self).obstacle(plane, to) is not none)
+  claim if result is some(hop) { @planes[plane].hops == old @planes[plane].hops + [hop] }
 
+  if @obstacle(plane, to) is not none { return none }
   from = @planes[plane].airport()
   hop = Hop { from, to, departs: @now, lands: @now + flight_minutes(from, to) }
   @planes[plane].hops.push(hop)

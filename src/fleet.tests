@@ -11,7 +11,7 @@ test "a plane goes on from where it landed, once it has turned around" {
   fleet.advance_to(480)
   expect fleet.take_off(0, :naxos) == Hop { from: :athens, to: :naxos, departs: 480, lands: 520 }
   fleet.advance_to(544)
-  expect fleet.obstacle(0, :paros) == :turnaround
+  expect fleet.obstacle(0, :paros) == :turnaround and fleet.take_off(0, :paros) is none
   fleet.advance_to(545)
   expect fleet.take_off(0, :paros) == Hop { from: :naxos, to: :paros, departs: 545, lands: 560 }
 }

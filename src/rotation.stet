@@ -60,3 +60,13 @@ pub fn Rotation.of(take flights: List<Flight>) -> Rotation {
 
   Rotation { flights }
 }
+
+pub fn Rotation.flights_on(self, weekday: Weekday) -> List<Flight> {
+  @flights.filter(flight => flight.weekday == weekday)
+}
+
+// Where the timetable has the plane before that day's flights.
+pub fn Rotation.airport_at_dawn(self, weekday: Weekday) -> Airport {
+  next = @flights.first_where(flight => Int(flight.weekday) >= Int(weekday)) else @flights.first()
+  next?.from else :athens
+}

@@ -34,3 +34,10 @@ test "the week ends where it began" {
 test "flights that are out of order are refused" {
   expect Rotation.of([flight(:tue, 600, :naxos, :athens), to_naxos]) fails Gap { .. }
 }
+
+test "a plane begins each day where it last landed, even if that was last week" {
+  week = Rotation.of([flight(:tue, 600, :naxos, :athens), flight(:fri, 600, :athens, :naxos)])
+  expect Weekday.all.map(day => week.airport_at_dawn(day))
+    == [:naxos, :naxos, :athens, :athens, :athens, :naxos, :naxos]
+  expect Rotation.grounded().airport_at_dawn(:wed) == :athens
+}

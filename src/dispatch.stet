@@ -1,0 +1,187 @@
+// Flies one day's schedule, a minute at a time, and records why each flight was late or canceled.
+import random { Rng }
+import ./airports { Airport, flight_minutes }
+import ./fleet { Fleet, Hop, Obstacle, first_take_off, last_take_off }
+import ./rotation { first_departure, turnaround }
+import ./schedule { Schedule, Service }
+
+// A flight that can't leave within this many minutes of its published time is canceled.
+pub const max_delay = 120
+
+// By now, any plane that left at `first_take_off` has landed and turned around.
+const second_night_wave = 3 * 60
+
+// The minutes that a flight left late, by cause. `carried` is what its plane brought with it.
+pub data Delay { carried: Int = 0, turnaround: Int = 0, wind: Int = 0, stand: Int = 0 }
+
+pub fn Delay.total(self) -> Int { @carried + @turnaround + @wind + @stand }
+
+pub type Cause = late_plane | plane_elsewhere | turnaround | wind | stand
+
+fn Delay.main_cause(self) -> Cause {
+  most = max(max(@carried, @turnaround), max(@wind, @stand))
+  if @wind == most { return :wind }
+  if @stand == most { return :stand }
+  if @turnaround == most { :turnaround } else { :late_plane }
+}
+
+pub type Outcome = flown(hop: Hop, delay: Delay) | canceled(Cause)
+
+// A flight without passengers, which takes a plane to where its timetable needs it.
+pub data EmptyLeg { plane: Size, hop: Hop }
+
+// `outcomes` has one item for each of the schedule's services.
+pub data FlownDay { fleet: Fleet, outcomes: List<Outcome>, empty_legs: List<EmptyLeg> }
+
+// Returns the minutes by which a turnaround runs late. Three in four don't.
+pub fn draw_overrun(edit rng: Rng) -> Int {
+  match rng.below(100) {
+    0..=3 => rng.between(21, 60)
+    4..=24 => rng.between(5, 20)
+    else => 0
+  }
+}
+
+// `overruns` has, for each service, the minutes by which the turnaround before it runs late.
+pub fn fly(take fleet: Fleet, schedule: Schedule, overruns: [Int]) -> FlownDay {
+  require fleet.planes.size == schedule.dawn.size, overruns.size == schedule.services.size
+
+  var dispatcher = Dispatcher {
+    fleet,
+    services: schedule.services,
+    overruns,
+    queues: List.filled(schedule.dawn.size, Deque<Size>()),
+    waits: List.filled(overruns.size, Delay {}),
+    outcomes: List.filled(overruns.size, none),
+  }
+
+  for index, service in schedule.services { dispatcher.queues[service.plane].push_back(index) }
+  dispatcher.position_overnight(schedule.dawn)
+  for minute in first_departure..=last_take_off { dispatcher.run_minute(minute) }
+
+  outcomes = dispatcher.outcomes.map(outcome => outcome else panic("every flight has been settled"))
+  FlownDay { fleet: dispatcher.fleet, outcomes, empty_legs: dispatcher.empty_legs }
+}
+
+type Dispatcher {
+  fleet: Fleet,
+  services: [Service],
+  overruns: [Int],
+  queues: List<Deque<Size>>,  // For each plane, the services that it still has to fly.
+  waits: List<Delay>,         // For each service, its delay so far, apart from what's carried.
+  outcomes: List<Outcome?>,
+  empty_legs: List<EmptyLeg> = [],
+}
+
+// Planes could be waiting for each other's stands, so those that can't go straight to their place
+// stop in Athens. That leaves a stand for each in the second wave, since the timetable fits.
+fn Dispatcher.position_overnight(edit self, dawn: [Airport]) {
+  for wave in [first_take_off, second_night_wave] {
+    @fleet.advance_to(wave)
+    for plane, wanted in dawn {
+      at = @fleet.planes[plane].airport()
+      if at == wanted { continue }
+      to = if @fleet.obstacle(plane, wanted) is none { wanted } else { Airport.athens }
+      if to != at { @fly_empty(plane, to) }
+    }
+  }
+}
+
+fn Dispatcher.fly_empty(edit self, plane: Size, to: Airport) {
+  hop = @fleet.take_off(plane, to) else panic("nothing is in its way")
+  @empty_legs.push(EmptyLeg { plane, hop })
+}
+
+fn Dispatcher.run_minute(edit self, minute: Int) {
+  @fleet.advance_to(minute)
+
+  // One take-off may free the stand that another needs.
+  while @next_to_go() is some(index) { @send(index) }
+
+  for plane in 0..@queues.size {
+    if @queues[plane].first() is some(index) { @count_wait(index) }
+    while @queues[plane].first() is some(index) and @is_hopeless(index) { @cancel(index) }
+  }
+}
+
+fn Dispatcher.is_in_place(self, service: Service) -> Bool {
+  @fleet.planes[service.plane].airport() == service.flight.from
+}
+
+// What keeps a service from leaving, if its plane is in place.
+fn Dispatcher.obstacle(self, index: Size) -> Obstacle? {
+  Service { plane, flight } = @services[index]
+  if @fleet.now < @fleet.planes[plane].ready_at() + @overruns[index] { return :turnaround }
+  @fleet.obstacle(plane, flight.to)
+}
+
+// Whether a service can leave now, or else its plane can leave to fetch it.
+fn Dispatcher.can_go(self, index: Size) -> Bool {
+  service = @services[index]
+  if not @is_in_place(service) {
+    return @fleet.obstacle(service.plane, service.flight.from) is none
+  }
+
+  @fleet.now >= service.flight.departs and @obstacle(index) is none
+}
+
+// Passengers go before empty planes, and the flight that was due first goes before the others.
+fn Dispatcher.next_to_go(self) -> Size? {
+  ready = @queues.filter_map(queue => {
+    index = try queue.first()
+    if @can_go(index) { index } else { none }
+  })
+
+  ready.min_by(index => (not @is_in_place(@services[index]), index))
+}
+
+fn Dispatcher.send(edit self, index: Size) {
+  service = @services[index]
+  if not @is_in_place(service) { return @fly_empty(service.plane, service.flight.from) }
+  hop = @fleet.take_off(service.plane, service.flight.to) else panic("nothing is in its way")
+  @settle(index, :flown(hop, @delay_of(index, hop.departs - service.flight.departs)))
+}
+
+// Blames this minute on something, if the service is due and only its own troubles hold it up.
+fn Dispatcher.count_wait(edit self, index: Size) {
+  service = @services[index]
+  is_due = @fleet.now >= max(service.flight.departs, @fleet.planes[service.plane].ready_at())
+  if not is_due or not @is_in_place(service) { return }
+  match @obstacle(index) else panic("a flight that could leave has left") {
+    :turnaround => @waits[index].turnaround += 1
+    :wind => @waits[index].wind += 1
+    :stand => @waits[index].stand += 1
+  }
+}
+
+// For the minutes that weren't blamed on anything else, the plane was busy with earlier flights.
+fn Dispatcher.delay_of(self, index: Size, minutes: Int) -> Delay {
+  Delay { ..@waits[index], carried: minutes - @waits[index].total() }
+}
+
+// Whether a service that hasn't left in this minute is sure to be too late.
+fn Dispatcher.is_hopeless(self, index: Size) -> Bool {
+  service = @services[index]
+  plane = @fleet.planes[service.plane]
+  var earliest = max(@fleet.now + 1, plane.ready_at())
+  if not @is_in_place(service) {
+    earliest += flight_minutes(plane.airport(), service.flight.from) + turnaround
+  }
+
+  earliest > service.flight.departs + max_delay
+}
+
+fn Dispatcher.cancel(edit self, index: Size) {
+  cause = if @is_in_place(@services[index]) {
+    @delay_of(index, max_delay + 1).main_cause()
+  } else {
+    Cause.plane_elsewhere
+  }
+
+  @settle(index, :canceled(cause))
+}
+
+fn Dispatcher.settle(edit self, index: Size, outcome: Outcome) {
+  @outcomes[index] = outcome
+  _ = @queues[@services[index].plane].pop_front()
+}

@@ -1,0 +1,92 @@
+import ./rotation { Rotation }
+import ./samples { random_timetable, tour }
+import ./weather { Closure, Weather }
+
+fn fly_monday(
+  rotations: [Rotation],
+  overruns: [Int],
+  closures: [Closure] = [],
+  starts: List<Airport>? = none,
+) -> FlownDay {
+  schedule = Schedule.of(rotations, :mon)
+  fleet = Fleet.at_midnight(starts else schedule.dawn, Weather { closures: copy closures })
+  fly(fleet else panic("the planes fit"), schedule, overruns)
+}
+
+fn FlownDay.delay(self, index: Size) -> Delay {
+  :flown(_, delay) = @outcomes[index] else panic("that flight was canceled")
+  delay
+}
+
+// Its third turnaround has 20 minutes to spare, and the others have none.
+fn shuttle() -> Rotation {
+  tour(:athens, [(480, :naxos), (545, :paros), (585, :naxos), (645, :athens)])
+}
+
+test "a late turnaround is carried into the next flights, until slack absorbs it" {
+  day = fly_monday([shuttle()], [0, 30, 0, 0])
+  expect [0, 1, 2, 3].map(index => day.delay(index))
+    == [Delay {}, Delay { turnaround: 30 }, Delay { carried: 30 }, Delay { carried: 10 }]
+}
+
+test "a flight waits two hours for the wind to drop, and no longer" {
+  closure = Closure { airport: :naxos, from: 500, until: 640 }
+  expect fly_monday([shuttle()], [0; 4], [closure]).delay(0) == Delay { wind: 120 }
+  expect fly_monday([shuttle()], [0; 4], [Closure { ..closure, until: 641 }]).outcomes[0]
+    == :canceled(:wind)
+}
+
+test "after a cancellation, a plane flies empty to the first flight that it can still make" {
+  week = tour(:athens, [(480, :naxos), (545, :paros), (800, :athens)])
+  day = fly_monday([week], [0; 3], [Closure { airport: :naxos, from: 420, until: 1200 }])
+  expect day.outcomes[1] == :canceled(:plane_elsewhere) and day.delay(2) == Delay {}
+  expect day.empty_legs.map(leg => (leg.hop.from, leg.hop.to)) == [(:athens, :paros)]
+}
+
+test "a late plane keeps a rival waiting for its stand" {
+  first = tour(:athens, [(480, :astypalaia), (560, :athens)])
+  second = tour(:athens, [(570, :astypalaia), (800, :athens)])
+  expect fly_monday([first, second], [0, 45, 0, 0]).delay(2) == Delay { stand: 35 }
+}
+
+test "planes on each other's full islands change places overnight, by way of Athens" {
+  on = [Airport.astypalaia, Airport.naxos, Airport.naxos].map(island => tour(island, [
+    (360, :athens),
+    (600, island),
+  ]))
+  day = fly_monday(on, [0; 6], starts: [:naxos, :astypalaia, :naxos])
+  expect day.empty_legs.map(leg => (leg.plane, leg.hop.to))
+    == [(0, :athens), (1, :naxos), (0, :astypalaia)]
+}
+
+test "on a calm day, any timetable that fits runs on time, wherever its planes were" (seed: Int) {
+  var rng = random.new(seed)
+  (yesterday, rotations) = (random_timetable(edit rng, 12), random_timetable(edit rng, 12))
+  overruns = Schedule.of(rotations, :mon).services.map(_ => 0)
+  day = fly_monday(rotations, overruns, starts: Schedule.of(yesterday, :tue).dawn)
+  expect day.outcomes.all(outcome => outcome is :flown(_, delay) and delay == Delay {})
+}
+
+test "in a gale, each flight is flown as published but late, or else canceled" (seed: Int) {
+  var rng = random.new(seed)
+  rotations = random_timetable(edit rng, 20)
+  services = Schedule.of(rotations, :mon).services
+  overruns = services.map(_ => draw_overrun(edit rng))
+  day = fly_monday(rotations, overruns, weather.draw(edit rng, 8).closures)
+
+  var flown = 0
+  for index, Service { plane, flight } in services {
+    :flown(hop, delay) = day.outcomes[index] else continue
+    flown += 1
+    hops = day.fleet.planes[plane].hops
+    at = hops.find(hop) else panic("its plane made that hop")
+    expect hop.from == flight.from and hop.to == flight.to
+    expect hop.departs == flight.departs + delay.total() and delay.total() <= 120
+    expect [delay.carried, delay.turnaround, delay.wind, delay.stand].all(part => part >= 0)
+    if at > 0 {
+      expect hop.departs >= hops[at - 1].lands + 25 + overruns[index]
+    }
+  }
+
+  expect flown + day.empty_legs.size == day.fleet.planes.sum(plane => plane.hops.size)
+}
