@@ -1,0 +1,60 @@
+// The people who want to get somewhere each day, and how they weigh price against time.
+import random { Rng }
+import ./airports { Airport, flight_minutes }
+import ./calendar { Minute, Weekday }
+import ./rotation { Flight, first_departure, last_departure }
+
+pub type CentsPerMinute = Int where 10 <= it <= 60
+
+pub data Traveler { from: Airport, to: Airport, wants_to_leave: Minute, time_value: CentsPerMinute }
+  where from != to
+
+// Each connection feels like this many more minutes.
+const bother_of_connecting = 20
+
+// The costs below are in cents, and add what a traveler pays to what their time is worth.
+
+// A minute before or after they wanted to leave counts as half a minute of traveling.
+pub fn Traveler.cost_to_start(self, flight: Flight) -> Int {
+  minutes = (flight.departs - @wants_to_leave).abs() / 2 + flight.lands() - flight.departs
+  flight.fare * 100 + minutes * @time_value
+}
+
+pub fn Traveler.cost_to_continue(self, inbound: Flight, onward: Flight) -> Int {
+  onward.fare * 100 + (onward.lands() - inbound.lands() + bother_of_connecting) * @time_value
+}
+
+// The ferry is cheap and slow, and takes everyone who finds nothing better.
+pub fn Traveler.cost_of_ferry(self) -> Int {
+  by_air = flight_minutes(@from, @to)
+  2_000 + 60 * by_air + (90 + 5 * by_air) * @time_value
+}
+
+table count_on(weekday: Weekday) -> Size {
+  :tue or :wed         => 2_400
+  :mon or :thu         => 2_800
+  :fri or :sat or :sun => 3_400
+}
+
+// Returns a day's travelers, in the order that they book.
+pub fn draw(edit rng: Rng, weekday: Weekday) -> List<Traveler> {
+  appeals = Airport.all.map(airport => F64(airport.appeal))
+  var travelers = List<Traveler>()
+  while travelers.size < count_on(weekday) {
+    from = Airport.all[rng.weighted(appeals) else panic("airports have appeal")]
+    to = Airport.all[rng.weighted(appeals) else panic("airports have appeal")]
+    if from == to { continue }
+    wants_to_leave = rng.between(first_departure, last_departure)
+    time_value = min(rng.between(10, 60), rng.between(10, 60))  // Few are in a hurry.
+    travelers.push(Traveler { from, to, wants_to_leave, time_value })
+  }
+
+  travelers
+}
+
+test "weekends are busier, and so are the popular islands" {
+  var rng = random.new(1)
+  (tuesday, saturday) = (draw(edit rng, :tue), draw(edit rng, :sat))
+  expect tuesday.size < saturday.size
+  expect saturday.count(it => it.to == :santorini) > 3 * saturday.count(it => it.to == :syros)
+}
