@@ -150,6 +150,24 @@ test "when three players race for two stands, two get one" with scenarios {
   })
 }
 
+test "players see their rivals' flights, and who holds each island's stands" with scenarios {
+  with_server(() => {
+    (ann, bo) = (player("ann"), player("bo"))
+    _ = publish(ann, "AN", 3, day_trip("naxos"))
+    _ = publish(bo, "BO", 1, [line("09:00", "naxos", "paros"), line("12:00", "paros", "naxos")])
+
+    timetable = bo.get("/timetable/wed")
+    expect timetable.int_at("flights.size") == 4 and timetable.text_at("flights.1.airline") == "BO"
+    expect timetable.json_at("flights.0")
+      == `{"departs":"08:00","lands":"08:40","from":"athens","to":"naxos","fare":50,"airline":"AN","plane":3}`
+
+    naxos = bo.get("/airports/naxos/stands/wed")
+    expect naxos.int_at("held.size") == 3 and naxos.text_at("held.2.through") == "23:59"
+    expect naxos.json_at("held.1") == `{"from":"08:00","through":"10:00","airline":"AN","plane":3}`
+    expect bo.get("/airports/atlantis/stands/wed").status() == 404
+  })
+}
+
 fn set_up_customer(name: Str) -> Customer {
   (owner, spare) = (player(name), log_in(name))
   expect publish(owner, code_of(name), 1, day_trip("rhodes")).status() == 200

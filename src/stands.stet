@@ -42,6 +42,21 @@ fn stands_held(rotations: [Rotation], airport: Airport, minute: Int) -> Int {
   rotations.count(rotation => holds_stand(rotation, airport, minute))
 }
 
+// A plane holds a stand at `airport` in both of these minutes, and in all of those between.
+pub data Stay { airport: Airport, from: Minute, through: Minute }
+
+// Returns the stands that a plane holds on one day, in order.
+pub fn stays_on(rotation: Rotation, weekday: Weekday) -> List<Stay> {
+  var stays = List<Stay>(), airport = rotation.airport_at_dawn(weekday), from: Minute = 0
+  for flight in rotation.flights_on(weekday) {
+    stays.push(Stay { airport, from, through: flight.departs })
+    airport = flight.to
+    from = flight.departs
+  }
+
+  stays + [Stay { airport, from, through: calendar.minutes_per_day - 1 }]
+}
+
 // A time at which an airport would need more stands than it has.
 pub data Clash { airport: Airport, weekday: Weekday, minute: Minute }
 

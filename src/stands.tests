@@ -1,3 +1,5 @@
+import random
+import ./samples { random_timetable }
 import ./state
 
 fn flight(weekday: Weekday, departs: Int, from: Airport, to: Airport) -> Flight {
@@ -31,4 +33,17 @@ test "a stand is held overnight, and over the end of the week" {
 test "Athens has a stand for every plane in the game" {
   expect Airport.athens.stands >= state.max_airlines * state.planes_per_airline
   expect find_clash(List.filled(120, Rotation.grounded())) is none
+}
+
+test "the stays that players see are the stands that are counted" (seed: Int, minute: Minute) {
+  var rng = random.new(seed)
+  for rotation in random_timetable(edit rng, 3) {
+    for weekday in Weekday.all {
+      stays = stays_on(rotation, weekday).filter(stay => stay.from <= minute <= stay.through)
+      for airport in Airport.all {
+        expect stays.any(stay => stay.airport == airport)
+          == holds_stand(rotation, airport, weekday.at(minute))
+      }
+    }
+  }
 }

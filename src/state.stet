@@ -34,12 +34,22 @@ pub State is store.Tables
 
 pub const database = saved_state.Database<State>.new()
 
-// The published week of every plane in the game.
-pub fn State.rotations(self) -> List<Rotation> {
-  var rotations = List<Rotation>()
-  for row in @airlines.all() { rotations.extend(row.value().rotations) }
-  rotations
+// One of an airline's planes, with its published week.
+pub data Aircraft { airline: Text, number: PlaneNumber, rotation: Rotation }
+
+// Every plane in the game.
+pub fn State.aircraft(self) -> List<Aircraft> {
+  var all = List<Aircraft>()
+  for row in @airlines.all() {
+    for index, rotation in row.value().rotations {
+      all.push(Aircraft { airline: row.key(), number: index + 1, rotation })
+    }
+  }
+
+  all
 }
+
+pub fn State.rotations(self) -> List<Rotation> { @aircraft().map(plane => plane.rotation) }
 
 // Closes a removed member's airline. The library calls it as that member.
 pub fn State.remove_member(edit self, edit tx: Tx, _member_id: Str) {

@@ -6,12 +6,15 @@ import server/verbs { Verbs }
 import ./airports { Airport }
 import ./calendar { ClockTime, Weekday, clock }
 import ./rotation { Departure, Fare, Flight, Gap, Rotation, turnaround }
+import ./schedule { Schedule, Service }
 import ./stands { Clash }
 import ./state { PlaneNumber, database }
 
 pub fn add_routes(edit router: http.Router<Text>) {
   router.write("PUT /airlines/:code/planes/:plane", publish)
   router.read("GET /airlines/:code/planes/:plane", show_week)
+  router.read("GET /timetable/:weekday", show_departures)
+  router.read("GET /airports/:airport/stands/:weekday", show_stands)
 }
 
 type Days = List<Weekday> where 1 <= it.size <= 7, "must have one to seven days"
@@ -99,5 +102,58 @@ fn publish(
 fn show_week(_: SignedIn<Text>, request: Request, code: Str, plane: PlaneNumber) -> Week {
   database.read(request, state => {
     Week.of(error.found(state.airlines.get(code)).rotations[plane - 1])
+  })
+}
+
+data DepartureView {
+  departs: ClockTime,
+  lands: ClockTime,
+  from: Airport,
+  to: Airport,
+  fare: Fare,
+  airline: Text,
+  plane: PlaneNumber,
+}
+
+data Departures is Json { flights: List<DepartureView> }
+
+fn show_departures(_: SignedIn<Text>, request: Request, weekday: Weekday) -> Departures {
+  database.read(request, state => {
+    aircraft = state.aircraft()
+    schedule = Schedule.of(aircraft.map(plane => plane.rotation), weekday)
+    flights = schedule.services.map((Service { plane, flight }) => DepartureView {
+      departs: clock(flight.departs),
+      lands: clock(flight.lands()),
+      from: flight.from,
+      to: flight.to,
+      fare: flight.fare,
+      airline: aircraft[plane].airline,
+      plane: aircraft[plane].number,
+    })
+
+    Departures { flights }
+  })
+}
+
+data StayView { from: ClockTime, through: ClockTime, airline: Text, plane: PlaneNumber }
+data StandsView is Json { stands: Int, held: List<StayView> }
+
+fn show_stands(
+  _: SignedIn<Text>,
+  request: Request,
+  airport: Airport,
+  weekday: Weekday,
+) -> StandsView {
+  database.read(request, state => {
+    var held = List<StayView>()
+    for plane in state.aircraft() {
+      for stay in stands.stays_on(plane.rotation, weekday) {
+        if stay.airport != airport { continue }
+        (from, through) = (clock(stay.from), clock(stay.through))
+        held.push(StayView { from, through, airline: plane.airline, plane: plane.number })
+      }
+    }
+
+    StandsView { stands: airport.stands, held: held.sorted_by(stay => stay.from.minute) }
   })
 }
