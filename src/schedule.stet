@@ -3,6 +3,9 @@ import ./airports { Airport }
 import ./calendar { Weekday }
 import ./rotation { Flight, Rotation }
 
+// One of an airline's planes, with its published week.
+pub data Aircraft { airline: Text, number: Int, rotation: Rotation, parked_at: Airport = :athens }
+
 // A flight, and the position of its plane among all of the game's.
 pub data Service { plane: Size, flight: Flight }
 

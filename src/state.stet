@@ -2,6 +2,7 @@
 import server/saved_state { Tx }
 import server/store
 import ./rotation { Rotation }
+import ./schedule { Aircraft }
 import ./stands
 
 pub const max_airlines = 40
@@ -33,9 +34,6 @@ pub type State {
 pub State is store.Tables
 
 pub const database = saved_state.Database<State>.new()
-
-// One of an airline's planes, with its published week.
-pub data Aircraft { airline: Text, number: PlaneNumber, rotation: Rotation }
 
 // Every plane in the game.
 pub fn State.aircraft(self) -> List<Aircraft> {

@@ -1,0 +1,48 @@
+// Plays one day: sells the published schedule, and then flies it.
+import random { Rng }
+import ./calendar { Weekday }
+import ./dispatch { FlownDay }
+import ./fleet { Fleet }
+import ./sales { Sales }
+import ./schedule { Aircraft, Schedule }
+import ./travelers { Traveler }
+import ./trips { Trips }
+import ./weather { Beaufort, Weather }
+
+// A plane's position is the same in `aircraft`, the schedule and the fleet.
+pub data GameDay {
+  weekday: Weekday,
+  aircraft: List<Aircraft>,
+  schedule: Schedule,
+  sales: Sales,
+  flown: FlownDay,
+  trips: Trips,
+}
+
+pub fn play(take aircraft: List<Aircraft>, weekday: Weekday, wind: Beaufort, edit rng: Rng) -> GameDay {
+  closures = weather.draw(edit rng, wind)
+  public = travelers.draw(edit rng, weekday)
+
+  // Ties for a traveler or a stand go to the earlier plane, so each day has its own order.
+  rng.shuffle(edit aircraft)
+  flight_count = aircraft.sum(plane => plane.rotation.flights_on(weekday).size)
+  overruns = List.filled_by(flight_count, _ => dispatch.draw_overrun(edit rng))
+  play_out(aircraft, weekday, public, closures, overruns)
+}
+
+// The part of a day that leaves nothing to chance.
+pub fn play_out(
+  take aircraft: List<Aircraft>,
+  weekday: Weekday,
+  public: [Traveler],
+  take weather: Weather,
+  overruns: [Int],
+) -> GameDay {
+  schedule = Schedule.of(aircraft.map(plane => plane.rotation), weekday)
+  sold = sales.sell(schedule.services.map(service => service.flight), public)
+  fleet = Fleet.at_midnight(aircraft.map(plane => plane.parked_at), weather)
+    else panic("the planes fitted the stands last night, and new ones are in Athens")
+  flown = dispatch.fly(fleet, schedule, overruns)
+  journeys = trips.follow(sold.tickets, flown.outcomes)
+  GameDay { weekday, aircraft, schedule, sales: sold, flown, trips: journeys }
+}

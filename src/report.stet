@@ -1,0 +1,145 @@
+// What a player comes back to: their airline's day, plane by plane. Money is in euros.
+import json { Json }
+import ./airports { Airport }
+import ./calendar { ClockTime, clock }
+import ./costs
+import ./dispatch { Cause, Delay }
+import ./game_day { GameDay }
+import ./trips { Connection, Load }
+
+pub data Report { accounts: Accounts, planes: List<PlaneLog>, missed_connections: List<Missed> }
+pub Report is Json
+
+pub data Accounts { fares: Int, flying: Int, stands: Int, compensation: Int, profit: Int }
+
+pub data PlaneLog {
+  plane: Int,
+  started_at: Airport,
+  ended_at: Airport,
+  flights: List<FlightLog>,
+  empty_legs: List<EmptyLegLog>,
+}
+
+// A flight has either `flown` or `canceled`.
+pub data FlightLog {
+  departs: ClockTime,
+  from: Airport,
+  to: Airport,
+  fare: Int,
+  load: Load,
+  flown: Flown? = none,
+  canceled: Cause? = none,
+}
+
+pub data Flown { left: ClockTime, landed: ClockTime, minutes_late: Int, delay: Delay }
+
+pub data EmptyLegLog { left: ClockTime, landed: ClockTime, from: Airport, to: Airport }
+
+// The airline that's `at_fault` pays these travelers, and both airlines see this in their reports.
+pub data Missed {
+  at: Airport,
+  travelers: Int,
+  inbound: FlightName,
+  onward: FlightName,
+  reason: MissedReason,
+  at_fault: Text,
+}
+
+pub type MissedReason = inbound_late | onward_canceled
+pub data FlightName { airline: Text, plane: Int, departs: ClockTime, from: Airport, to: Airport }
+
+pub fn Report.passengers(self) -> Int {
+  @planes.sum(plane => plane.flights.sum(flight => flight.load.boarded))
+}
+
+// `all_missed` is the day's `missed_connections`.
+pub fn Report.of(day: GameDay, airline: Str, all_missed: [Missed]) -> Report {
+  var planes = List<PlaneLog>(), flying = 0, stands = 0
+  for plane, aircraft in day.aircraft {
+    if aircraft.airline != airline { continue }
+    planes.push(plane_log(day, plane))
+    flying += day.flown.fleet.planes[plane].hops.sum(hop => costs.of_hop(hop))
+    stands += costs.of_stands(aircraft.rotation, day.weekday)
+  }
+
+  missed = all_missed.filter(it => it.inbound.airline == airline or it.onward.airline == airline)
+  stranded = missed.filter(it => it.at_fault == airline).sum(it => it.travelers)
+  compensation = stranded * costs.per_stranded_traveler
+  fares = planes.sum(plane => plane.flights.sum(flight => flight.fare * flight.load.boarded))
+  profit = fares - flying - stands - compensation
+  Report {
+    accounts: Accounts { fares, flying, stands, compensation, profit },
+    planes: planes.sorted_by(log => log.plane),
+    missed_connections: missed,
+  }
+}
+
+fn plane_log(day: GameDay, plane: Size) -> PlaneLog {
+  var flights = List<FlightLog>()
+  for index, service in day.schedule.services {
+    if service.plane == plane { flights.push(flight_log(day, index)) }
+  }
+
+  empty_legs = day.flown.empty_legs.filter(leg => leg.plane == plane).map(leg => EmptyLegLog {
+    left: clock(leg.hop.departs),
+    landed: clock(leg.hop.lands),
+    from: leg.hop.from,
+    to: leg.hop.to,
+  })
+
+  track = day.flown.fleet.planes[plane]
+  PlaneLog {
+    plane: day.aircraft[plane].number,
+    started_at: track.start,
+    ended_at: track.airport(),
+    flights,
+    empty_legs,
+  }
+}
+
+fn flight_log(day: GameDay, index: Size) -> FlightLog {
+  flight = day.schedule.services[index].flight
+  log = FlightLog {
+    departs: clock(flight.departs),
+    from: flight.from,
+    to: flight.to,
+    fare: flight.fare,
+    load: day.trips.loads[index],
+  }
+
+  match day.flown.outcomes[index] {
+    :canceled(cause) => FlightLog { ..log, canceled: cause }
+    :flown(hop, delay) => {
+      (left, landed) = (clock(hop.departs), clock(hop.lands))
+      FlightLog { ..log, flown: Flown { left, landed, minutes_late: delay.total(), delay } }
+    }
+  }
+}
+
+// Returns every airline's, in order of time.
+pub fn missed_connections(day: GameDay) -> List<Missed> {
+  missed = day.trips.broken.map((connection, travelers) => describe(day, connection, travelers))
+  missed.sorted_by(it => (it.onward.departs.minute, it.inbound.departs.minute))
+}
+
+fn describe(day: GameDay, connection: Connection, travelers: Int) -> Missed {
+  (inbound, onward) = (name_of(day, connection.inbound), name_of(day, connection.onward))
+  (reason, at_fault) = match day.flown.outcomes[connection.onward] {
+    :canceled(_) => (MissedReason.onward_canceled, onward.airline)
+    :flown(_, _) => (MissedReason.inbound_late, inbound.airline)
+  }
+
+  Missed { at: inbound.to, travelers, inbound, onward, reason, at_fault }
+}
+
+fn name_of(day: GameDay, index: Size) -> FlightName {
+  service = day.schedule.services[index]
+  aircraft = day.aircraft[service.plane]
+  FlightName {
+    airline: aircraft.airline,
+    plane: aircraft.number,
+    departs: clock(service.flight.departs),
+    from: service.flight.from,
+    to: service.flight.to,
+  }
+}

@@ -1,0 +1,59 @@
+import ./samples { tour }
+import ./schedule { Aircraft }
+import ./travelers { Traveler }
+import ./weather { Closure, Weather }
+
+// Three travelers go from Paros to Athens. AN takes them to Naxos, where they have 20 minutes to
+// change to BO. `overrun` holds up AN's turnaround on Paros.
+fn reports(overrun: Int, closures: [Closure] = []) -> (Report, Report) {
+  feeder = tour(:naxos, [(440, :paros), (480, :naxos)], fare: 20)
+  trunk = tour(:naxos, [(515, :athens), (1200, :naxos)], fare: 50)
+  aircraft: List<Aircraft> = [
+    Aircraft { airline: "AN", number: 1, rotation: feeder, parked_at: :naxos },
+    Aircraft { airline: "BO", number: 2, rotation: trunk },
+  ]
+
+  traveler = Traveler { from: :paros, to: :athens, wants_to_leave: 480, time_value: 60 }
+  weather = Weather { closures: copy closures }
+  day = game_day.play_out(aircraft, :mon, [traveler; 3], weather, [0, overrun, 0, 0])
+  (Report.of(day, "AN", missed_connections(day)), Report.of(day, "BO", missed_connections(day)))
+}
+
+test "on a good day, each airline earns its own fares and pays its own costs" {
+  (ann, bo) = reports(0)
+  expect ann.missed_connections.is_empty() and ann.passengers() == 3 and bo.passengers() == 3
+
+  // AN makes two 15-minute flights, and holds an island's stand for all 14 hours.
+  expect ann.accounts
+    == Accounts { fares: 60, flying: 660, stands: 840, compensation: 0, profit: -1440 }
+
+  // BO makes three 40-minute flights, one of them to get to Naxos, and leaves there at 08:35.
+  expect bo.accounts
+    == Accounts { fares: 150, flying: 1890, stands: 155, compensation: 0, profit: -1895 }
+  expect bo.planes[0].started_at == :athens and bo.planes[0].ended_at == :naxos
+  expect bo.planes[0].empty_legs
+    == [EmptyLegLog { left: clock(60), landed: clock(100), from: :athens, to: :naxos }]
+}
+
+test "a late airline pays for the connection that it breaks, and its rival loses the fares" {
+  (ann, bo) = reports(5)
+  expect ann.planes[0].flights[1].flown == Flown {
+    left: clock(485),
+    landed: clock(500),
+    minutes_late: 5,
+    delay: Delay { turnaround: 5 },
+  }
+
+  expect bo.planes[0].flights[0].load == Load { sold: 3, missed: 3 }
+  expect ann.missed_connections == bo.missed_connections
+  expect ann.missed_connections is [Missed { at: :naxos, travelers: 3, reason: :inbound_late, .. }]
+  expect (ann.accounts.compensation, bo.accounts.compensation, bo.accounts.fares) == (120, 0, 0)
+  expect ann.accounts.profit == -1560
+}
+
+test "an airline that cancels pays those who had come to change to it" {
+  (ann, bo) = reports(0, [Closure { airport: :naxos, from: 500, until: 800 }])
+  expect bo.planes[0].flights[0].canceled == :wind
+  expect bo.missed_connections is [Missed { reason: :onward_canceled, .. }]
+  expect (ann.accounts.compensation, bo.accounts.compensation) == (0, 120)
+}
