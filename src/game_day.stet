@@ -19,7 +19,12 @@ pub data GameDay {
   trips: Trips,
 }
 
-pub fn play(take aircraft: List<Aircraft>, weekday: Weekday, wind: Beaufort, edit rng: Rng) -> GameDay {
+pub fn play(
+  take aircraft: List<Aircraft>,
+  weekday: Weekday,
+  wind: Beaufort,
+  edit rng: Rng,
+) -> GameDay {
   closures = weather.draw(edit rng, wind)
   public = travelers.draw(edit rng, weekday)
 

@@ -1,9 +1,14 @@
 // Island Hopper Airlines: a game in which each member runs an airline of three small planes.
 //
 // What must never happen, and what stops it:
-// - A timetable has a plane depart from the wrong airport, or too soon. See Rotation's claims.
-// - The timetable needs more stands than an airport has. `State.rules` asks stands.find_clash.
+// - A plane departs from the wrong airport, or too soon. See the claims on Rotation for the
+//   timetable, those on Plane for the day, and `State.rules` for the night between two days.
+// - An airport holds more planes than it has stands. `State.rules` asks stands.find_clash about the
+//   timetable, and Fleet's claims cover the day.
+// - A plane takes off or lands at a closed airport. See Fleet's claims.
+// - A traveler is sold too tight a connection, or a flight is oversold. See sales.sell's claims.
 // - Someone changes another member's airline. `State.rules` refuses that, whichever route tries.
+// - A day is flown twice, or its results change. `State.rules` refuses that too.
 
 import cores
 import settings
@@ -15,7 +20,10 @@ import server/members
 import server/saved_state
 import ./accounts
 import ./airline_routes
+import ./daily
 import ./map_routes
+import ./result_routes
+import ./season { DayLength }
 import ./state { database }
 import ./timetable_routes
 
@@ -24,6 +32,8 @@ fn add_routes(edit router: http.Router<Text>) {
   airline_routes.add_routes(edit router)
   map_routes.add_routes(edit router)
   timetable_routes.add_routes(edit router)
+  result_routes.add_routes(edit router)
+  daily.add_job(edit router)
   router.health("/healthz", () => true)
 }
 
@@ -31,17 +41,21 @@ fn sign_in(request: http.SignInRequest) -> auth.SignIn<Text> {
   members.identify_caller(request, database.members())
 }
 
-// HOSTS lists the names that the server answers to, and DATA is the folder for its data.
+// HOSTS lists the names that the server answers to, DATA is the folder for its data, and DAY_LENGTH
+// is the real time from one of the game's days to the next.
 fn main() {
   system.private_file_modes()  // so that this machine's other users can't read what it saves
   host = settings.host("HOST") else "127.0.0.1"
   port = settings.port("PORT") else 8080
+  day_length = DayLength.of(settings.duration("DAY_LENGTH") else 24h)
+    else fail settings.invalid("DAY_LENGTH", "it has to be at least 1s")
 
   http_config = http.Config { max_body: 65_536 }
 
   // Check the settings first, since opening the data may upgrade it, and that can't be undone.
   http_config.validate(host)
   with saved_state.Store = database.open() {
+    daily.start_season(day_length)
     cores.each(config.core_count(port), _ => {
       http.serve(
         host,

@@ -3,7 +3,10 @@ import json
 import tasks
 import server/access_test { Customer }
 import server/request_search
-import server/scenarios { Reply, TestClient, anonymous, as_user, day, kill, start, wait }
+import server/scenarios {
+  Reply, TestClient, anonymous, as_user, day, kill, move_clock, start, wait,
+}
+import ./report { Report }
 
 fn with_server(scenario: fn()) { scenarios.run(main, scenario) }
 
@@ -165,6 +168,65 @@ test "players see their rivals' flights, and who holds each island's stands" wit
     expect naxos.int_at("held.size") == 3 and naxos.text_at("held.2.through") == "23:59"
     expect naxos.json_at("held.1") == `{"from":"08:00","through":"10:00","airline":"AN","plane":3}`
     expect bo.get("/airports/atlantis/stands/wed").status() == 404
+  })
+}
+
+fn end_the_day() {
+  move_clock(day)
+  wait(5s)
+}
+
+fn report_on(client: TestClient, code: Str, number: Int) -> Report {
+  json.decode<Report>(client.get("/airlines/{code}/days/{number}").body)
+}
+
+test "each day flies that weekday's timetable, from where the planes last landed" with scenarios {
+  with_server(() => {
+    ann = player("ann")
+    _ = publish(ann, "AN", 1, [
+      `{"days":["tue"],"departs":"06:00","from":"athens","to":"rhodes","fare":60}`,
+      `{"days":["mon"],"departs":"06:00","from":"rhodes","to":"athens","fare":60}`,
+    ])
+    expect ann.get("/today").text_at("weekday") == "mon"
+    expect ann.get("/airlines/AN/days/1").status() == 404
+
+    for _ in 0..2 { end_the_day() }
+    _ = publish(ann, "AN", 1, [])
+    end_the_day()
+    expect ann.get("/today").int_at("day") == 4
+
+    planes = [1, 2, 3].map(number => copy report_on(ann, "AN", number).planes[0])
+    expect planes.map(it => (it.started_at, it.empty_legs.size, it.flights.size, it.ended_at))
+      == [(:athens, 1, 1, :athens), (:athens, 0, 1, :rhodes), (:rhodes, 1, 0, :athens)]
+    expect planes[0].flights[0].load.boarded > 0
+  })
+}
+
+test "whatever fails, a day is flown once" with scenarios {
+  set_time_limit(5m)
+  with_server(() => {
+    ann = player("ann")
+    _ = publish(ann, "AN", 1, day_trip("naxos"))
+    simulate(() => end_the_day())
+    wait(2m)
+    expect ann.get("/today").int_at("day") == 2
+    expect report_on(ann, "AN", 1).planes[0].flights.size == 2
+  })
+}
+
+test "the game pauses while the server is down, and days can be made shorter" with scenarios {
+  with_server(() => {
+    ann = player("ann")
+    kill()
+    move_clock(day * 5)
+    start([])
+    wait(5s)
+    expect ann.get("/today").int_at("day") == 2
+
+    kill()
+    start(["DAY_LENGTH=1m"])
+    wait(150s)
+    expect ann.get("/today").int_at("day") == 4
   })
 }
 

@@ -1,8 +1,11 @@
 // The stored data, and the rules that every change to it follows.
 import server/saved_state { Tx }
 import server/store
+import ./airports { Airport }
+import ./report { Report }
 import ./rotation { Rotation }
 import ./schedule { Aircraft }
+import ./season { Season }
 import ./stands
 
 pub const max_airlines = 40
@@ -27,20 +30,56 @@ pub AirlineIndexes is store.Indexes<Text, Airline> {
   fn add_keys(edit self, _code: Text, airline: Airline) { @owner.add_unique(airline.owner) }
 }
 
+// An airline's totals so far, and where its planes last landed. New planes are in Athens.
+pub data Books {
+  profit: Int = 0,
+  passengers: Int = 0,
+  parked_at: List<Airport> = List.filled(planes_per_airline, Airport.athens),
+}
+
+pub fn Books.after(self, report: Report) -> Books {
+  Books {
+    profit: @profit + report.accounts.profit,
+    passengers: @passengers + report.passengers(),
+    parked_at: report.planes.map(plane => plane.ended_at),
+  }
+}
+
+// The season is the only row of its table, which it needs for the index that schedules each day.
+pub const season_key = 0
+
+pub data SeasonIndexes { flies_at: store.Due }
+
+pub SeasonIndexes is store.Indexes<Int, Season> {
+  fn add_keys(edit self, _key: Int, season: Season) { @flies_at.add(season.flies_at) }
+}
+
+// A Text in a key is an airline's code, and a report's key also has its day.
 pub type State {
   pub airlines: store.Table<Text, Airline, store.InMemory, AirlineIndexes> = store.Table(),
+  pub books: store.Table<Text, Books> = store.Table(),
+  pub reports: store.Table<(Text, Int), Report> = store.Table(),
+  pub seasons: store.Table<Int, Season, store.InMemory, SeasonIndexes> = store.Table(),
 }
 
 pub State is store.Tables
 
 pub const database = saved_state.Database<State>.new()
 
+pub fn State.season(self) -> Season {
+  @seasons.get(season_key) else panic("main starts the season")
+}
+
+pub fn State.books_of(self, code: Str) -> Books { @books.get(code) else Books {} }
+
 // Every plane in the game.
 pub fn State.aircraft(self) -> List<Aircraft> {
   var all = List<Aircraft>()
   for row in @airlines.all() {
+    books = @books_of(row.key())
     for index, rotation in row.value().rotations {
-      all.push(Aircraft { airline: row.key(), number: index + 1, rotation })
+      parked_at = books.parked_at[index]
+      all.push(Aircraft { airline: row.key(), number: index + 1, rotation, parked_at })
     }
   }
 
@@ -51,16 +90,20 @@ pub fn State.rotations(self) -> List<Rotation> { @aircraft().map(plane => plane.
 
 // Closes a removed member's airline. The library calls it as that member.
 pub fn State.remove_member(edit self, edit tx: Tx, _member_id: Str) {
-  State { airlines: _ } = self  // A new table won't compile until it's listed here.
+  // A new table won't compile until it's listed here.
+  State { airlines: _, books: _, reports: _, seasons: _ } = self
   (code, _) = @airlines.find(it => it.owner, tx.user_id) else return
   @airlines.remove(code)
+  @books.remove(code)
+  _ = @reports.remove_range(:under(code))
 }
 
 pub State is saved_state.Stored {
   keeps_members = true
 
   fn rules(before: State, after: State, edit tx: Tx) {
-    State { airlines } = after  // A new table won't compile until it's listed here.
+    // A new table won't compile until it's listed here.
+    State { airlines, books, reports, seasons } = after
 
     only_owner = airlines.all_old_rows(before.airlines, airline => airline.owner == tx.user_id)
       and airlines.all_new_values(before.airlines, airline => airline.owner, id => id == tx.user_id)
@@ -79,5 +122,32 @@ pub State is saved_state.Stored {
 
     fits = adds_no_flight or stands.find_clash(after.rotations()) is none
     tx.guard_rule("the timetable needs no more stands than an airport has", fits)
+
+    in_order = seasons.all_changes(before.seasons, (_, was, now) => match (was?.day, now?.day) {
+      (some(old_day), some(day)) => day == old_day or day == old_day + 1
+      (_, day) => day == 1
+    })
+
+    tx.guard_rule("days are flown in order", in_order)
+
+    today = before.seasons.get(season_key)?.day
+    flown = if seasons.get(season_key)?.day != today { today } else { none }
+    is_final = reports.all_changes(before.reports, ((code, day), _, report) => {
+      if report is none { not airlines.has(code) } else { flown == day }
+    })
+
+    tx.guard_rule("a report is written as its day is flown, and never changes", is_final)
+
+    follows_report = books.all_changes(before.books, (code, _, saved) => {
+      now = saved else return not airlines.has(code)
+      report = reports.get((code, flown else return false)) else return false
+      was = before.books_of(code)
+      report.planes.map(plane => plane.started_at) == was.parked_at and now == was.after(report)
+    })
+
+    tx.guard_rule(
+      "planes and money only move by a day that starts where the last ended",
+      follows_report,
+    )
   }
 }

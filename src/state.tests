@@ -1,5 +1,6 @@
 // These tests break each rule in `State.rules` on purpose. The routes never do, so nothing else
 // would notice if a rule were weakened or removed.
+import ./report { Accounts, PlaneLog }
 import ./rotation { Flight }
 
 // Returns whether the rules let `user_id` make this edit.
@@ -51,8 +52,62 @@ test "the timetable needs no more stands than an airport has" {
   expect not is_allowed(before, "bo", state => visit_astypalaia(edit state, "BO"))
 }
 
+fn set_day(edit state: State, day: Int) {
+  state.seasons.put(season_key, Season { seed: 0, day, flies_at: Moment.epoch(), day_length: 24h })
+}
+
+fn report_of(started_at: Airport, ended_at: Airport) -> Report {
+  Report {
+    accounts: Accounts { fares: 9, flying: 0, stands: 0, compensation: 0, profit: 9 },
+    planes: [1, 2, 3].map(plane => PlaneLog {
+      plane,
+      started_at,
+      ended_at,
+      flights: [],
+      empty_legs: [],
+    }),
+    missed_connections: [],
+  }
+}
+
+fn fly(edit state: State, day: Int, report: Report) {
+  for code in ["AN", "BO"] {
+    state.books.put(code, state.books_of(code).after(report))
+    state.reports.put((code, day), report)
+  }
+
+  set_day(edit state, day + 1)
+}
+
+fn after_one_day() -> State {
+  var state = ann_and_bo()
+  fly(edit state, 1, report_of(:athens, :kos))
+  state
+}
+
+test "days are flown in order" {
+  expect not is_allowed(after_one_day(), "", state => set_day(edit state, each(1, 4)))
+  expect not is_allowed(after_one_day(), "", state => state.seasons.remove(season_key))
+}
+
+test "a report is written as its day is flown, and never changes" {
+  report = report_of(:kos, :rhodes)
+  expect not is_allowed(after_one_day(), "", state => state.reports.put(("AN", each(1, 2)), report))
+  expect not is_allowed(after_one_day(), "ann", state => state.reports.remove(("AN", 1)))
+}
+
+test "planes and money only move by a day that starts where the last ended" {
+  before = after_one_day()
+  expect is_allowed(before, "", state => fly(edit state, 2, report_of(:kos, :rhodes)))
+  expect not is_allowed(before, "", state => fly(edit state, 2, report_of(:athens, :rhodes)))
+  expect not is_allowed(before, "ann", state => state.books.put("AN", Books { profit: 99 }))
+  expect not is_allowed(before, "ann", state => state.books.remove("AN"))
+}
+
 test "a removed member's airline is closed, and nobody else's is" {
-  var state = ann_and_bo(), tx = saved_state.fake_tx("ann", Moment.epoch())
+  var state = after_one_day(), tx = saved_state.fake_tx("ann", Moment.epoch())
   state.remove_member(edit tx, "ann")
-  expect state.airlines.all().keys() == ["BO"]
+  expect state.airlines.all().keys() == ["BO"] and state.books.all().keys() == ["BO"]
+  expect state.reports.all().keys() == [("BO", 1)]
+  expect is_allowed(after_one_day(), "ann", after => after.remove_member(edit tx, "ann"))
 }

@@ -1,0 +1,40 @@
+// Starts the season, and flies each day when it's due.
+import server/http
+import server/jobs
+import server/rules
+import server/saved_state { Tx }
+import ./game_day
+import ./report { Report }
+import ./season { DayLength, Season, weekday_of }
+import ./state { Books, State, database, season_key }
+
+// Begins a season if there's none. If days have been made shorter, so is the one that's under way.
+pub fn start_season(day_length: DayLength) {
+  seed = Random.below(Int.max_value())
+  database.change(rules.no_caller(), (state, tx) => {
+    fresh = Season { seed, flies_at: tx.now + day_length, day_length }
+    current = state.seasons.get(season_key) else fresh
+    flies_at = min(current.flies_at, fresh.flies_at)
+    state.seasons.put(season_key, Season { ..current, flies_at, day_length })
+  })
+}
+
+pub fn add_job(edit router: http.Router<Text>) {
+  router.background(() => jobs.when_due(database, s => s.seasons.times(it => it.flies_at), fly_day))
+}
+
+// This is all one change, so a crash can't leave a day half flown, or fly it twice.
+fn fly_day(edit state: State, edit tx: Tx, _key: Int) {
+  season = state.season()
+  var luck = season.luck()
+  day = game_day.play(state.aircraft(), weekday_of(season.day), season.wind(), edit luck)
+  missed = report.missed_connections(day)
+  for code in state.airlines.all().keys() {
+    result = Report.of(day, code, missed)
+    state.books.put(code, state.books_of(code).after(result))
+    state.reports.insert((code, season.day), result)
+  }
+
+  state.seasons.put(season_key, season.next(tx.now))
+  tx.log_after_commit("flew day {season.day}, with {day.schedule.services.size} flights")
+}

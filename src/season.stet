@@ -1,0 +1,35 @@
+// The game's own calendar. Day 1 is a Monday, and each day is flown when its time is up.
+import random { Rng }
+import ./calendar { Weekday }
+import ./weather { Beaufort }
+
+pub type Day = Int where it >= 1
+pub type DayLength = Duration where it >= 1s
+
+// `day` is the next to be flown. `seed` decides the weather and the travelers, so no reply has it.
+pub data Season { seed: Int, day: Day = 1, flies_at: Moment, day_length: DayLength }
+
+pub fn weekday_of(day: Day) -> Weekday { Weekday.all[(day - 1) % 7] }
+
+// The wind blows in spells of three days, and varies within them.
+pub fn Season.wind(self) -> Beaufort {
+  var spell = random.stream(@seed, 3 * (@day / 3)), today = random.stream(@seed, 3 * @day + 1)
+  3 + spell.below(4) + today.below(3)
+}
+
+pub fn Season.luck(self) -> Rng { random.stream(@seed, 3 * @day + 2) }
+
+// Days that passed while the server was down aren't made up, since nobody could plan for them.
+pub fn Season.next(self, now: Moment) -> Season {
+  overdue = max(now - @flies_at, 0s).round_down(@day_length)
+  Season { ..self, day: @day + 1, flies_at: @flies_at + overdue + @day_length }
+}
+
+expect [1, 7, 8].map(day => weekday_of(day)) == [:mon, :sun, :mon]
+
+test "the next day keeps the usual hour, however late this one was flown" {
+  noon = Moment.epoch() + 12h
+  season = Season { seed: 0, flies_at: noon, day_length: 24h }
+  expect season.next(noon + each(0s, 5s, 23h)) == Season { ..season, day: 2, flies_at: noon + 24h }
+  expect season.next(noon + each(72h, 80h)) == Season { ..season, day: 2, flies_at: noon + 96h }
+}
