@@ -3,6 +3,7 @@ import server/http
 import server/jobs
 import server/rules
 import server/saved_state { Tx }
+import ./bulletin { Bulletin }
 import ./game_day
 import ./report { Report }
 import ./season { DayLength, Season, weekday_of }
@@ -35,6 +36,7 @@ fn fly_day(edit state: State, edit tx: Tx, _key: Int) {
     state.reports.insert((code, season.day), result)
   }
 
+  state.bulletins.insert(season.day, Bulletin.of(day, season.wind()))
   state.seasons.put(season_key, season.next(tx.now))
   tx.log_after_commit("flew day {season.day}, with {day.schedule.services.size} flights")
 }

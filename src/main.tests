@@ -202,6 +202,33 @@ test "each day flies that weekday's timetable, from where the planes last landed
   })
 }
 
+test "the bulletin and the standings agree with the reports" with scenarios {
+  with_server(() => {
+    (ann, bo) = (player("ann"), player("bo"))
+    _ = publish(ann, "AN", 1, [
+      line("08:00", "athens", "kos", 999),
+      line("10:00", "kos", "athens", 999),
+    ])
+    _ = publish(bo, "BO", 1, day_trip("santorini"))
+    forecast = ann.get("/today").int_at("wind_beaufort")
+    expect ann.get("/days/1").status() == 404
+    for _ in 0..8 { end_the_day() }
+
+    (news, reports) = (ann.get("/days/1"), List.filled_by(8, i => report_on(bo, "BO", i + 1)))
+    expect news.int_at("wind_beaufort") == forecast and news.int_at("flights") == 4
+    expect news.int_at("travelers") == 2_800 and news.int_at("arrived") == reports[0].passengers()
+    expect news.int_at("unserved.0.travelers") >= news.int_at("unserved.14.travelers")
+
+    standings = ann.get("/airlines")
+    expect standings.text_at("airlines.0.code") == "BO"
+    expect standings.int_at("airlines.0.profit") == reports.sum(it => it.accounts.profit)
+    expect standings.int_at("airlines.0.last_week") == reports[1..].sum(it => it.accounts.profit)
+    expect standings.int_at("airlines.0.passengers") == reports.sum(it => it.passengers())
+    expect standings.json_at("airlines.1.is_yours") == "true"
+    expect standings.int_at("airlines.1.passengers") == 0
+  })
+}
+
 test "whatever fails, a day is flown once" with scenarios {
   set_time_limit(5m)
   with_server(() => {
@@ -233,6 +260,7 @@ test "the game pauses while the server is down, and days can be made shorter" wi
 fn set_up_customer(name: Str) -> Customer {
   (owner, spare) = (player(name), log_in(name))
   expect publish(owner, code_of(name), 1, day_trip("rhodes")).status() == 200
+  end_the_day()
   Customer { people: [owner], leavers: [(spare, spare.new_request("POST", "/logout", ""))] }
 }
 

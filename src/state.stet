@@ -2,6 +2,7 @@
 import server/saved_state { Tx }
 import server/store
 import ./airports { Airport }
+import ./bulletin { Bulletin }
 import ./report { Report }
 import ./rotation { Rotation }
 import ./schedule { Aircraft }
@@ -54,11 +55,12 @@ pub SeasonIndexes is store.Indexes<Int, Season> {
   fn add_keys(edit self, _key: Int, season: Season) { @flies_at.add(season.flies_at) }
 }
 
-// A Text in a key is an airline's code, and a report's key also has its day.
+// A Text in a key is an airline's code, and reports and bulletins are keyed by their day.
 pub type State {
   pub airlines: store.Table<Text, Airline, store.InMemory, AirlineIndexes> = store.Table(),
   pub books: store.Table<Text, Books> = store.Table(),
   pub reports: store.Table<(Text, Int), Report> = store.Table(),
+  pub bulletins: store.Table<Int, Bulletin> = store.Table(),
   pub seasons: store.Table<Int, Season, store.InMemory, SeasonIndexes> = store.Table(),
 }
 
@@ -91,7 +93,7 @@ pub fn State.rotations(self) -> List<Rotation> { @aircraft().map(plane => plane.
 // Closes a removed member's airline. The library calls it as that member.
 pub fn State.remove_member(edit self, edit tx: Tx, _member_id: Str) {
   // A new table won't compile until it's listed here.
-  State { airlines: _, books: _, reports: _, seasons: _ } = self
+  State { airlines: _, books: _, reports: _, bulletins: _, seasons: _ } = self
   (code, _) = @airlines.find(it => it.owner, tx.user_id) else return
   @airlines.remove(code)
   @books.remove(code)
@@ -103,7 +105,7 @@ pub State is saved_state.Stored {
 
   fn rules(before: State, after: State, edit tx: Tx) {
     // A new table won't compile until it's listed here.
-    State { airlines, books, reports, seasons } = after
+    State { airlines, books, reports, bulletins, seasons } = after
 
     only_owner = airlines.all_old_rows(before.airlines, airline => airline.owner == tx.user_id)
       and airlines.all_new_values(before.airlines, airline => airline.owner, id => id == tx.user_id)
@@ -137,6 +139,9 @@ pub State is saved_state.Stored {
     })
 
     tx.guard_rule("a report is written as its day is flown, and never changes", is_final)
+
+    is_news = bulletins.all_changes(before.bulletins, (day, _, _) => flown == day)
+    tx.guard_rule("a bulletin is written as its day is flown, and never changes", is_news)
 
     follows_report = books.all_changes(before.books, (code, _, saved) => {
       now = saved else return not airlines.has(code)

@@ -1,5 +1,7 @@
 // These tests break each rule in `State.rules` on purpose. The routes never do, so nothing else
 // would notice if a rule were weakened or removed.
+import random
+import ./game_day
 import ./report { Accounts, PlaneLog }
 import ./rotation { Flight }
 
@@ -94,6 +96,12 @@ test "a report is written as its day is flown, and never changes" {
   report = report_of(:kos, :rhodes)
   expect not is_allowed(after_one_day(), "", state => state.reports.put(("AN", each(1, 2)), report))
   expect not is_allowed(after_one_day(), "ann", state => state.reports.remove(("AN", 1)))
+}
+
+test "a bulletin is written as its day is flown, and never changes" {
+  var rng = random.new(1)
+  news = Bulletin.of(game_day.play([], :mon, 3, edit rng), 3)
+  expect not is_allowed(after_one_day(), "", state => state.bulletins.put(each(1, 2), news))
 }
 
 test "planes and money only move by a day that starts where the last ended" {
