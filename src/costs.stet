@@ -4,8 +4,8 @@ import ./fleet { Hop }
 import ./rotation { Rotation, first_departure, last_departure }
 import ./stands
 
-const per_landing = 150
-const per_minute_flown = 12
+const per_landing = 100
+const per_minute_flown = 10
 const per_minute_on_island_stand = 1
 pub const per_stranded_traveler = 40
 

@@ -25,11 +25,11 @@ test "on a good day, each airline earns its own fares and pays its own costs" {
 
   // AN makes two 15-minute flights, and holds an island's stand for all 14 hours.
   expect ann.accounts
-    == Accounts { fares: 60, flying: 660, stands: 840, compensation: 0, profit: -1440 }
+    == Accounts { fares: 60, flying: 500, stands: 840, compensation: 0, profit: -1280 }
 
   // BO makes three 40-minute flights, one of them to get to Naxos, and leaves there at 08:35.
   expect bo.accounts
-    == Accounts { fares: 150, flying: 1890, stands: 155, compensation: 0, profit: -1895 }
+    == Accounts { fares: 150, flying: 1500, stands: 155, compensation: 0, profit: -1505 }
   expect bo.planes[0].started_at == :athens and bo.planes[0].ended_at == :naxos
   expect bo.planes[0].empty_legs
     == [EmptyLegLog { left: clock(60), landed: clock(100), from: :athens, to: :naxos }]
@@ -48,7 +48,7 @@ test "a late airline pays for the connection that it breaks, and its rival loses
   expect ann.missed_connections == bo.missed_connections
   expect ann.missed_connections is [Missed { at: :naxos, travelers: 3, reason: :inbound_late, .. }]
   expect (ann.accounts.compensation, bo.accounts.compensation, bo.accounts.fares) == (120, 0, 0)
-  expect ann.accounts.profit == -1560
+  expect ann.accounts.profit == -1400
 }
 
 test "an airline that cancels pays those who had come to change to it" {

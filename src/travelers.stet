@@ -24,10 +24,13 @@ pub fn Traveler.cost_to_continue(self, inbound: Flight, onward: Flight) -> Int {
   onward.fare * 100 + (onward.lands() - inbound.lands() + bother_of_connecting) * @time_value
 }
 
-// The ferry is cheap and slow, and takes everyone who finds nothing better.
+// The ferry is cheap and slow, and takes everyone who finds nothing better. Its lines fan out from
+// Athens, so going from one island to another takes a second boat and a long wait. That's what
+// makes two flights worth their two fares.
 pub fn Traveler.cost_of_ferry(self) -> Int {
   by_air = flight_minutes(@from, @to)
-  2_000 + 60 * by_air + (90 + 5 * by_air) * @time_value
+  one_boat = 2_000 + 60 * by_air + (90 + 5 * by_air) * @time_value
+  if @from == :athens or @to == :athens { one_boat } else { one_boat + 4_000 + 300 * @time_value }
 }
 
 table count_on(weekday: Weekday) -> Size {
