@@ -257,18 +257,21 @@ test "the game pauses while the server is down, and days can be made shorter" wi
   })
 }
 
+// A day passes during each set-up, while its sessions are still new enough to close an account.
+fn with_short_days(scenario: fn()) { scenarios.run(main, settings: ["DAY_LENGTH=1m"], scenario) }
+
 fn set_up_customer(name: Str) -> Customer {
   (owner, spare) = (player(name), log_in(name))
   expect publish(owner, code_of(name), 1, day_trip("rhodes")).status() == 200
-  end_the_day()
+  wait(1m)
   Customer { people: [owner], leavers: [(spare, spare.new_request("POST", "/logout", ""))] }
 }
 
 test "no route lets a player change a rival's airline" with scenarios {
   set_time_limit(5m)
-  access_test.run(with_server, set_up_customer, [:shared("GET /*")])
+  access_test.run(with_short_days, set_up_customer, [:shared("GET /*")])
 }
 
 test "no sequence of requests breaks a rule" (seed: request_search.Seed) with scenarios {
-  request_search.run(with_server, seed, set_up_customer)
+  request_search.run(with_short_days, seed, set_up_customer)
 }
