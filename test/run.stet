@@ -1,31 +1,103 @@
-// Checks the built server, for what a simulation can't show: real sockets and files, and speed.
-// PROGRAM is the program's path, PORT is a free port, and URL is its address.
+// Plays a full game on the built server, for what a simulation can't show: real sockets and files,
+// and speed. It has 40 airlines, every island's stands are busy all week, and every seat costs 1
+// euro. PROGRAM is the program's path, PORT is a free port, and URL is its address.
 import exec
 import json { Json }
 import settings
+import tasks
 import unix
 import web
 
 data Login is Json { name: Text, password: Text }
 data Joined is Json { token: Text }
 data Brand is Json { code: Text, name: Text }
+data Airport { name: Text, stands: Int, minutes_to: Map<Text, Int> }
+data Airports is Json { airports: List<Airport> }
+data Line { departs: Text, from: Text, to: Text, fare: Int }
+data Week is Json { flights: List<Line> }
+data Today is Json { day: Int }
+data Bulletin is Json { flights: Int, tickets: Int, with_connections: Int }
 
 // Starts the server, and waits until it says that it's ready.
-fn start() -> exec.Child {
+fn start(day_length: Str) -> exec.Child {
   program = settings.program("PROGRAM") else panic("PROGRAM isn't set")
-  options = exec.Start { output: :pipe, error: :inherit, overrides: exec.any_environment() }
+  options = exec.Start {
+    output: :pipe,
+    error: :inherit,
+    env: [exec.Variable { name: "DAY_LENGTH", value: day_length }],
+    overrides: exec.any_environment(),
+  }
+
   :started(server) = exec.start(program, options) else panic("the server didn't start")
   if Exec.stream(server, :output)?.next() is none { panic("the server didn't start") }
   server
 }
 
-fn main() {
-  url = settings.url("URL") else panic("URL isn't set")
-  var api = web.Client { site: web.site(url) }, server = start()
-  login = Login { name: "ann", password: "a long password" }
+fn code_of(number: Int) -> Text { "{Char(u8(65 + number / 26))}{Char(u8(65 + number % 26))}" }
+
+fn join(url: Url, code: Str) -> web.Client {
+  var api = web.Client { site: web.site(url) }
+  login = Login { name: "player{code}", password: "a long password" }
   token = api.post_json<Joined>("/join", json.encode(login)).token
   api.auth = web.bearer_from_secret(copy token, url)
-  _ = api.post_json<Brand>("/airlines", json.encode(Brand { code: "AN", name: "Air Ann" }))
+  _ = api.post_json<Brand>("/airlines", json.encode(Brand { code, name: "Air {code}" }))
+  api
+}
+
+fn line(minute: Int, from: Str, to: Str) -> Line {
+  Line { departs: "{(minute / 60).zero_pad(2)}:{(minute % 60).zero_pad(2)}", from, to, fare: 1 }
+}
+
+// Two planes from Athens take turns on each stand, and each takes it a minute after the other left.
+fn shuttles(airports: [Airport]) -> List<Week> {
+  var weeks = List<Week>()
+  for island in airports {
+    hold = (island.minutes_to.get("athens") else continue) + 25
+    for shuttle in 0..2 * island.stands {
+      var flights = List<Line>(), out = 360 + shuttle % 2 * (hold + 1)
+      while out + hold <= 1200 {
+        flights.push(line(out, "athens", island.name))
+        flights.push(line(out + hold, island.name, "athens"))
+        out += 2 * (hold + 1)
+      }
+
+      weeks.push(Week { flights })
+    }
+  }
+
+  weeks
+}
+
+fn main() {
+  url = settings.url("URL") else panic("URL isn't set")
+  var server = start("24h")
+  players = List.filled_by(40, number => join(url, code_of(number)))
+  api = players[0]
+  weeks = shuttles(api.get_json<Airports>("/airports").airports)
+  for index, week in weeks {
+    put = web.Request { method: "PUT", body: :json(json.encode(week)) }
+    _ = players[index % 40].request("/airlines/{code_of(index % 40)}/planes/{index / 40 + 1}", put)
+  }
+
+  // The timetables are really on the disk, and a week of them can be flown.
+  _ = exec.stop(server, :kill, 0s)
+  server = start("1s")
+  deadline = Clock.monotonic() + 60s
+  while api.get_json<Today>("/today").day <= 7 {
+    if Clock.monotonic() > deadline { panic("a week wasn't flown in a minute") }
+    _ = tasks.sleep(200ms)
+  }
+
+  sunday = api.get_json<Bulletin>("/days/7")
+  if sunday.flights != weeks.sum(week => week.flights.size) { panic("flights were lost") }
+  if sunday.tickets < 3_000 or sunday.with_connections < 1_000 {
+    panic("too few tickets were sold")
+  }
+
+  _ = api.get("/airlines")
+  _ = api.get("/airlines/AA/days/7")
+  _ = api.get("/timetable/sun")
+  _ = api.get("/airports/athens/stands/sun")
 
   // On Windows, :term is a kill.
   stopped = exec.stop(server, :term, 10s)
