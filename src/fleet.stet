@@ -3,7 +3,7 @@
 import ./airports { Airport, flight_minutes, longest_flight }
 import ./calendar { Minute, minutes_per_day }
 import ./rotation { turnaround }
-import ./weather { Weather }
+import ./weather { Closure, Weather }
 
 pub const first_take_off = 60
 pub const last_take_off = 22 * 60
@@ -42,6 +42,11 @@ spec fn Plane.is_parked(self, airport: Airport, minute: Int) -> Bool {
   }
 }
 
+spec fn flies_into(closure: Closure, hop: Hop) -> Bool {
+  (closure.airport == hop.from and closure.from <= hop.departs < closure.until)
+    or (closure.airport == hop.to and closure.from <= hop.lands < closure.until)
+}
+
 pub type Fleet {
   pub readonly planes: List<Plane>,
   pub readonly weather: Weather,
@@ -60,7 +65,7 @@ pub type Fleet {
   // No plane takes off or lands at an airport that's closed.
   claim every plane in @planes {
     every hop in plane.hops {
-      @weather.is_open(hop.from, hop.departs) and @weather.is_open(hop.to, hop.lands)
+      every closure in @weather.closures { not flies_into(closure, hop) }
     }
   }
   claim every plane in @planes {

@@ -1,5 +1,3 @@
-import ./weather { Closure }
-
 fn fleet_at(starts: [Airport], closures: [Closure] = []) -> Fleet {
   Fleet.at_midnight(starts, Weather { closures: copy closures }) else panic("the planes fit")
 }

@@ -1,7 +1,8 @@
-import ./samples { tour }
+import random
+import ./samples { random_timetable, tour }
 import ./schedule { Aircraft }
 import ./travelers { Traveler }
-import ./weather { Closure, Weather }
+import ./weather { Beaufort, Closure, Weather }
 
 // Three travelers go from Paros to Athens. AN takes them to Naxos, where they have 20 minutes to
 // change to BO. `overrun` holds up AN's turnaround on Paros.
@@ -56,4 +57,67 @@ test "an airline that cancels pays those who had come to change to it" {
   expect bo.planes[0].flights[0].canceled == :wind
   expect bo.missed_connections is [Missed { reason: :onward_canceled, .. }]
   expect (ann.accounts.compensation, bo.accounts.compensation) == (0, 120)
+}
+
+// A take-off as a player reads it in a report.
+data Move { left: Int, landed: Int, from: Airport, to: Airport }
+
+fn PlaneLog.moves(self) -> List<Move> {
+  empty = @empty_legs.map(it => Move {
+    left: it.left.minute,
+    landed: it.landed.minute,
+    from: it.from,
+    to: it.to,
+  })
+
+  flown = @flights.filter_map(it => {
+    times = try it.flown
+    Move { left: times.left.minute, landed: times.landed.minute, from: it.from, to: it.to }
+  })
+
+  (empty + flown).sorted_by(move => move.left)
+}
+
+// This checks the rules on what players are shown, which is past the end of the proofs.
+fn audit(logs: [PlaneLog], closures: [Closure]) {
+  var parked = List<(Airport, Int, Int)>()
+  for log in logs {
+    var at = log.started_at, since = -25
+    for move in log.moves() {
+      expect move.from == at and move.left >= since + 25
+      for closed in closures {
+        expect closed.airport != move.from or not (closed.from <= move.left < closed.until)
+        expect closed.airport != move.to or not (closed.from <= move.landed < closed.until)
+      }
+
+      parked.push((at, since, move.left))
+      at = move.to
+      since = move.landed
+    }
+
+    expect log.ended_at == at and log.flights.all(it => it.load.boarded <= it.load.sold <= 19)
+    parked.push((at, since, 1440))
+  }
+
+  for (airport, minute, _) in parked {
+    expect parked.count(((at, from, to)) => at == airport and from <= minute <= to)
+      <= airport.stands
+  }
+}
+
+test "reports keep the rules through gales and new timetables" (seed: Int, wind: Beaufort) {
+  set_time_limit(120s)
+  var rng = random.new(seed), parked = List.filled(15, Airport.athens)
+  for _ in 0..2 {
+    rotations = random_timetable(edit rng, parked.size)
+    aircraft = List.filled_by(parked.size, number => {
+      Aircraft { airline: "AN", number, rotation: rotations[number], parked_at: parked[number] }
+    })
+
+    day = game_day.play(aircraft, :mon, wind, edit rng)
+    logs = Report.of(day, "AN", missed_connections(day)).planes
+    expect logs.map(log => log.started_at) == parked
+    audit(logs, day.flown.fleet.weather.closures)
+    parked = logs.map(log => log.ended_at)
+  }
 }
