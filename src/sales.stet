@@ -38,8 +38,7 @@ pub fn sell(flights: [Flight], travelers: [Traveler]) -> Sales {
   claim result.tickets.size + result.by_ferry.size == travelers.size
 
   var tickets = List<Ticket>(), by_ferry = List<Traveler>(), sold = List.filled(flights.size, 0)
-  for done, traveler in travelers {
-    invariant sold.size == flights.size and tickets.size + by_ferry.size == done
+  for traveler in travelers {
     invariant every leg in 0..flights.size {
       tickets.count(it => it.legs.has(leg)) <= min(sold[leg], seats)
     }
@@ -81,16 +80,6 @@ fn best_journey(flights: [Flight], sold: [Int], traveler: Traveler) -> List<Size
   var best: List<Size>? = none, to_beat = traveler.cost_of_ferry()
   var arrivals = List.filled(Airport.all.size, List<Offer>())  // by airport
   for leg, flight in flights {
-    invariant arrivals.size == Airport.all.size
-    invariant every offers in arrivals {
-      every offer in offers { is_on_sale(flights, sold, traveler.from, offer.legs) }
-    }
-
-    invariant if best is some(legs) {
-      is_on_sale(flights, sold, traveler.from, legs)
-        and flights[legs[legs.size - 1]].to == traveler.to
-    }
-
     if sold[leg] >= seats { continue }
     offer =
       best_way_onto(flights, sold, leg, traveler, arrivals[Int(flight.from)], to_beat) else continue

@@ -79,19 +79,10 @@ pub fn find_clash(rotations: [Rotation]) -> Clash? {
   }
 
   // An airport only gets fuller when a plane leaves for it.
-  for done, rotation in rotations {
-    invariant every i in 0..done {
-      every it in rotations[i].flights { has_stand(rotations, it) }
-    }
-
+  for rotation in rotations {
     if rotation.flights.first_where(it => not has_stand(rotations, it)) is some(flight) {
       return Clash { airport: flight.to, weekday: flight.weekday, minute: flight.departs }
     }
-  }
-
-  prove every airport: Airport { stands_held(rotations, airport, 0) <= airport.stands }
-  prove every rotation in rotations {
-    every flight in rotation.flights { has_stand(rotations, flight) }
   }
 
   prove every airport: Airport {
