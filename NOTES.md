@@ -16,3 +16,27 @@
 5. No plane takes off or lands at an airport that the wind has closed.
 6. Nobody else can change my airline or its timetable.
 7. Each day is flown once, and my results for it never change.
+
+## Other rules
+- A member runs one airline, and a game has at most 40. Leaving removes the airline and its reports,
+  and frees its code and its stands.
+- Every player can read every airline's timetable and reports.
+- Day 1 is a Monday, and is flown one `DAY_LENGTH` after the server first starts. Days that pass
+  while it's down aren't made up: the one that's overdue is flown, and the next keeps the usual hour.
+- A new week applies from the next day to be flown. A plane without flights waits in Athens.
+- Athens never closes, and has a stand for every plane, at no charge. Closures fall between 07:00 and 21:00.
+  The forecast gives the wind's force, but not what it will close.
+- A plane that isn't where its day begins flies there empty in the night, by way of Athens if the
+  stand isn't free yet. After a cancellation, it flies empty to the next flight that it can still
+  make, and those before that are canceled as `plane_elsewhere`. Empty flights cost as much as others.
+- A plane waits on the ground until both airports are open and it has a stand to land on, so none is
+  diverted. A late or stuck plane keeps its stand, even if a rival's timetable needs it.
+- On the day, a free stand goes to the flight that was due first, and to an empty plane last.
+- Ties between planes, for a stand or a traveler, go by an order that's drawn anew each day.
+- Travelers book one at a time, for one day, and know nothing of the wind or of delays. Each weighs
+  the fares against the journey's length, its connections, and how far it is from their chosen hour.
+- Staying on the same plane counts as a connection. Nobody holds a plane for a late traveler or
+  rebooks them, and seats that they don't use earn nothing.
+- A stranded traveler is paid by the airline that canceled the onward flight, or else by the one that
+  brought them late. Someone whose first flight is canceled never sets out, and is paid nothing.
+- Stands are charged as published, however the day goes. An airline can lose any amount and play on.

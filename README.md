@@ -1,3 +1,83 @@
 # Island Hopper Airlines
 
-An HTTP game in which each player runs an airline of three small planes between the Greek islands.
+An HTTP game in which each player runs an airline of three 19-seat planes between Athens and ten
+Greek islands. You publish each plane's week and its fares, and compete for the islands' few stands.
+Every day about 3,000 travelers put together their own journeys across all the airlines, by price
+and time. Then the schedule is flown through wind closures and late turnarounds, and you come back
+to your loads, missed connections and delays.
+
+## Running it
+
+    stet build
+    DAY_LENGTH=1m tmp/main
+
+It listens on `HOST` and `PORT` (127.0.0.1:8080), and saves the game in `DATA` (data/). `DAY_LENGTH`
+is the real time between two of the game's days, which is 24h unless you set it.
+
+## Playing
+
+Join, and put the `token` that comes back in `TOKEN`:
+
+    curl 127.0.0.1:8080/join --json '{"name": "ann", "password": "a long password"}'
+
+Found an airline, and publish a week for its first plane. A flight without `days` flies every day.
+
+    api() { curl -H "Authorization: Bearer $TOKEN" "127.0.0.1:8080$@"; }
+    api /airlines --json '{"code": "MA", "name": "Meltemi Air"}'
+    api /airlines/MA/planes/1 -X PUT --json '{"flights": [
+      {"departs": "08:00", "from": "athens", "to": "mykonos", "fare": 65},
+      {"departs": "09:00", "from": "mykonos", "to": "santorini", "fare": 70},
+      {"departs": "10:10", "from": "santorini", "to": "athens", "fare": 75},
+      {"days": ["fri"], "departs": "17:00", "from": "athens", "to": "naxos", "fare": 70},
+      {"days": ["sat"], "departs": "06:30", "from": "naxos", "to": "athens", "fare": 55}]}'
+
+`/today` says which day is next, and when it flies. Once day 1 has flown, see how it went:
+
+    api /today
+    api /airlines/MA/days/1
+
+| Route | What it's for |
+|-|-|
+| `POST /join`, `POST /login`, `POST /logout`, `DELETE /me` | Your account. All but the first two need a token, as do the routes below |
+| `GET /airports` | Stands, flight times, popularity, and the wind that may close each airport |
+| `POST /airlines` | Founds your airline |
+| `PUT /airlines/:code/planes/:plane` | Replaces the week of your plane 1, 2 or 3. `GET` reads anyone's |
+| `GET /timetable/:weekday` | Every airline's flights on `mon` to `sun` |
+| `GET /airports/:airport/stands/:weekday` | Who holds its stands, and when |
+| `GET /today` | The next day to be flown, and its wind forecast |
+| `GET /airlines/:code/days/:day` | An airline's accounts, loads, delays and missed connections |
+| `GET /days/:day` | The day's closures and totals, and the routes that most lacked a flight |
+| `GET /airlines` | The standings, by profit |
+
+- **A week** repeats, so it has to end where it began. Flights depart from 06:00 to 20:00, at least 25
+  minutes after the plane lands. A fare is 1 to 1,000 euros.
+- **A stand** is held from the minute that a plane leaves for it, through the minute that it leaves
+  again. A week that finds every stand held gets 409, with the airport and the time.
+- **Travelers** need 20 minutes to change planes, and take the ferry if no journey is worth its price.
+- **A flight waits** for its plane, its turnaround, the wind and a stand, and is canceled after two
+  hours. Its `delay` has the minutes for each, and `carried` is what the plane brought from earlier flights.
+- **You earn** the fares of those who board. You pay €100 a landing, €10 a minute in the air, €1 a
+  minute for an island's stand from 06:00 to 20:00, and €40 for each traveler that you strand midway.
+
+NOTES.md has the finer rules.
+
+## What's proved
+
+- A plane departs only from where it last landed, after its full turnaround: on a published week, and
+  within a flown day. The night is always long enough for a turnaround.
+- In no minute of a flown day does an airport hold more planes than it has stands, and no plane takes
+  off or lands during a closure.
+- The check of stands passes a timetable only if no airport is overfull in any minute of the week,
+  and any clash that it names is real.
+- Each ticket goes from its traveler's origin to their destination, with 20 minutes for every
+  connection on the flights that were put on sale. No flight is sold more than 19 seats.
+
+**Checked on every change to the data,** which is refused otherwise: the timetable passes that check
+of stands, planes start a day where they ended the last, only its owner changes an airline, days go
+in order, and a day's results never change.
+
+**Only tested:** that the flights on sale and flown are that weekday's published ones; that a week
+which can be flown is accepted; that travelers get their best journey; that a calm day runs on time;
+flight times, delays, cancellations, missed connections and money; that reports show what the planes
+did; and that a day is flown once through crashes. A game with 40 airlines and every stand
+busy takes about 60 ms and 80 KB of memory for each day.
