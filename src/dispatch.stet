@@ -18,7 +18,21 @@ pub fn Delay.total(self) -> Int { @carried + @turnaround + @wind + @stand }
 
 pub type Cause = late_plane | plane_elsewhere | turnaround | wind | stand
 
+spec fn Delay.minutes_for(self, cause: Cause) -> Int? {
+  match cause {
+    :late_plane => @carried
+    :turnaround => @turnaround
+    :wind => @wind
+    :stand => @stand
+    :plane_elsewhere => none
+  }
+}
+
 fn Delay.main_cause(self) -> Cause {
+  // Nothing held the flight up for longer than the cause that's named.
+  claim @minutes_for(result) is some(minutes)
+    and every other in [@carried, @turnaround, @wind, @stand] { other <= minutes }
+
   most = max(max(@carried, @turnaround), max(@wind, @stand))
   if @wind == most { return :wind }
   if @stand == most { return :stand }

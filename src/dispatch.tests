@@ -49,6 +49,48 @@ test "a late plane keeps a rival waiting for its stand" {
   expect fly_monday([first, second], [0, 45, 0, 0]).delay(2) == Delay { stand: 35 }
 }
 
+// With an overrun of 100 minutes, this plane holds Astypalaia's only stand until 11:00.
+fn squatter() -> Rotation { tour(:athens, [(480, :astypalaia), (560, :athens)]) }
+
+test "a free stand goes to the flight that was due first, whichever plane is listed first" {
+  early = tour(:athens, [(570, :astypalaia), (650, :athens)])
+  late = tour(:athens, [(651, :astypalaia), (900, :athens)])
+  rotations = each([squatter(), early, late], [late, early, squatter()])
+  day = fly_monday(rotations, [0, 100, 0, 0, 0, 0])
+  expect day.delay(2) == Delay { stand: 90 } and day.delay(4) == Delay { stand: 89 }
+}
+
+test "a free stand goes to an empty plane last, even if its flight was due first" {
+  stranded = tour(:athens, [(390, :naxos), (561, :astypalaia), (640, :athens)])
+  full = tour(:athens, [(641, :astypalaia), (900, :athens)])
+  gale = Closure { airport: :naxos, from: 420, until: 1200 }
+
+  // The stranded plane would take the stand at 11:00, if nobody else wanted it.
+  alone = fly_monday([stranded, squatter()], [0, 0, 100, 0, 0], [gale])
+  expect alone.empty_legs.map(leg => (leg.hop.departs, leg.hop.to)) == [(660, :astypalaia)]
+
+  day = fly_monday([stranded, squatter(), full], [0, 0, 100, 0, 0, 0, 0], [gale])
+  expect day.delay(5) == Delay { stand: 19 } and day.outcomes[4] == :canceled(:plane_elsewhere)
+}
+
+test "a flight that never gets a stand is canceled for that" {
+  all_day = tour(:astypalaia, [(1100, :athens), (1200, :astypalaia)])
+  visitor = tour(:athens, [(480, :astypalaia), (600, :athens)])
+  expect fly_monday([all_day, visitor], [0; 4]).outcomes[0] == :canceled(:stand)
+}
+
+test "a cancellation is blamed on the late plane or its turnaround, whichever took longer" {
+  expect fly_monday([shuttle()], [0, 121, 0, 0]).outcomes[1] == :canceled(:turnaround)
+  expect fly_monday([shuttle()], [0, 60, 61, 0]).outcomes[2] == :canceled(:turnaround)
+  expect fly_monday([shuttle()], [0, 61, 60, 0]).outcomes[2] == :canceled(:late_plane)
+}
+
+test "a tie for the blame goes to the wind, then the stand, then the turnaround" {
+  expect Delay { carried: 9, turnaround: 9, wind: 9, stand: 9 }.main_cause() == :wind
+  expect Delay { carried: 9, turnaround: 9, stand: 9 }.main_cause() == :stand
+  expect Delay { carried: 9, turnaround: 9 }.main_cause() == :turnaround
+}
+
 test "planes on each other's full islands change places overnight, by way of Athens" {
   on = [Airport.astypalaia, Airport.naxos, Airport.naxos].map(island => tour(island, [
     (360, :athens),
