@@ -1,4 +1,5 @@
-import ./samples { random_timetable }
+import ./samples { random_timetable, tour }
+import ./rotation { Rotation }
 
 // The game is dull if nearly everyone flies direct, as they did when every ferry was direct too.
 test "in an ordinary game, many travelers connect, and a few are stranded" {
@@ -11,4 +12,33 @@ test "in an ordinary game, many travelers connect, and a few are stranded" {
   connecting = day.sales.tickets.count(ticket => ticket.legs.size > 1)
   expect connecting * 10 > day.sales.tickets.size
   expect 0 < day.trips.broken.values().sum() < connecting / 2
+}
+
+// Plays 20 calm Mondays on which two airlines fly the same week.
+fn days_between_twins(week: Rotation) -> List<GameDay> {
+  twins = ["AN", "BO"].map(airline => Aircraft { airline, number: 1, rotation: week })
+  List.filled_by(20, seed => {
+    var rng = random.new(seed)
+    play(twins, :mon, 3, edit rng)
+  })
+}
+
+fn GameDay.airline_of(self, service: Size) -> Text {
+  @aircraft[@schedule.services[service].plane].airline
+}
+
+test "when two airlines tie for a traveler, each wins on some days" {
+  days = days_between_twins(tour(:athens, [(480, :naxos), (600, :athens)]))
+  wins = days.count(day => day.airline_of(day.sales.tickets[0].legs[0]) == "AN")
+  expect 5 <= wins <= 15
+}
+
+test "when two airlines tie for a stand, each wins on some days" {
+  days = days_between_twins(tour(:athens, [(480, :astypalaia), (1000, :athens)]))
+  wins = days.count(day => {
+    first = day.flown.outcomes.find_where(it => it is :flown(_, _)) else panic("one got the stand")
+    day.airline_of(first) == "AN"
+  })
+
+  expect 5 <= wins <= 15
 }
