@@ -6,7 +6,13 @@ import server/request_search
 import server/scenarios {
   Reply, TestClient, anonymous, as_user, day, kill, move_clock, start, wait,
 }
+import ./bulletin { Bulletin }
+import ./game_day
 import ./report { Report }
+import ./samples { tour }
+import ./schedule { Aircraft }
+import ./rotation { Rotation }
+import ./season { Season, weekday_of }
 
 fn with_server(scenario: fn()) { scenarios.run(main, scenario) }
 
@@ -226,6 +232,83 @@ test "the bulletin and the standings agree with the reports" with scenarios {
     expect standings.int_at("airlines.0.passengers") == reports.sum(it => it.passengers())
     expect standings.json_at("airlines.1.is_yours") == "true"
     expect standings.int_at("airlines.1.passengers") == 0
+  })
+}
+
+fn bulletin_on(client: TestClient, number: Int) -> Bulletin {
+  json.decode<Bulletin>(client.get("/days/{number}").body)
+}
+
+test "the wind that's forecast closes airports, and holds up their flights" with scenarios {
+  set_time_limit(120s)
+  with_server(() => {
+    ann = player("ann")
+    _ = publish(ann, "AN", 1, [0, 1, 2, 3].flat_map(trip => [
+      line("{(8 + 3 * trip).zero_pad(2)}:00", "athens", "mykonos"),
+      line("{(9 + 3 * trip).zero_pad(2)}:30", "mykonos", "athens"),
+    ]))
+
+    var calm_days = 0, held_up = 0
+    for number in 1..=21 {
+      forecast = ann.get("/today").int_at("wind_beaufort")
+      end_the_day()
+      closures = bulletin_on(ann, number).closures
+      expect closures.all(it => it.airport.closes_at is some(limit) and forecast >= limit)
+      calm_days += Int(closures.is_empty())
+
+      for flight in report_on(ann, "AN", number).planes[0].flights {
+        if flight.canceled == :wind or (flight.flown?.delay.wind else 0) > 0 {
+          held_up += 1
+          expect closures.any(it => it.airport == :mykonos)
+        }
+
+        flown = flight.flown else continue
+        there = if flight.to == :mykonos { flown.landed.minute } else { flown.left.minute }
+        expect not closures.any(it => {
+          it.airport == :mykonos and it.from.minute <= there < it.until.minute
+        })
+      }
+    }
+
+    expect calm_days > 0 and held_up > 0
+  })
+}
+
+// No route shows the seed, so this reads it from the server's disk.
+fn saved_seed() -> Int {
+  json.parse(scenarios.stored_rows("seasons")[0].value).at("seed").int()
+}
+
+test "each day is played with its own weekday, wind and luck, across restarts" with scenarios {
+  set_time_limit(120s)
+  with_server(() => {
+    ann = player("ann")
+    _ = publish(ann, "AN", 2, [
+      `{"days":["mon"],"departs":"08:00","from":"athens","to":"naxos","fare":50}`,
+      `{"days":["mon"],"departs":"10:00","from":"naxos","to":"athens","fare":50}`,
+    ])
+
+    weeks = [
+      Rotation.grounded(),
+      tour(:athens, [(480, :naxos), (600, :athens)]),
+      Rotation.grounded(),
+    ]
+    var aircraft =
+      List.filled_by(3, i => Aircraft { airline: "AN", number: i + 1, rotation: weeks[i] })
+    var season = Season { seed: saved_seed(), flies_at: Moment.epoch(), day_length: day }
+    for number in 1..=9 {
+      if number == 4 { start([]) }
+      expect ann.get("/today").int_at("wind_beaufort") == season.wind()
+      end_the_day()
+
+      var luck = season.luck()
+      played = game_day.play(aircraft, weekday_of(number), season.wind(), edit luck)
+      result = Report.of(played, "AN", report.missed_connections(played))
+      expect bulletin_on(ann, number) == Bulletin.of(played, season.wind())
+      expect report_on(ann, "AN", number) == result
+      for index, log in result.planes { aircraft[index].parked_at = log.ended_at }
+      season = season.next(season.flies_at)
+    }
   })
 }
 

@@ -33,3 +33,17 @@ test "the next day keeps the usual hour, however late this one was flown" {
   expect season.next(noon + each(0s, 5s, 23h)) == Season { ..season, day: 2, flies_at: noon + 24h }
   expect season.next(noon + each(72h, 80h)) == Season { ..season, day: 2, flies_at: noon + 96h }
 }
+
+test "a season has every force of wind, and no two days or seasons have the same luck" {
+  var winds = Set<Int>(), draws = Set<u64>()
+  for seed in 0..3 {
+    for day in 1..=90 {
+      season = Season { seed, day, flies_at: Moment.epoch(), day_length: 24h }
+      var luck = season.luck()
+      winds.add(season.wind())
+      draws.add(luck.next())
+    }
+  }
+
+  expect winds.size == 6 and draws.size == 3 * 90
+}

@@ -44,3 +44,14 @@ test "only a wind that's strong enough closes an airport" (seed: Int, wind: Beau
     expect closure.airport.closes_at is some(limit) and wind >= limit
   }
 }
+
+test "the harder it blows, the more often and the longer an airport is closed" {
+  var rng = random.new(1)
+  for (wind, percent, shortest) in [(6, 40, 60), (7, 65, 150), (8, 90, 240)] {
+    closures = List
+      .filled_by(1_000, _ => draw(edit rng, wind).closures)
+      .flat_map(it => it.filter(closure => closure.airport == :naxos))
+    expect (closures.size - 10 * percent).abs() < 50
+    expect closures.all(it => shortest <= it.until - it.from <= shortest + 120)
+  }
+}
