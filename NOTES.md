@@ -16,6 +16,7 @@
 5. No plane takes off or lands at an airport that the wind has closed.
 6. Nobody else can change my airline or its timetable.
 7. Each day is flown once, and my results for it never change.
+8. Until a day is flown, all that a player is told of its luck is the wind's force. No reply has the seed.
 
 ## Other rules
 - A member runs one airline, and a game has at most 40. Leaving removes the airline and its reports,

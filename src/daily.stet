@@ -9,14 +9,12 @@ import ./report { Report }
 import ./season { DayLength, Season, weekday_of }
 import ./state { Books, State, database, season_key }
 
-// Begins a season if there's none. If days have been made shorter, so is the one that's under way.
+// Begins a season if there's none, and otherwise goes on with it.
 pub fn start_season(day_length: DayLength) {
   seed = Random.below(Int.max_value())
   database.change(rules.no_caller(), (state, tx) => {
-    fresh = Season { seed, flies_at: tx.now + day_length, day_length }
-    current = state.seasons.get(season_key) else fresh
-    flies_at = min(current.flies_at, fresh.flies_at)
-    state.seasons.put(season_key, Season { ..current, flies_at, day_length })
+    current = state.seasons.get(season_key) else Season(seed, tx.now, day_length)
+    state.seasons.put(season_key, current.resumed(tx.now, day_length))
   })
 }
 

@@ -9,6 +9,7 @@
 // - A traveler is sold too tight a connection, or a flight is oversold. See sales.sell's claims.
 // - Someone changes another member's airline. `State.rules` refuses that, whichever route tries.
 // - A day is flown twice, or its results change. `State.rules` refuses that too.
+// - A player learns the closures in advance. Season's seed is private. See today_hides_the_seed.
 
 import cores
 import settings

@@ -3,6 +3,7 @@ import json
 import tasks
 import server/access_test { Customer }
 import server/request_search
+import server/rules
 import server/scenarios {
   Reply, TestClient, anonymous, as_user, day, kill, move_clock, start, wait,
 }
@@ -13,6 +14,7 @@ import ./samples { tour }
 import ./schedule { Aircraft }
 import ./rotation { Rotation }
 import ./season { Season, weekday_of }
+import ./state { season_key }
 
 fn with_server(scenario: fn()) { scenarios.run(main, scenario) }
 
@@ -295,7 +297,7 @@ test "each day is played with its own weekday, wind and luck, across restarts" w
     ]
     var aircraft =
       List.filled_by(3, i => Aircraft { airline: "AN", number: i + 1, rotation: weeks[i] })
-    var season = Season { seed: saved_seed(), flies_at: Moment.epoch(), day_length: day }
+    var season = Season(saved_seed(), Moment.epoch(), day)
     for number in 1..=9 {
       if number == 4 { start([]) }
       expect ann.get("/today").int_at("wind_beaufort") == season.wind()
@@ -309,6 +311,61 @@ test "each day is played with its own weekday, wind and luck, across restarts" w
       for index, log in result.planes { aircraft[index].parked_at = log.ended_at }
       season = season.next(season.flies_at)
     }
+  })
+}
+
+// What airline AN's owner is sent by a few writes, and then by every GET route, with values that
+// work and some that don't. Calling this again changes nothing.
+fn everything_seen_by(client: TestClient) -> List<Reply> {
+  paths = scenarios.served_routes()
+    .filter(((method, _)) => method == "GET")
+    .flat_map(((_, pattern)) => scenarios.fill_in_path(pattern, ["AN", "1", "2", "mon", "naxos"]))
+  writes = [
+    found(client, "XY"),
+    publish(client, "AN", 1, day_trip("astypalaia")),
+    publish(client, "AN", 2, day_trip("astypalaia")),
+  ]
+
+  writes + paths.map(path => client.get(path))
+}
+
+test "no reply has the seed, before or after a day is flown" with scenarios {
+  with_server(() => {
+    (ann, seed) = (player("ann"), saved_seed())
+    for _ in 0..2 {
+      expect not everything_seen_by(ann).any(reply => reply.contains("{seed}"))
+      end_the_day()
+    }
+  })
+}
+
+// The real server, except that if SEED is set, it first gives that to the season's first day.
+fn main_with_seed() -> u8 {
+  replace_seed() catch _ { return 1 }
+  main()
+}
+
+fn replace_seed() {
+  seed = settings.int("SEED", min: 0) else return
+  with saved_state.Store = database.open() {
+    database.change(rules.no_caller(), (state, _) => {
+      state.seasons.put(season_key, Season(seed, state.season().flies_at - day, day))
+    })
+  }
+}
+
+test "no reply tells two seeds apart, unless their forecasts differ" with scenarios {
+  set_time_limit(120s)
+  seeds =
+    List.filled_by(100, seed => seed).group_by(seed => Season(seed, Moment.epoch(), day).wind())
+  scenarios.run(main_with_seed, () => {
+    ann = player("ann")
+    seen = [seeds[8][0], seeds[8][1], seeds[3][0]].map(seed => {
+      start(["SEED={seed}"])
+      everything_seen_by(ann).map(reply => (reply.status(), copy reply.body))
+    })
+
+    expect seen[0] == seen[1] and seen[0] != seen[2]
   })
 }
 

@@ -6,7 +6,7 @@ import server/verbs { Verbs }
 import ./bulletin { Bulletin }
 import ./calendar { Weekday }
 import ./report { Report }
-import ./season { Day, weekday_of }
+import ./season { Day, Season, weekday_of }
 import ./state { State, database }
 
 pub fn add_routes(edit router: http.Router<Text>) {
@@ -18,14 +18,23 @@ pub fn add_routes(edit router: http.Router<Text>) {
 
 data Today is Json { day: Day, weekday: Weekday, flies_at: Moment, wind_beaufort: Int }
 
-fn show_today(_: SignedIn<Text>, request: Request) -> Today {
-  season = database.read(request, state => state.season())
+fn Today.of(season: Season) -> Today {
   Today {
     day: season.day,
     weekday: weekday_of(season.day),
     flies_at: season.flies_at,
     wind_beaufort: season.wind(),
   }
+}
+
+// Two seasons with the same forecast look the same to a player, whatever their seeds.
+pub proof fn today_hides_the_seed(one: Season, other: Season) {
+  require one.day == other.day, one.flies_at == other.flies_at, one.wind() == other.wind()
+  claim Today.of(one) == Today.of(other)
+}
+
+fn show_today(_: SignedIn<Text>, request: Request) -> Today {
+  database.read(request, state => Today.of(state.season()))
 }
 
 fn show_report(_: SignedIn<Text>, request: Request, code: Str, day: Day) -> Report {

@@ -1,13 +1,30 @@
 // The game's own calendar. Day 1 is a Monday, and each day is flown when its time is up.
 import random { Rng }
+import server/store
 import ./calendar { Weekday }
 import ./weather { Beaufort }
 
 pub type Day = Int where it >= 1
 pub type DayLength = Duration where it >= 1s
 
-// `day` is the next to be flown. `seed` decides the weather and the travelers, so no reply has it.
-pub data Season { seed: Int, day: Day = 1, flies_at: Moment, day_length: DayLength }
+// `day` is the next to be flown. `seed` decides every closure and traveler, so it's private.
+pub type Season {
+  seed: Int,
+  pub readonly day: Day = 1,
+  pub readonly flies_at: Moment,
+  pub readonly day_length: DayLength,
+}
+
+pub Season is store.Row
+
+pub fn Season.new(seed: Int, now: Moment, day_length: DayLength) -> Season {
+  Season { seed, flies_at: now + day_length, day_length }
+}
+
+// If days have been made shorter, so is the one that's under way.
+pub fn Season.resumed(self, now: Moment, day_length: DayLength) -> Season {
+  Season { ..self, flies_at: min(@flies_at, now + day_length), day_length }
+}
 
 pub fn weekday_of(day: Day) -> Weekday { Weekday.all[(day - 1) % 7] }
 
@@ -17,6 +34,7 @@ pub fn Season.wind(self) -> Beaufort {
   3 + spell.below(4) + today.below(3)
 }
 
+// This gives away the whole day, so package.stet lets only the daily job call it.
 pub fn Season.luck(self) -> Rng { random.stream(@seed, 3 * @day + 2) }
 
 // Days that passed while the server was down aren't made up, since nobody could plan for them.

@@ -55,7 +55,9 @@ test "the timetable needs no more stands than an airport has" {
 }
 
 fn set_day(edit state: State, day: Int) {
-  state.seasons.put(season_key, Season { seed: 0, day, flies_at: Moment.epoch(), day_length: 24h })
+  var season = Season(0, Moment.epoch(), 24h)
+  while season.day < day { season = season.next(season.flies_at) }
+  state.seasons.put(season_key, season)
 }
 
 fn report_of(started_at: Airport, ended_at: Airport) -> Report {
