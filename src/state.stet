@@ -134,25 +134,39 @@ pub State is saved_state.Stored {
 
     today = before.seasons.get(season_key)?.day
     flown = if seasons.get(season_key)?.day != today { today } else { none }
-    is_final = reports.all_changes(before.reports, ((code, day), _, report) => {
-      if report is none { not airlines.has(code) } else { flown == day }
+    is_final = reports.all_changes(before.reports, ((code, day), was, now) => {
+      if now is none { return not airlines.has(code) }
+      was is none and flown == day and airlines.has(code)
     })
 
     tx.guard_rule("a report is written as its day is flown, and never changes", is_final)
 
-    is_news = bulletins.all_changes(before.bulletins, (day, _, _) => flown == day)
+    is_news = bulletins.all_changes(before.bulletins, (day, was, _) => was is none and flown == day)
     tx.guard_rule("a bulletin is written as its day is flown, and never changes", is_news)
 
-    follows_report = books.all_changes(before.books, (code, _, saved) => {
-      now = saved else return not airlines.has(code)
-      report = reports.get((code, flown else return false)) else return false
-      was = before.books_of(code)
-      report.planes.map(plane => plane.started_at) == was.parked_at and now == was.after(report)
+    all_move_on = flown is not some(day)
+      or airlines.all().keys().all(code => after.follows_on(before, code, day))
+    tx.guard_rule("every plane starts a day where it ended the last", all_move_on)
+
+    only_by_flying = books.all_changes(before.books, (code, _, now) => {
+      if now is none { not airlines.has(code) } else { flown is not none and airlines.has(code) }
     })
 
-    tx.guard_rule(
-      "planes and money only move by a day that starts where the last ended",
-      follows_report,
-    )
+    tx.guard_rule("planes and money only move as a day is flown", only_by_flying)
+
+    leaves_nothing = airlines.all_changes(before.airlines, (code, _, now) => {
+      now is not none or (not books.has(code) and reports.count_under(code) == 0)
+    })
+
+    tx.guard_rule("a closed airline leaves no books or reports", leaves_nothing)
   }
+}
+
+// Whether the airline has a report for this day that starts from its books as they were `before`,
+// and ends with its books as they are now.
+fn State.follows_on(self, before: State, code: Str, day: Int) -> Bool {
+  report = @reports.get((code, day)) else return false
+  was = before.books_of(code)
+  report.planes.map(plane => plane.started_at) == was.parked_at
+    and @books.get(code) == was.after(report)
 }

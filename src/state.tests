@@ -5,12 +5,16 @@ import ./game_day
 import ./report { Accounts, PlaneLog }
 import ./rotation { Flight }
 
-// Returns whether the rules let `user_id` make this edit.
-fn is_allowed(before: State, user_id: Str, make_edit: fn(edit State)) -> Bool {
+// Returns the name of the first rule that refuses this edit by `user_id`.
+fn broken_rule(before: State, user_id: Str, make_edit: fn(edit State)) -> Text? {
   var after = copy before, tx = saved_state.fake_tx(user_id, Moment.epoch())
   make_edit(edit after)
   saved_state.run_rules(before, after, edit tx)
-  tx.broken_rule is none
+  tx.broken_rule.map(refusal => "{refusal.text()}")
+}
+
+fn is_allowed(before: State, user_id: Str, make_edit: fn(edit State)) -> Bool {
+  broken_rule(before, user_id, make_edit) is none
 }
 
 fn add_airline(edit state: State, code: Str, owner: Str) {
@@ -89,29 +93,62 @@ fn after_one_day() -> State {
   state
 }
 
+// An edit of a day can break several rules, so the tests below say which one has to refuse it.
+fn breaks(rule: Str, user_id: Str, make_edit: fn(edit State)) -> Bool {
+  broken_rule(after_one_day(), user_id, make_edit) is some(name) and name.contains(rule)
+}
+
+fn fly_day_two(edit state: State) { fly(edit state, 2, report_of(:kos, :rhodes)) }
+
 test "days are flown in order" {
-  expect not is_allowed(after_one_day(), "", state => set_day(edit state, each(1, 4)))
-  expect not is_allowed(after_one_day(), "", state => state.seasons.remove(season_key))
+  expect is_allowed(after_one_day(), "", fly_day_two)
+  expect breaks("in order", "", state => set_day(edit state, each(1, 4)))
+  expect breaks("in order", "", state => state.seasons.remove(season_key))
 }
 
 test "a report is written as its day is flown, and never changes" {
   report = report_of(:kos, :rhodes)
-  expect not is_allowed(after_one_day(), "", state => state.reports.put(("AN", each(1, 2)), report))
-  expect not is_allowed(after_one_day(), "ann", state => state.reports.remove(("AN", 1)))
+  expect breaks("a report is", "", state => state.reports.put(("AN", each(1, 2)), report))
+  expect breaks("a report is", "ann", state => state.reports.remove(("AN", 1)))
+  expect breaks("a report is", "", state => {
+    fly_day_two(edit state)
+    (code, day) = each(("AN", 1), ("CY", 2))
+    state.reports.put((code, day), report)
+  })
 }
 
 test "a bulletin is written as its day is flown, and never changes" {
   var rng = random.new(1)
   news = Bulletin.of(game_day.play([], :mon, 3, edit rng), 3)
-  expect not is_allowed(after_one_day(), "", state => state.bulletins.put(each(1, 2), news))
+  expect breaks("a bulletin is", "", state => state.bulletins.put(each(1, 2), news))
 }
 
-test "planes and money only move by a day that starts where the last ended" {
-  before = after_one_day()
-  expect is_allowed(before, "", state => fly(edit state, 2, report_of(:kos, :rhodes)))
-  expect not is_allowed(before, "", state => fly(edit state, 2, report_of(:athens, :rhodes)))
-  expect not is_allowed(before, "ann", state => state.books.put("AN", Books { profit: 99 }))
-  expect not is_allowed(before, "ann", state => state.books.remove("AN"))
+test "every plane starts a day where it ended the last" {
+  expect breaks("where it ended", "", state => fly(edit state, 2, report_of(:athens, :rhodes)))
+  expect breaks("where it ended", "", state => set_day(edit state, 3))
+
+  // If the books were left as they were, the planes would jump back to Kos in the night.
+  expect breaks("where it ended", "", state => {
+    fly(edit state, 2, report_of(each(Airport.kos, Airport.athens), :rhodes))
+    state.books.put("AN", Books {}.after(report_of(:athens, :kos)))
+    state.books.put("BO", Books {}.after(report_of(:athens, :kos)))
+  })
+}
+
+test "planes and money only move as a day is flown" {
+  expect breaks("only move", "ann", state => state.books.put("AN", Books { profit: 99 }))
+  expect breaks("only move", "ann", state => state.books.remove("AN"))
+  expect breaks("only move", "", state => {
+    fly_day_two(edit state)
+    state.books.put("CY", Books { profit: 99 })
+  })
+}
+
+test "a closed airline leaves nothing for the next one that takes its code" {
+  expect breaks("closed airline", "ann", state => {
+    state.airlines.remove("AN")
+    if each(true, false) { state.books.remove("AN") } else { state.reports.remove(("AN", 1)) }
+  })
 }
 
 test "a removed member's airline is closed, and nobody else's is" {
