@@ -8,3 +8,5 @@ limits src/main.stet
   may edit ($DATA or data) including $MORE_DATA
   // A day's luck would tell a player every closure in advance.
   only src/daily may use src/season.Season.luck
+  // The rules in src/state.stet are proved for every change.
+  nobody may use saved_state.Tx.skip_proof

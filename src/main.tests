@@ -60,6 +60,25 @@ test "when two members ask for the same code, only one gets it" with scenarios {
   })
 }
 
+test "the 41st airline is refused, until another closes" with scenarios {
+  with_server(() => {
+    for first in "abcde".chars {
+      for second in "abcdefgh".chars {
+        _ = player("{first}{second}")
+        wait(5m)  // One address may only join so often.
+      }
+    }
+
+    late = sign_up("late")
+    refusal = found(late, "LA")
+    expect refusal.status() == 409
+    expect refusal.body == `{"error":"conflict","message":"The game is full."}`
+    expect log_in("aa").delete("/me").status() == 204
+    wait(1m)
+    expect found(late, "LA").status() == 201
+  })
+}
+
 test "an old session needs the password to leave, which frees the airline's code" with scenarios {
   with_server(() => {
     (ann, bo) = (player("ann"), sign_up("bo"))

@@ -109,13 +109,14 @@ pub State is saved_state.Stored {
 
     only_owner = airlines.all_old_rows(before.airlines, airline => airline.owner == tx.user_id)
       and airlines.all_new_values(before.airlines, airline => airline.owner, id => id == tx.user_id)
-    tx.guard_rule("only its owner can change an airline", only_owner)
+    kept_only_owner = tx.keeps_rule("only its owner can change an airline", only_owner)
+    proved require kept_only_owner
 
-    tx.guard_rule(
-      "the game has a limited number of airlines",
-      airlines.size() <= max_airlines,
-      message: "The game is full.",
-    )
+    has_room = airlines.size() <= max_airlines
+    tx.guard_rule("the game has a limited number of airlines", has_room)
+    if not tx.skips_proof {
+      proved require if before.airlines.size() <= max_airlines { has_room }
+    }
 
     // A change that adds no flight needs no island's stand, and Athens has room for every plane.
     adds_no_flight = airlines.all_changes(before.airlines, (_, _, airline) => {
@@ -130,7 +131,8 @@ pub State is saved_state.Stored {
       (_, day) => day == 1
     })
 
-    tx.guard_rule("days are flown in order", in_order)
+    kept_in_order = tx.keeps_rule("days are flown in order", in_order)
+    proved require kept_in_order
 
     today = before.seasons.get(season_key)?.day
     flown = if seasons.get(season_key)?.day != today { today } else { none }
@@ -139,10 +141,14 @@ pub State is saved_state.Stored {
       was is none and flown == day and airlines.has(code)
     })
 
-    tx.guard_rule("a report is written as its day is flown, and never changes", is_final)
+    kept_is_final =
+      tx.keeps_rule("a report is written as its day is flown, and never changes", is_final)
+    proved require kept_is_final
 
     is_news = bulletins.all_changes(before.bulletins, (day, was, _) => was is none and flown == day)
-    tx.guard_rule("a bulletin is written as its day is flown, and never changes", is_news)
+    kept_is_news =
+      tx.keeps_rule("a bulletin is written as its day is flown, and never changes", is_news)
+    proved require kept_is_news
 
     all_move_on = flown is not some(day)
       or airlines.all().keys().all(code => after.follows_on(before, code, day))
@@ -152,13 +158,17 @@ pub State is saved_state.Stored {
       if now is none { not airlines.has(code) } else { flown is not none and airlines.has(code) }
     })
 
-    tx.guard_rule("planes and money only move as a day is flown", only_by_flying)
+    kept_only_by_flying =
+      tx.keeps_rule("planes and money only move as a day is flown", only_by_flying)
+    proved require kept_only_by_flying
 
     leaves_nothing = airlines.all_changes(before.airlines, (code, _, now) => {
       now is not none or (not books.has(code) and reports.count_under(code) == 0)
     })
 
-    tx.guard_rule("a closed airline leaves no books or reports", leaves_nothing)
+    kept_leaves_nothing =
+      tx.keeps_rule("a closed airline leaves no books or reports", leaves_nothing)
+    proved require kept_leaves_nothing
   }
 }
 
