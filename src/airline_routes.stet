@@ -3,7 +3,7 @@ import error
 import json { Json }
 import server/http { Created, Request, Response, SignedIn }
 import server/verbs { Verbs }
-import ./state { Airline, AirlineName, Code, database, max_airlines }
+import ./state { AirlineName, Code, database, max_airlines }
 
 pub fn add_routes(edit router: http.Router<Text>) { router.write("POST /airlines", found) }
 
@@ -20,7 +20,7 @@ fn found(caller: SignedIn<Text>, request: Request, brand: Brand) -> Response {
     }
 
     if state.airlines.size() >= max_airlines { fail error.conflict("The game is full.") }
-    state.airlines.insert(brand.code, Airline { owner: tx.user_id, name: brand.name })
+    state.found_airline(brand.code, tx.user_id, brand.name)
     Created(brand).respond()
   })
 }

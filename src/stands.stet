@@ -8,7 +8,7 @@ import ./calendar { Minute, Weekday }
 import ./rotation { Flight, Rotation }
 
 // `minute` counts from the start of the week, here and below.
-fn holds_stand(rotation: Rotation, airport: Airport, minute: Int) -> Bool {
+pub fn holds_stand(rotation: Rotation, airport: Airport, minute: Int) -> Bool {
   flights = rotation.flights
   first = flights.first() else return airport == :athens
   if airport == first.from {
@@ -38,7 +38,7 @@ pub proof fn parked_plane_holds_stand(rotation: Rotation, minute: Int) {
   }
 }
 
-fn stands_held(rotations: [Rotation], airport: Airport, minute: Int) -> Int {
+pub fn stands_held(rotations: [Rotation], airport: Airport, minute: Int) -> Int {
   rotations.count(rotation => holds_stand(rotation, airport, minute))
 }
 

@@ -8,6 +8,7 @@ import ./rotation { Rotation }
 import ./schedule { Aircraft }
 import ./season { Season }
 import ./stands
+import ./calendar
 
 pub const max_airlines = 40
 pub const planes_per_airline = 3
@@ -88,7 +89,56 @@ pub fn State.aircraft(self) -> List<Aircraft> {
   all
 }
 
-pub fn State.rotations(self) -> List<Rotation> { @aircraft().map(plane => plane.rotation) }
+pub fn State.rotations(self) -> List<Rotation> {
+  claim every airport: Airport {
+    every minute: Int {
+      stands.stands_held(result, airport, minute) == @stands_held(airport, minute)
+    }
+  }
+
+  var all = List<Rotation>()
+  rows = @airlines.all().to_list()
+  for done, (_, airline) in rows {
+    invariant every airport: Airport {
+      every minute: Int {
+        stands.stands_held(all, airport, minute)
+          == rows[..done].sum(row => row.1.stands_held(airport, minute))
+      }
+    }
+
+    all.extend(airline.rotations)
+  }
+
+  all
+}
+
+spec fn Airline.stands_held(self, airport: Airport, minute: Int) -> Int {
+  @rotations.count(rotation => stands.holds_stand(rotation, airport, minute))
+}
+
+spec fn State.stands_held(self, airport: Airport, minute: Int) -> Int {
+  @airlines.entries().sum(row => row.1.stands_held(airport, minute))
+}
+
+// In no minute of the week does the saved timetable need more stands than an airport has.
+spec fn State.fits_stands(self) -> Bool {
+  every airport: Airport {
+    every minute in 0..calendar.minutes_per_week { @stands_held(airport, minute) <= airport.stands }
+  }
+}
+
+pub proof fn new_game_fits_stands() { claim State {}.fits_stands() }
+
+// A new airline's planes wait in Athens, which has a stand for every plane in a full game.
+pub fn State.found_airline(edit self, code: Code, owner: Str, name: AirlineName) {
+  require @airlines.size() < max_airlines
+  claim if (old self).fits_stands() { @fits_stands() }
+
+  @airlines.insert(code, Airline { owner, name })
+  prove every minute: Int {
+    @stands_held(:athens, minute) <= planes_per_airline * @airlines.entries().size
+  }
+}
 
 // Closes a removed member's airline. The library calls it as that member.
 pub fn State.remove_member(edit self, edit tx: Tx, _member_id: Str) {
@@ -119,12 +169,16 @@ pub State is saved_state.Stored {
     }
 
     // A change that adds no flight needs no island's stand, and Athens has room for every plane.
+    // That only saves the guard some time. The proof covers those changes too.
     adds_no_flight = airlines.all_changes(before.airlines, (_, _, airline) => {
       airline is not some(saved) or saved.rotations.all(rotation => rotation.flights.is_empty())
     })
 
     fits = adds_no_flight or stands.find_clash(after.rotations()) is none
     tx.guard_rule("the timetable needs no more stands than an airport has", fits)
+    if not tx.skips_proof {
+      proved require if before.fits_stands() { after.fits_stands() and fits }
+    }
 
     in_order = seasons.all_changes(before.seasons, (_, was, now) => match (was?.day, now?.day) {
       (some(old_day), some(day)) => day == old_day or day == old_day + 1
