@@ -59,6 +59,7 @@ pub fn draw_overrun(edit rng: Rng) -> Int {
 // `overruns` has, for each service, the minutes by which the turnaround before it runs late.
 pub fn fly(take fleet: Fleet, schedule: Schedule, overruns: [Int]) -> FlownDay {
   require fleet.planes.size == schedule.dawn.size, overruns.size == schedule.services.size
+  claim result.fleet.starts() == (old fleet).starts() and result.fleet.weather == old fleet.weather
 
   var dispatcher = Dispatcher {
     fleet,

@@ -72,9 +72,11 @@ pub type Fleet {
     every hop in plane.hops { hop.departs <= @now }
   }
 
+pub spec fn Fleet.starts(self) -> List<Airport> { @planes.map(plane => plane.start) }
+
 // Returns none if that's too many planes for some airport.
 pub fn Fleet.at_midnight(starts: [Airport], take weather: Weather) -> Fleet? {
-  claim if result is some(fleet) { fleet.planes.map(plane => plane.start) == starts }
+  claim if result is some(fleet) { fleet.starts() == starts and fleet.weather == old weather }
 
   planes = starts.map(start => Plane { start })
   if Airport.all.any(it => planes.count(plane => plane.airport() == it) > it.stands) { return none }

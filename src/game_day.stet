@@ -4,7 +4,7 @@ import ./calendar { Weekday }
 import ./dispatch { FlownDay }
 import ./fleet { Fleet }
 import ./sales { Sales }
-import ./schedule { Aircraft, Schedule }
+import ./schedule { Aircraft, Schedule, are_published }
 import ./travelers { Traveler }
 import ./trips { Trips }
 import ./weather { Beaufort, Weather }
@@ -19,12 +19,28 @@ pub data GameDay {
   trips: Trips,
 }
 
+// Whether the published flights were sold, with time for each connection and a seat for each
+// ticket, and each plane set out from where it was parked.
+pub spec fn GameDay.keeps_rules(self) -> Bool {
+  are_published(@schedule.services, @aircraft.map(plane => plane.rotation), @weekday)
+    and @sales.is_valid_for(@schedule.services.map(service => service.flight))
+    and @flown.fleet.starts() == @aircraft.map(plane => plane.parked_at)
+}
+
 pub fn play(
   take aircraft: List<Aircraft>,
   weekday: Weekday,
   wind: Beaufort,
   edit rng: Rng,
 ) -> GameDay {
+  claim result.keeps_rules() and result.weekday == weekday
+  claim is_permutation(result.aircraft, old aircraft)
+
+  // The planes fly through the closures that were drawn for this wind.
+  claim last weather.draw(_, force) returned drawn
+    and force == wind
+    and result.flown.fleet.weather == drawn
+
   closures = weather.draw(edit rng, wind)
   public = travelers.draw(edit rng, weekday)
 
@@ -43,6 +59,9 @@ pub fn play_out(
   take weather: Weather,
   overruns: [Int],
 ) -> GameDay {
+  claim result.keeps_rules() and result.weekday == weekday
+  claim identical(result.aircraft, old aircraft) and result.flown.fleet.weather == old weather
+
   schedule = Schedule.of(aircraft.map(plane => plane.rotation), weekday)
   sold = sales.sell(schedule.services.map(service => service.flight), public)
   fleet = Fleet.at_midnight(aircraft.map(plane => plane.parked_at), weather)

@@ -25,16 +25,20 @@ spec fn is_journey(flights: [Flight], origin: Airport, legs: [Size]) -> Bool {
     }
 }
 
-// The flights have to be in order of departure, or travelers will overlook some connections.
-pub fn sell(flights: [Flight], travelers: [Traveler]) -> Sales {
-  // Every ticket takes its traveler where they're going, with time for each connection.
-  claim every ticket in result.tickets {
+// Every ticket takes its traveler where they're going, with time for each connection, and no flight
+// is oversold.
+pub spec fn Sales.is_valid_for(self, flights: [Flight]) -> Bool {
+  has_time = every ticket in @tickets {
     is_journey(flights, ticket.traveler.from, ticket.legs)
       and flights[ticket.legs[ticket.legs.size - 1]].to == ticket.traveler.to
   }
 
-  // No flight is oversold.
-  claim every leg in 0..flights.size { result.tickets.count(it => it.legs.has(leg)) <= seats }
+  has_time and every leg in 0..flights.size { @tickets.count(it => it.legs.has(leg)) <= seats }
+}
+
+// The flights have to be in order of departure, or travelers will overlook some connections.
+pub fn sell(flights: [Flight], travelers: [Traveler]) -> Sales {
+  claim result.is_valid_for(flights)
   claim result.tickets.size + result.by_ferry.size == travelers.size
 
   var tickets = List<Ticket>(), by_ferry = List<Traveler>(), sold = List.filled(flights.size, 0)

@@ -12,10 +12,27 @@ pub data Service { plane: Size, flight: Flight }
 // `dawn` says where each plane begins the day, and `services` are in order of departure.
 pub data Schedule { dawn: List<Airport>, services: List<Service> }
 
+// Whether these are that weekday's published flights and no others, each with its own plane.
+pub spec fn are_published(services: [Service], rotations: [Rotation], weekday: Weekday) -> Bool {
+  every service: Service {
+    services.has(service)
+      == (service.plane < rotations.size
+        and rotations[service.plane].flights.has(service.flight)
+        and service.flight.weekday == weekday)
+  }
+}
+
 pub fn Schedule.of(rotations: [Rotation], weekday: Weekday) -> Schedule {
+  claim are_published(result.services, rotations, weekday)
+  claim every i in 1..result.services.size {
+    result.services[i - 1].flight.departs <= result.services[i].flight.departs
+  }
+
   var services = List<Service>()
   for plane, rotation in rotations {
-    for flight in rotation.flights_on(weekday) { services.push(Service { plane, flight }) }
+    invariant are_published(services, rotations[..plane], weekday)
+
+    services.append(rotation.flights_on(weekday).map(flight => Service { plane, flight }))
   }
 
   services.sort_by(service => service.flight.departs)
