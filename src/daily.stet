@@ -5,9 +5,8 @@ import server/rules
 import server/saved_state { Tx }
 import ./bulletin { Bulletin }
 import ./game_day
-import ./report { Report }
 import ./season { DayLength, Season, weekday_of }
-import ./state { Books, State, database, season_key }
+import ./state { State, database, season_key }
 
 // Begins a season if there's none, and otherwise goes on with it.
 pub fn start_season(day_length: DayLength) {
@@ -27,13 +26,7 @@ fn fly_day(edit state: State, edit tx: Tx, _key: Int) {
   season = state.season()
   var luck = season.luck()
   day = game_day.play(state.aircraft(), weekday_of(season.day), season.wind(), edit luck)
-  missed = report.missed_connections(day)
-  for code in state.airlines.all().keys() {
-    result = Report.of(day, code, missed)
-    state.books.put(code, state.books_of(code).after(result))
-    state.reports.insert((code, season.day), result)
-  }
-
+  state.record(season.day, day)
   state.bulletins.insert(season.day, Bulletin.of(day, season.wind()))
   state.seasons.put(season_key, season.next(tx.now))
   tx.log_after_commit("flew day {season.day}, with {day.schedule.services.size} flights")

@@ -4,7 +4,7 @@ import ./calendar { Weekday }
 import ./dispatch { FlownDay }
 import ./fleet { Fleet }
 import ./sales { Sales }
-import ./schedule { Aircraft, Schedule, are_published }
+import ./schedule { Aircraft, Schedule, are_published, lineup }
 import ./travelers { Traveler }
 import ./trips { Trips }
 import ./weather { Beaufort, Weather }
@@ -35,6 +35,9 @@ pub fn play(
 ) -> GameDay {
   claim result.keeps_rules() and result.weekday == weekday
   claim is_permutation(result.aircraft, old aircraft)
+  claim every airline: Text {
+    is_permutation(lineup(result.aircraft, airline), lineup(old aircraft, airline))
+  }
 
   // The planes fly through the closures that were drawn for this wind.
   claim last weather.draw(_, force) returned drawn

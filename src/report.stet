@@ -5,6 +5,7 @@ import ./calendar { ClockTime, clock }
 import ./costs
 import ./dispatch { Cause, Delay }
 import ./game_day { GameDay }
+import ./schedule { lineup }
 import ./trips { Connection, Load }
 
 pub data Report { accounts: Accounts, planes: List<PlaneLog>, missed_connections: List<Missed> }
@@ -52,10 +53,35 @@ pub fn Report.passengers(self) -> Int {
   @planes.sum(plane => plane.flights.sum(flight => flight.load.boarded))
 }
 
+// Whether it has just these planes, in order of number, each starting from where it's parked.
+pub spec fn Report.lists(self, parked: [(Int, Airport)]) -> Bool {
+  is_permutation(@planes.map(log => (log.plane, log.started_at)), parked)
+    and every i in 1..@planes.size { @planes[i - 1].plane <= @planes[i].plane }
+}
+
+// Whether this log ends where that plane of the airline last landed.
+spec fn PlaneLog.ends_as_flown(self, day: GameDay, airline: Str) -> Bool {
+  any plane, aircraft in day.aircraft {
+    aircraft.airline == airline
+      and aircraft.number == @plane
+      and day.flown.fleet.planes.get(plane) is some(track)
+      and @ended_at == track.airport()
+  }
+}
+
 // `all_missed` is the day's `missed_connections`.
 pub fn Report.of(day: GameDay, airline: Str, all_missed: [Missed]) -> Report {
+  proved require day.flown.fleet.starts() == day.aircraft.map(plane => plane.parked_at)
+
+  claim result.lists(lineup(day.aircraft, airline))
+  claim every log in result.planes { log.ends_as_flown(day, airline) }
+
   var planes = List<PlaneLog>(), flying = 0, stands = 0
   for plane, aircraft in day.aircraft {
+    invariant planes.map(log => (log.plane, log.started_at))
+      == lineup(day.aircraft[..plane], airline)
+    invariant every log in planes { log.ends_as_flown(day, airline) }
+
     if aircraft.airline != airline { continue }
     planes.push(plane_log(day, plane))
     flying += day.flown.fleet.planes[plane].hops.sum(hop => costs.of_hop(hop))

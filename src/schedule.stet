@@ -6,6 +6,11 @@ import ./rotation { Flight, Rotation }
 // One of an airline's planes, with its published week.
 pub data Aircraft { airline: Text, number: Int, rotation: Rotation, parked_at: Airport = :athens }
 
+// The number of each of an airline's planes, and where it's parked.
+pub spec fn lineup(aircraft: [Aircraft], airline: Str) -> List<(Int, Airport)> {
+  aircraft.filter(plane => plane.airline == airline).map(plane => (plane.number, plane.parked_at))
+}
+
 // A flight, and the position of its plane among all of the game's.
 pub data Service { plane: Size, flight: Flight }
 

@@ -1,11 +1,14 @@
 // The stored data, and the rules that every change to it follows.
+part records
+
 import server/saved_state { Tx }
 import server/store
 import ./airports { Airport }
 import ./bulletin { Bulletin }
+import ./game_day { GameDay }
 import ./report { Report }
 import ./rotation { Rotation }
-import ./schedule { Aircraft }
+import ./schedule { Aircraft, lineup }
 import ./season { Season }
 import ./stands
 import ./calendar
@@ -75,18 +78,50 @@ pub fn State.season(self) -> Season {
 
 pub fn State.books_of(self, code: Str) -> Books { @books.get(code) else Books {} }
 
+// The number of each of an airline's planes, and where its books say that it's parked.
+pub spec fn State.lineup(self, code: Str) -> List<(Int, Airport)> {
+  [first, second, third, ..] = (@books.row(code) else Books {}).parked_at else return []
+  [(1, first), (2, second), (3, third)]
+}
+
 // Every plane in the game.
 pub fn State.aircraft(self) -> List<Aircraft> {
+  claim every plane in result {
+    @airlines.row(plane.airline) is some(airline)
+      and airline.rotations.get(plane.number - 1) == plane.rotation
+  }
+
+  claim every code: Text {
+    lineup(result, code) == if @airlines.row(code) is none { [] } else { @lineup(code) }
+  }
+
   var all = List<Aircraft>()
-  for row in @airlines.all() {
-    books = @books_of(row.key())
-    for index, rotation in row.value().rotations {
-      parked_at = books.parked_at[index]
-      all.push(Aircraft { airline: row.key(), number: index + 1, rotation, parked_at })
+  rows = @airlines.all().to_list()
+  for done, (code, airline) in rows {
+    invariant every other: Text {
+      lineup(all, other)
+        == if rows[..done].any(row => row.0 == other) { @lineup(other) } else { [] }
     }
+
+    prove not rows[..done].any(row => row.0 == code)
+    all.append(@aircraft_of(code, airline))
   }
 
   all
+}
+
+fn State.aircraft_of(self, code: Str, airline: Airline) -> List<Aircraft> {
+  claim every other: Text {
+    lineup(result, other) == if other == code { @lineup(code) } else { [] }
+  }
+
+  books = @books_of(code)
+  List.filled_by(planes_per_airline, index => Aircraft {
+    airline: code,
+    number: index + 1,
+    rotation: airline.rotations[index],
+    parked_at: books.parked_at[index],
+  })
 }
 
 pub fn State.rotations(self) -> List<Rotation> {
@@ -127,7 +162,12 @@ spec fn State.fits_stands(self) -> Bool {
   }
 }
 
-pub proof fn new_game_fits_stands() { claim State {}.fits_stands() }
+// What's true of a new game, and is proved to stay true after every change.
+spec fn State.is_valid(self) -> Bool {
+  @airlines.size() <= max_airlines and @fits_stands() and @has_whole_books()
+}
+
+pub proof fn new_game_is_valid() { claim State {}.is_valid() }
 
 // A new airline's planes wait in Athens, which has a stand for every plane in a full game.
 pub fn State.found_airline(edit self, code: Code, owner: Str, name: AirlineName) {
@@ -164,9 +204,6 @@ pub State is saved_state.Stored {
 
     has_room = airlines.size() <= max_airlines
     tx.guard_rule("the game has a limited number of airlines", has_room)
-    if not tx.skips_proof {
-      proved require if before.airlines.size() <= max_airlines { has_room }
-    }
 
     // A change that adds no flight needs no island's stand, and Athens has room for every plane.
     // That only saves the guard some time. The proof covers those changes too.
@@ -176,9 +213,6 @@ pub State is saved_state.Stored {
 
     fits = adds_no_flight or stands.find_clash(after.rotations()) is none
     tx.guard_rule("the timetable needs no more stands than an airport has", fits)
-    if not tx.skips_proof {
-      proved require if before.fits_stands() { after.fits_stands() and fits }
-    }
 
     in_order = seasons.all_changes(before.seasons, (_, was, now) => match (was?.day, now?.day) {
       (some(old_day), some(day)) => day == old_day or day == old_day + 1
@@ -204,8 +238,7 @@ pub State is saved_state.Stored {
       tx.keeps_rule("a bulletin is written as its day is flown, and never changes", is_news)
     proved require kept_is_news
 
-    all_move_on = flown is not some(day)
-      or airlines.all().keys().all(code => after.follows_on(before, code, day))
+    all_move_on = flown is not some(day) or after.check_all_follow_on(before, day)
     tx.guard_rule("every plane starts a day where it ended the last", all_move_on)
 
     only_by_flying = books.all_changes(before.books, (code, _, now) => {
@@ -223,14 +256,12 @@ pub State is saved_state.Stored {
     kept_leaves_nothing =
       tx.keeps_rule("a closed airline leaves no books or reports", leaves_nothing)
     proved require kept_leaves_nothing
-  }
-}
 
-// Whether the airline has a report for this day that starts from its books as they were `before`,
-// and ends with its books as they are now.
-fn State.follows_on(self, before: State, code: Str, day: Int) -> Bool {
-  report = @reports.get((code, day)) else return false
-  was = before.books_of(code)
-  report.planes.map(plane => plane.started_at) == was.parked_at
-    and @books.get(code) == was.after(report)
+    // The other three rules are proved too, for any game that started out new.
+    if not tx.skips_proof {
+      proved require if before.is_valid() { after.is_valid() }
+      proved require if before.is_valid() { has_room and fits }
+      proved require if before.is_valid() { all_move_on }
+    }
+  }
 }
