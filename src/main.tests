@@ -8,6 +8,7 @@ import server/scenarios {
   Reply, TestClient, anonymous, as_user, day, kill, move_clock, start, wait,
 }
 import ./bulletin { Bulletin }
+import ./calendar { Weekday, clock }
 import ./game_day
 import ./report { Report }
 import ./samples { tour }
@@ -57,6 +58,24 @@ test "when two members ask for the same code, only one gets it" with scenarios {
     members = [sign_up("ann"), sign_up("bo")]
     statuses = simulate(only: [], () => tasks.map_index(2, i => found(members[i], "XY").status()))
     expect statuses.sorted() == [201, 409]
+  })
+}
+
+test "every route refuses a guest, and a session that has logged out" with scenarios {
+  with_server(() => {
+    (ann, spare) = (player("ann"), log_in("ann"))
+    expect publish(spare, "AN", 1, day_trip("naxos")).status() == 200
+    end_the_day()
+    expect spare.post("/logout", "").status() == 204
+
+    for (method, pattern) in scenarios.served_routes() {
+      if pattern is "/join" | "/login" | "/healthz" { continue }
+      for path in scenarios.fill_in_path(pattern, ["AN", "1", "mon", "naxos"]) {
+        for client in [spare, anonymous()] { expect client.call(method, path, "").status() == 401 }
+      }
+    }
+
+    expect ann.get("/airlines/AN/planes/1").int_at("flights.size") == 2
   })
 }
 
@@ -419,11 +438,37 @@ test "the game pauses while the server is down, and days can be made shorter" wi
 // A day passes during each set-up, while its sessions are still new enough to close an account.
 fn with_short_days(scenario: fn()) { scenarios.run(main, settings: ["DAY_LENGTH=1m"], scenario) }
 
+// A day's tour of every airport.
+fn grand_tour(weekday: Weekday) -> List<Text> {
+  stops = [
+    "athens", "syros", "mykonos", "paros", "naxos", "milos", "santorini", "heraklion", "astypalaia",
+    "rhodes", "kos", "athens",
+  ]
+
+  List.filled_by(stops.size - 1, i => {
+    json.object()
+      .put("days", [weekday])
+      .put("departs", "{clock(360 + 80 * i)}")
+      .put("from", stops[i])
+      .put("to", stops[i + 1])
+      .put("fare", 50)
+      .finish()
+  })
+}
+
+// Each customer makes its tour on a different day, since Astypalaia has one stand.
 fn set_up_customer(name: Str) -> Customer {
-  (owner, spare) = (player(name), log_in(name))
+  (owner, spare) = (sign_up(name), log_in(name))
+  expect spare.post("/logout", "").status() == 204
+
+  turn = access_test.names.find_where(it => it == name) else panic("that's one of the names")
+  expect found(owner, code_of(name)).status() == 201
   expect publish(owner, code_of(name), 1, day_trip("rhodes")).status() == 200
+  expect publish(owner, code_of(name), 2, grand_tour(Weekday.all[turn])).status() == 200
   wait(1m)
-  Customer { people: [owner], leavers: [(spare, spare.new_request("POST", "/logout", ""))] }
+
+  // The spare isn't among the `leavers`, who may still use what's shared, as every read is.
+  Customer { people: [owner], refused: [(spare, "/* except /join /login /healthz")] }
 }
 
 test "no route lets a player change a rival's airline" with scenarios {
@@ -431,6 +476,14 @@ test "no route lets a player change a rival's airline" with scenarios {
   access_test.run(with_short_days, set_up_customer, [:shared("GET /*")])
 }
 
+// POST /airlines only works with a free code, for a member who has no airline. So this also has an
+// airline that has closed, whose request the search can copy, and a newcomer to send it.
+fn set_up_with_newcomer(name: Str) -> Customer {
+  expect player("z{name}").delete("/me").status() == 204
+  customer = set_up_customer(name)
+  Customer { ..customer, people: customer.people + [sign_up("new{name}")] }
+}
+
 test "no sequence of requests breaks a rule" (seed: request_search.Seed) with scenarios {
-  request_search.run(with_short_days, seed, set_up_customer)
+  request_search.run(with_short_days, seed, set_up_with_newcomer)
 }
