@@ -1,3 +1,4 @@
+import random
 import ./samples { tour }
 import ./schedule { Aircraft }
 import ./travelers { Traveler }
@@ -40,4 +41,9 @@ test "the bulletin counts each kind of flight and traveler" {
       Unserved { from: :kos, to: :rhodes, travelers: 1 },
     ],
   }
+}
+
+test "the bulletin lists only the 15 routes that most lacked a flight" {
+  var rng = random.new(1)
+  expect Bulletin.of(game_day.play([], :mon, 3, edit rng), 3).unserved.size == 15
 }

@@ -29,6 +29,13 @@ test "a late turnaround is carried into the next flights, until slack absorbs it
     == [Delay {}, Delay { turnaround: 30 }, Delay { carried: 30 }, Delay { carried: 10 }]
 }
 
+test "one turnaround in four runs late, and a few of those by up to an hour" {
+  var rng = random.new(1)
+  overruns = List.filled_by(10_000, _ => draw_overrun(edit rng))
+  expect 2_300 < overruns.count(it => it > 0) < 2_700 and 300 < overruns.count(it => it > 20) < 500
+  expect overruns.min() == 0 and overruns.max() == 60
+}
+
 test "a flight waits two hours for the wind to drop, and no longer" {
   closure = Closure { airport: :naxos, from: 500, until: 640 }
   expect fly_monday([shuttle()], [0; 4], [closure]).delay(0) == Delay { wind: 120 }
@@ -128,6 +135,13 @@ test "in a gale, each flight is flown as published but late, or else canceled" (
     if at > 0 {
       expect hop.departs >= hops[at - 1].lands + 25 + overruns[index]
     }
+  }
+
+  // By day, a plane only flies empty to a flight that it can still make.
+  for EmptyLeg { plane, hop } in day.empty_legs {
+    expect services.any(it => {
+      it.plane == plane and it.flight.from == hop.to and hop.lands + 25 <= it.flight.departs + 120
+    })
   }
 
   expect flown + day.empty_legs.size == day.fleet.planes.sum(plane => plane.hops.size)

@@ -42,3 +42,9 @@ test "when two airlines tie for a stand, each wins on some days" {
 
   expect 5 <= wins <= 15
 }
+
+test "a day has its own weekday's travelers" {
+  var rng = random.new(1)
+  expect Weekday.all.map(weekday => play([], weekday, 3, edit rng).sales.by_ferry.size)
+    == [2_800, 2_400, 2_400, 2_800, 3_400, 3_400, 3_400]
+}

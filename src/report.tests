@@ -1,4 +1,6 @@
 import random
+import ./calendar { Weekday }
+import ./rotation { Rotation }
 import ./samples { random_timetable, tour }
 import ./schedule { Aircraft }
 import ./travelers { Traveler }
@@ -119,5 +121,77 @@ test "reports keep the rules through gales and new timetables" (seed: Int, wind:
     expect logs.map(log => log.started_at) == parked
     audit(logs, day.flown.fleet.weather.closures)
     parked = logs.map(log => log.ended_at)
+  }
+}
+
+// A plain model of the stands' fee, which asks for each minute where the timetable last sent the
+// plane.
+fn model_stand_fee(week: Rotation, weekday: Weekday) -> Int {
+  var fee = 0
+  for minute in 6 * 60..20 * 60 {
+    latest =
+      week.flights.last_where(it => (Int(it.weekday), Int(it.departs)) <= (Int(weekday), minute))
+    if (latest else week.flights.last()) is some(flight) and flight.to != :athens { fee += 1 }
+  }
+
+  fee
+}
+
+// Five airlines' reports, by their codes "0" to "4", and their planes in order.
+fn busy_day(seed: Int, weekday: Weekday) -> (List<Report>, List<Aircraft>) {
+  var rng = random.new(seed), aircraft = List<Aircraft>()
+  for plane, rotation in random_timetable(edit rng, 15) {
+    aircraft.push(Aircraft { airline: "{plane / 3}", number: plane % 3 + 1, rotation })
+  }
+
+  day = game_day.play(aircraft, weekday, 7, edit rng)
+  (List.filled_by(5, code => Report.of(day, "{code}", missed_connections(day))), aircraft)
+}
+
+test "each airline's accounts follow from its report, at the README's prices" (seed: Int) {
+  set_time_limit(120s)
+  weekday = [Weekday.mon, Weekday.tue][seed.floor_mod(2)]
+  (all, aircraft) = busy_day(seed, weekday)
+  for code, Report { accounts, planes, missed_connections: missed } in all {
+    fares = planes.flat_map(log => copy log.flights).sum(it => it.fare * it.load.boarded)
+    flying = planes.flat_map(log => log.moves()).sum(it => 100 + 10 * (it.landed - it.left))
+    stands = aircraft[3 * code..3 * code + 3].sum(it => model_stand_fee(it.rotation, weekday))
+    compensation = 40 * missed.filter(it => it.at_fault == "{code}").sum(it => it.travelers)
+    profit = fares - flying - stands - compensation
+    expect accounts == Accounts { fares, flying, stands, compensation, profit }
+  }
+}
+
+fn report_of(all: [Report], name: FlightName) -> Report {
+  all[name.airline.to_int() else panic("the codes are numbers")]
+}
+
+fn log_of(all: [Report], name: FlightName) -> FlightLog {
+  report_of(all, name).planes[name.plane - 1].flights
+      .first_where(it => (it.departs, it.from, it.to) == (name.departs, name.from, name.to))
+    else panic("that plane has that flight")
+}
+
+test "a missed connection was sold in good time, and both airlines see why it broke" (seed: Int) {
+  set_time_limit(120s)
+  (all, _) = busy_day(seed, :mon)
+  for code, report in all {
+    expect report.missed_connections.map(it => it.onward.departs.minute).is_sorted()
+    for missed in report.missed_connections {
+      names = [missed.inbound, missed.onward]
+      expect names.any(name => name.airline == "{code}")
+      expect names.all(name => report_of(all, name).missed_connections.has(missed))
+
+      (inbound, onward) = (log_of(all, missed.inbound), log_of(all, missed.onward))
+      came = inbound.flown else panic("they flew the first flight")
+      expect inbound.to == missed.at and onward.from == missed.at
+      expect onward.departs.minute >= came.landed.minute - came.minutes_late + 20
+      if onward.flown is some(went) {
+        expect went.left.minute < came.landed.minute + 20 and onward.load.missed >= missed.travelers
+        expect missed.reason == :inbound_late and missed.at_fault == missed.inbound.airline
+      } else {
+        expect missed.reason == :onward_canceled and missed.at_fault == missed.onward.airline
+      }
+    }
   }
 }

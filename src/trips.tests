@@ -25,6 +25,11 @@ test "a traveler who misses a connection misses the rest of the journey too" {
   expect trips.broken == Map.of_pairs([(Connection { inbound: 0, onward: 1 }, 1)])
 }
 
+test "the connection that broke is the one where the traveler was left" {
+  trips = follow_one([flown(480), flown(541), flown(600)])
+  expect trips.broken == Map.of_pairs([(Connection { inbound: 1, onward: 2 }, 1)])
+}
+
 test "a canceled onward flight breaks a connection" {
   trips = follow_one([flown(480), :canceled(:wind)])
   expect trips.loads == [aboard, Load { sold: 1 }] and trips.broken.size == 1

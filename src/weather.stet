@@ -41,6 +41,7 @@ test "a closure covers its first minute and not its last, at one airport" {
 test "only a wind that's strong enough closes an airport" (seed: Int, wind: Beaufort) {
   var rng = random.new(seed)
   for closure in draw(edit rng, wind).closures {
+    expect closure.airport != :athens
     expect closure.airport.closes_at is some(limit) and wind >= limit
   }
 }
