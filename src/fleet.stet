@@ -76,6 +76,8 @@ pub spec fn Fleet.starts(self) -> List<Airport> { @planes.map(plane => plane.sta
 
 // Returns none if that's too many planes for some airport.
 pub fn Fleet.at_midnight(starts: [Airport], take weather: Weather) -> Fleet? {
+  claim (result is none)
+    == any airport: Airport { starts.count(it => it == airport) > airport.stands }
   claim if result is some(fleet) { fleet.starts() == starts and fleet.weather == old weather }
 
   planes = starts.map(start => Plane { start })

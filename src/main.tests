@@ -7,6 +7,7 @@ import server/rules
 import server/scenarios {
   Reply, TestClient, anonymous, as_user, day, kill, move_clock, start, wait,
 }
+import ./airports { Airport }
 import ./bulletin { Bulletin }
 import ./calendar { Weekday, clock }
 import ./game_day
@@ -15,7 +16,7 @@ import ./samples { tour }
 import ./schedule { Aircraft }
 import ./rotation { Rotation }
 import ./season { Season, weekday_of }
-import ./state { season_key }
+import ./state { PlaneNumber, season_key }
 
 fn with_server(scenario: fn()) { scenarios.run(main, scenario) }
 
@@ -114,6 +115,11 @@ test "the map has each airport's stands and flight times" with scenarios {
     map = sign_up("ann").get("/airports")
     expect map.text_at("airports.6.name") == "naxos" and map.int_at("airports.6.stands") == 2
     expect map.int_at("airports.6.minutes_to.athens") == 40
+    expect map.int_at("airports.6.closes_at_beaufort") == 6
+
+    // A saved timetable may not fit if one of these is lowered, which no proof would notice.
+    expect List.filled_by(11, i => map.int_at("airports.{i}.stands"))
+      == [120, 1, 4, 3, 2, 3, 2, 2, 4, 3, 2]
   })
 }
 
@@ -217,6 +223,25 @@ test "players see their rivals' flights, and who holds each island's stands" wit
   })
 }
 
+test "a flight on one weekday is shown, and holds a stand, on that day alone" with scenarios {
+  with_server(() => {
+    ann = player("ann")
+    friday: List<Text> = [
+      `{"days":["fri"],"departs":"08:00","from":"athens","to":"astypalaia","fare":1000}`,
+      `{"days":["fri"],"departs":"10:00","from":"astypalaia","to":"athens","fare":1}`,
+    ]
+    expect publish(ann, "AN", 1, friday).json_at("flights.0") == friday[0]
+    for weekday in Weekday.all {
+      visits = Int(weekday == :fri)
+      expect ann.get("/timetable/{weekday}").int_at("flights.size") == 2 * visits
+      expect ann.get("/airports/astypalaia/stands/{weekday}").int_at("held.size") == visits
+    }
+
+    expect publish(ann, "AN", 2, day_trip("astypalaia")).text_at("message")
+      == "Every stand at astypalaia is held on fri at 08:00."
+  })
+}
+
 fn end_the_day() {
   move_clock(day)
   wait(5s)
@@ -234,6 +259,7 @@ test "each day flies that weekday's timetable, from where the planes last landed
       `{"days":["mon"],"departs":"06:00","from":"rhodes","to":"athens","fare":60}`,
     ])
     expect ann.get("/today").text_at("weekday") == "mon"
+    expect ann.get("/today").is_time_near("flies_at", day)
     expect ann.get("/airlines/AN/days/1").status() == 404
 
     for _ in 0..2 { end_the_day() }
@@ -270,6 +296,7 @@ test "the bulletin and the standings agree with the reports" with scenarios {
     expect standings.int_at("airlines.0.profit") == reports.sum(it => it.accounts.profit)
     expect standings.int_at("airlines.0.last_week") == reports[1..].sum(it => it.accounts.profit)
     expect standings.int_at("airlines.0.passengers") == reports.sum(it => it.passengers())
+    expect standings.json_at("airlines.0.is_yours") == "false"
     expect standings.json_at("airlines.1.is_yours") == "true"
     expect standings.int_at("airlines.1.passengers") == 0
   })
@@ -416,6 +443,124 @@ test "whatever fails, a day is flown once" with scenarios {
     wait(2m)
     expect ann.get("/today").int_at("day") == 2
     expect report_on(ann, "AN", 1).planes[0].flights.size == 2
+  })
+}
+
+test "a week that's published as the day flies is flown whole, on that day or the next"
+    with scenarios {
+  set_time_limit(5m)
+  with_server(() => {
+    (ann, bo) = (player("ann"), player("bo"))
+    _ = publish(ann, "AN", 1, day_trip("naxos"))
+    _ = publish(bo, "BO", 1, day_trip("naxos"))
+    simulate(only: [], () => {
+      _ = tasks.map_index(3, turn => match turn {
+        0 => move_clock(day)
+        1 => expect publish(ann, "AN", 1, day_trip("kos")).status() == 200
+        else => expect bo.call("DELETE", "/me", `{"password":"bo password"}`).status() == 204
+      })
+    })
+
+    wait(1m)
+    end_the_day()
+    routes = [1, 2].map(number => report_on(ann, "AN", number).planes[0].flights.map(it => it.to))
+    expect routes[0] == [:naxos, :athens] or routes[0] == [:kos, :athens]
+    expect routes[1] == [:kos, :athens]
+    expect ann.get("/airlines/BO/days/1").status() == 404
+  })
+}
+
+type Member = ann | bo
+type Island = astypalaia | naxos
+
+// A daily visit to an island. Some of these overlap by just one minute, and some miss by one.
+table Visit  | out: Int | back: Int {
+  early      | 480      | 600
+  on_its_end | 600      | 720
+  just_after | 601      | 720
+  overnight  | 720      | 479
+}
+
+type Action =
+  | visit(Member, PlaneNumber, Island, Visit)
+  | ground(Member, PlaneNumber)
+  | start_over(Member)
+  | fly_a_day
+  | crash
+
+type Actions = List<Action> where it.size <= 24
+
+data ModelPlane { visit: (Island, Visit)? = none, parked_at: Airport = :athens }
+
+fn Visit.holds_stand(self, minute: Int) -> Bool {
+  if @out < @back { @out <= minute <= @back } else { minute >= @out or minute <= @back }
+}
+
+fn model_fits(planes: [ModelPlane]) -> Bool {
+  visits = planes.filter_map(plane => plane.visit)
+  every minute in 0..24 * 60 {
+    there = visits.filter(((_, visit)) => visit.holds_stand(minute)).map(((island, _)) => island)
+    there.count(it => it == :astypalaia) <= 1 and there.count(it => it == :naxos) <= 2
+  }
+}
+
+test "the server agrees with a plain model of the stands and the nights" (actions: Actions)
+    with scenarios {
+  set_time_limit(5m)
+  with_server(() => {
+    var clients = Member.all.map(member => player(member.name)), today = 1
+    var planes = List.filled(6, ModelPlane {}), history = List<(Member, Int, Report)>()
+    for action in actions + [Action.fly_a_day] {
+      match action {
+        :visit(member, number, island, visit) => {
+          var wanted = copy planes
+          wanted[3 * Int(member) + number - 1].visit = (island, visit)
+          reply = publish(clients[Int(member)], code_of(member.name), number, [
+            line("{clock(visit.out)}", "athens", island.name),
+            line("{clock(visit.back)}", island.name, "athens"),
+          ])
+          expect reply.status() == if model_fits(wanted) { 200 } else { 409 }
+          if model_fits(wanted) { planes = wanted }
+        }
+        :ground(member, number) => {
+          expect publish(clients[Int(member)], code_of(member.name), number, []).status() == 200
+          planes[3 * Int(member) + number - 1].visit = none
+        }
+        :start_over(member) => {
+          password = json.object().put("password", "{member} password").finish()
+          expect clients[Int(member)].call("DELETE", "/me", password).status() == 204
+          wait(5m)
+          clients[Int(member)] = player(member.name)
+          expect clients[0].get("/airlines/{code_of(member.name)}/days/1").status() == 404
+          for index in 0..3 { planes[3 * Int(member) + index] = ModelPlane {} }
+          history.retain(it => it.0 != member)
+        }
+        :fly_a_day => {
+          end_the_day()
+          for member in Member.all {
+            result = report_on(clients[0], code_of(member.name), today)
+            for index, log in result.planes {
+              edit plane = planes[3 * Int(member) + index]
+              expect log.started_at == plane.parked_at
+              expect log.flights.size == if plane.visit is none { 0 } else { 2 }
+              plane.parked_at = log.ended_at
+            }
+
+            history.push((member, today, result))
+          }
+
+          today += 1
+        }
+        :crash => {
+          kill()
+          start([])
+        }
+      }
+    }
+
+    for (member, number, result) in history {
+      expect report_on(clients[0], code_of(member.name), number) == result
+    }
   })
 }
 

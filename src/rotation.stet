@@ -42,8 +42,19 @@ pub type GapReason = plane_elsewhere | short_turnaround
 
 pub fn Rotation.grounded() -> Rotation { Rotation {} }
 
+// Whether one plane could fly these, and be back where it began for the next week.
+spec fn can_be_flown(flights: [Flight]) -> Bool {
+  is_chain = every i in 1..flights.size {
+    flights[i].from == flights[i - 1].to
+      and flights[i].departs_in_week() >= flights[i - 1].lands_in_week() + turnaround
+  }
+
+  is_chain and flights.first()?.from == flights.last()?.to
+}
+
 // The flights have to be in order of departure. Fails with the first Gap between them.
 pub fn Rotation.of(take flights: List<Flight>) -> Rotation {
+  claim succeeds == can_be_flown(old flights)
   claim if succeeds { result.flights == old flights }
 
   for i in 1..flights.size {
