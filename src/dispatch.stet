@@ -56,10 +56,25 @@ pub fn draw_overrun(edit rng: Rng) -> Int {
   }
 }
 
+// Whether a service that's said to have flown did so with its own plane, on its published route,
+// and not before its time.
+spec fn is_true_outcome(outcome: Outcome, service: Service, fleet: Fleet) -> Bool {
+  :flown(hop, _) = outcome else return true
+  fleet.planes.get(service.plane) is some(plane)
+    and plane.hops.has(hop)
+    and hop.from == service.flight.from
+    and hop.to == service.flight.to
+    and hop.departs >= service.flight.departs
+}
+
 // `overruns` has, for each service, the minutes by which the turnaround before it runs late.
 pub fn fly(take fleet: Fleet, schedule: Schedule, overruns: [Int]) -> FlownDay {
   require fleet.planes.size == schedule.dawn.size, overruns.size == schedule.services.size
   claim result.fleet.starts() == (old fleet).starts() and result.fleet.weather == old fleet.weather
+  claim result.outcomes.size == schedule.services.size
+  claim every index, service in schedule.services {
+    is_true_outcome(result.outcomes[index], service, result.fleet)
+  }
 
   var dispatcher = Dispatcher {
     fleet,
@@ -87,6 +102,10 @@ type Dispatcher {
   outcomes: List<Outcome?>,
   empty_legs: List<EmptyLeg> = [],
 }
+  claim @outcomes.size == @services.size
+  claim every index, service in @services {
+    if @outcomes[index] is some(outcome) { is_true_outcome(outcome, service, @fleet) }
+  }
 
 // Planes could be waiting for each other's stands, so those that can't go straight to their place
 // stop in Athens. That leaves a stand for each in the second wave, since the timetable fits.
@@ -151,6 +170,9 @@ fn Dispatcher.next_to_go(self) -> Size? {
 }
 
 fn Dispatcher.send(edit self, index: Size) {
+  proved require index < @services.size
+  proved require not @is_in_place(@services[index]) or @fleet.now >= @services[index].flight.departs
+
   service = @services[index]
   if not @is_in_place(service) { return @fly_empty(service.plane, service.flight.from) }
   hop = @fleet.take_off(service.plane, service.flight.to) else panic("nothing is in its way")
@@ -197,6 +219,8 @@ fn Dispatcher.cancel(edit self, index: Size) {
 }
 
 fn Dispatcher.settle(edit self, index: Size, outcome: Outcome) {
+  proved require index < @services.size and is_true_outcome(outcome, @services[index], @fleet)
+
   @outcomes[index] = outcome
   _ = @queues[@services[index].plane].pop_front()
 }
