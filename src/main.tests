@@ -504,9 +504,7 @@ fn model_fits(planes: [ModelPlane]) -> Bool {
   }
 }
 
-test "the server agrees with a plain model of the stands and the nights" (actions: Actions)
-    with scenarios {
-  set_time_limit(5m)
+fn compare_with_model(actions: List<Action>) {
   with_server(() => {
     var clients = Member.all.map(member => player(member.name)), today = 1
     var planes = List.filled(6, ModelPlane {}), history = List<(Member, Int, Report)>()
@@ -562,6 +560,32 @@ test "the server agrees with a plain model of the stands and the nights" (action
       expect report_on(clients[0], code_of(member.name), number) == result
     }
   })
+}
+
+test "the server agrees with a plain model of the stands and the nights" (actions: Actions)
+    with scenarios {
+  set_time_limit(5m)
+  compare_with_model(actions)
+}
+
+// Short generated games seldom fill an island.
+test "the server agrees with the model when stands are refused, freed and taken over"
+    with scenarios {
+  compare_with_model([
+    :visit(:ann, 1, :astypalaia, :early),
+    :visit(:bo, 3, :astypalaia, :on_its_end),
+    :visit(:bo, 3, :astypalaia, :just_after),
+    :visit(:ann, 2, :astypalaia, :overnight),
+    :ground(:bo, 3),
+    :visit(:ann, 2, :astypalaia, :overnight),
+    :fly_a_day,
+    :crash,
+    :ground(:ann, 2),
+    :visit(:bo, 1, :astypalaia, :overnight),
+    :fly_a_day,
+    :start_over(:bo),
+    :visit(:bo, 2, :astypalaia, :overnight),
+  ])
 }
 
 test "the game pauses while the server is down, and days can be made shorter" with scenarios {
