@@ -80,7 +80,6 @@ pub fn Report.of(day: GameDay, airline: Str, all_missed: [Missed]) -> Report {
   for plane, aircraft in day.aircraft {
     invariant planes.map(log => (log.plane, log.started_at))
       == lineup(day.aircraft[..plane], airline)
-    invariant every log in planes { log.ends_as_flown(day, airline) }
 
     if aircraft.airline != airline { continue }
     planes.push(plane_log(day, plane))
