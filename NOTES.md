@@ -33,6 +33,8 @@
 - A plane waits on the ground until both airports are open and it has a stand to land on, so none is
   diverted. A late or stuck plane keeps its stand, even if a rival's timetable needs it.
 - On the day, a free stand goes to the flight that was due first, and to an empty plane last.
+- A canceled flight is blamed on whatever held it up longest. A tie goes to the wind, then the stand,
+  then the turnaround.
 - Ties between planes, for a stand or a traveler, go by an order that's drawn anew each day.
 - Travelers book one at a time, for one day, and know nothing of the wind or of delays. Each weighs
   the fares against the journey's length, its connections, and how far it is from their chosen hour.

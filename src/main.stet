@@ -2,13 +2,13 @@
 //
 // What must never happen, and what stops it:
 // - A plane departs from the wrong airport, or too soon. See the claims on Rotation for the
-//   timetable, those on Plane for the day, and `State.rules` for the night between two days.
-// - An airport holds more planes than it has stands. `State.rules` asks stands.find_clash about the
-//   timetable, and Fleet's claims cover the day.
-// - A plane takes off or lands at a closed airport. See Fleet's claims.
-// - A traveler is sold too tight a connection, or a flight is oversold. See sales.sell's claims.
-// - Someone changes another member's airline. `State.rules` refuses that, whichever route tries.
-// - A day is flown twice, or its results change. `State.rules` refuses that too.
+//   timetable, those on Plane for the day, and records.stet for the night between two days.
+// - An airport holds more planes than it has stands. `State.rules` proves that every change keeps
+//   the timetable within them, and Fleet's claims cover the day.
+// - A plane takes off or lands at a closed airport. See Fleet's claims, and game_day.play's.
+// - A traveler is sold too tight a connection, or a flight is oversold. See Sales.is_valid_for.
+// - Someone changes another member's airline. `State.rules` proves that no route does.
+// - A day is flown twice, or its results change. `State.rules` proves that too.
 // - A player learns the closures in advance. Season's seed is private. See today_hides_the_seed.
 
 import cores
