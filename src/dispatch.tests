@@ -50,6 +50,20 @@ test "after a cancellation, a plane flies empty to the first flight that it can 
   expect day.empty_legs.map(leg => (leg.hop.from, leg.hop.to)) == [(:athens, :paros)]
 }
 
+// The wind holds the plane until it lands on Naxos at 10:30, and its turnaround there runs an hour
+// late, until 11:55. So the flight at 09:05 is canceled at 11:05.
+test "canceling a flight doesn't cut its plane's late turnaround short" {
+  leaves_empty = tour(:athens, [(480, :naxos), (545, :paros), (800, :athens)])
+  leaves_full = shuttle()
+  week = each(leaves_empty, leaves_full)
+  overruns = week.flights.map(flight => if flight.departs == 545 { 60 } else { 0 })
+  day = fly_monday([week], overruns, [Closure { airport: :naxos, from: 500, until: 630 }])
+
+  hops = day.fleet.planes[0].hops
+  expect hops[0].lands == 630 and day.outcomes[1] == :canceled(:late_plane)
+  expect hops[1].departs == 715
+}
+
 test "a late plane keeps a rival waiting for its stand" {
   first = tour(:athens, [(480, :astypalaia), (560, :athens)])
   second = tour(:athens, [(570, :astypalaia), (800, :athens)])
