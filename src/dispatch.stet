@@ -1,7 +1,7 @@
 // Flies one day's schedule, a minute at a time, and records why each flight was late or canceled.
 import random { Rng }
 import ./airports { Airport, flight_minutes }
-import ./fleet { Fleet, Hop, Obstacle, first_take_off, last_take_off }
+import ./fleet { Fleet, Hop, Obstacle, Overrun, first_take_off, last_take_off }
 import ./rotation { first_departure, turnaround }
 import ./schedule { Schedule, Service }
 
@@ -47,8 +47,8 @@ pub data EmptyLeg { plane: Size, hop: Hop }
 // `outcomes` has one item for each of the schedule's services.
 pub data FlownDay { fleet: Fleet, outcomes: List<Outcome>, empty_legs: List<EmptyLeg> }
 
-// Returns the minutes by which a turnaround runs late. Three in four don't.
-pub fn draw_overrun(edit rng: Rng) -> Int {
+// Three turnarounds in four don't run late.
+pub fn draw_overrun(edit rng: Rng) -> Overrun {
   match rng.below(100) {
     0..=3 => rng.between(21, 60)
     4..=24 => rng.between(5, 20)
@@ -68,7 +68,7 @@ spec fn is_true_outcome(outcome: Outcome, service: Service, fleet: Fleet) -> Boo
 }
 
 // `overruns` has, for each service, the minutes by which the turnaround before it runs late.
-pub fn fly(take fleet: Fleet, schedule: Schedule, overruns: [Int]) -> FlownDay {
+pub fn fly(take fleet: Fleet, schedule: Schedule, overruns: [Overrun]) -> FlownDay {
   require fleet.planes.size == schedule.dawn.size, overruns.size == schedule.services.size
   claim result.fleet.starts() == (old fleet).starts() and result.fleet.weather == old fleet.weather
   claim result.outcomes.size == schedule.services.size
@@ -96,7 +96,7 @@ pub fn fly(take fleet: Fleet, schedule: Schedule, overruns: [Int]) -> FlownDay {
 type Dispatcher {
   fleet: Fleet,
   services: [Service],
-  overruns: [Int],
+  overruns: [Overrun],
   queues: List<Deque<Size>>,  // For each plane, the services that it still has to fly.
   waits: List<Delay>,         // For each service, its delay so far, apart from what's carried.
   outcomes: List<Outcome?>,
@@ -121,8 +121,14 @@ fn Dispatcher.position_overnight(edit self, dawn: [Airport]) {
   }
 }
 
+// How late the turnaround at `airport` runs, for a plane whose next service is `next`.
+fn Dispatcher.overrun_at(self, airport: Airport, next: Size?) -> Overrun {
+  if next is some(index) and @services[index].flight.from == airport { @overruns[index] } else { 0 }
+}
+
 fn Dispatcher.fly_empty(edit self, plane: Size, to: Airport) {
-  hop = @fleet.take_off(plane, to) else panic("nothing is in its way")
+  overrun = @overrun_at(to, @queues[plane].first())
+  hop = @fleet.take_off(plane, to, overrun) else panic("nothing is in its way")
   @empty_legs.push(EmptyLeg { plane, hop })
 }
 
@@ -175,7 +181,9 @@ fn Dispatcher.send(edit self, index: Size) {
 
   service = @services[index]
   if not @is_in_place(service) { return @fly_empty(service.plane, service.flight.from) }
-  hop = @fleet.take_off(service.plane, service.flight.to) else panic("nothing is in its way")
+  overrun = @overrun_at(service.flight.to, @queues[service.plane].get(1))
+  hop = @fleet.take_off(service.plane, service.flight.to, overrun)
+    else panic("nothing is in its way")
   @settle(index, :flown(hop, @delay_of(index, hop.departs - service.flight.departs)))
 }
 

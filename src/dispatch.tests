@@ -4,7 +4,7 @@ import ./weather { Closure, Weather }
 
 fn fly_monday(
   rotations: [Rotation],
-  overruns: [Int],
+  overruns: [Overrun],
   closures: [Closure] = [],
   starts: List<Airport>? = none,
 ) -> FlownDay {
@@ -56,7 +56,7 @@ test "canceling a flight doesn't cut its plane's late turnaround short" {
   leaves_empty = tour(:athens, [(480, :naxos), (545, :paros), (800, :athens)])
   leaves_full = shuttle()
   week = each(leaves_empty, leaves_full)
-  overruns = week.flights.map(flight => if flight.departs == 545 { 60 } else { 0 })
+  overruns = week.flights.map(flight => Overrun(if flight.departs == 545 { 60 } else { 0 }))
   day = fly_monday([week], overruns, [Closure { airport: :naxos, from: 500, until: 630 }])
 
   hops = day.fleet.planes[0].hops
@@ -125,7 +125,7 @@ test "planes on each other's full islands change places overnight, by way of Ath
 test "on a calm day, any timetable that fits runs on time, wherever its planes were" (seed: Int) {
   var rng = random.new(seed)
   (yesterday, rotations) = (random_timetable(edit rng, 12), random_timetable(edit rng, 12))
-  overruns = Schedule.of(rotations, :mon).services.map(_ => 0)
+  overruns = Schedule.of(rotations, :mon).services.map(_ => Overrun(0))
   day = fly_monday(rotations, overruns, starts: Schedule.of(yesterday, :tue).dawn)
   expect day.outcomes.all(outcome => outcome is :flown(_, delay) and delay == Delay {})
 }
@@ -159,4 +159,39 @@ test "in a gale, each flight is flown as published but late, or else canceled" (
   }
 
   expect flown + day.empty_legs.size == day.fleet.planes.sum(plane => plane.hops.size)
+}
+
+// The service that a plane was to fly from where this hop took it, going by the outcomes alone.
+fn FlownDay.service_after(self, hop: Hop, plane: Size, services: [Service]) -> Size? {
+  for index, service in services {
+    settled_at = match @outcomes[index] {
+      :flown(flown, _) => Int(flown.departs)
+      :canceled(:plane_elsewhere) => continue
+      :canceled(_) => service.flight.departs + 120
+    }
+
+    if service.plane == plane and settled_at > hop.departs {
+      return if service.flight.from == hop.to { index } else { none }
+    }
+  }
+
+  none
+}
+
+// Plane's claim covers whatever overrun a hop has. This checks that it has the one that was drawn.
+test "a plane sits out every late turnaround, whatever becomes of its flight" (seed: Int) {
+  var rng = random.new(seed)
+  (yesterday, rotations) = (random_timetable(edit rng, 20), random_timetable(edit rng, 20))
+  services = Schedule.of(rotations, :mon).services
+  overruns = services.map(_ => Overrun(rng.between(1, 60)))
+  gale = weather.draw(edit rng, 8).closures
+  day = fly_monday(rotations, overruns, gale, starts: Schedule.of(yesterday, :tue).dawn)
+
+  for plane, track in day.fleet.planes {
+    for at, hop in track.hops {
+      overrun = day.service_after(hop, plane, services).map(index => overruns[index]) else 0
+      expect hop.overrun == overrun
+      if track.hops.get(at + 1) is some(next) { expect next.departs >= hop.lands + 25 + overrun }
+    }
+  }
 }

@@ -9,21 +9,32 @@ pub const first_take_off = 60
 pub const last_take_off = 22 * 60
 pub type TakeOffTime = Int where first_take_off <= it <= last_take_off
 
-// A flight that took place, with or without passengers.
-pub data Hop { from: Airport, to: Airport, departs: TakeOffTime, lands: Minute }
-  where departs < lands <= departs + longest_flight
+// The minutes by which a turnaround runs late.
+pub type Overrun = Int where it >= 0
 
-// The night is long enough for a turnaround, so that one day's times never affect the next.
+// A flight that took place, with or without passengers. `overrun` is for the turnaround after it.
+pub data Hop {
+  from: Airport,
+  to: Airport,
+  departs: TakeOffTime,
+  lands: Minute,
+  overrun: Overrun = 0,
+} where departs < lands <= departs + longest_flight
+
+// The night is long enough for a turnaround that runs an hour late, which is the most that's drawn.
+// So one day's times never affect the next.
 pub proof fn turns_around_overnight(tonight: Hop, tomorrow: Hop) {
-  claim minutes_per_day + tomorrow.departs >= tonight.lands + turnaround
+  claim minutes_per_day + tomorrow.departs >= tonight.lands + turnaround + 60
 }
 
 // `start` is where the plane was at midnight.
 pub type Plane { pub readonly start: Airport, pub readonly hops: List<Hop> = [] }
-  // A plane departs only from the airport where it last landed, after its full turnaround.
+  // A plane departs only from the airport where it last landed, after its full turnaround,
+  // however late that runs.
   claim if @hops.size > 0 { @hops[0].from == @start }
   claim every i in 1..@hops.size {
-    @hops[i].from == @hops[i - 1].to and @hops[i].departs >= @hops[i - 1].lands + turnaround
+    @hops[i].from == @hops[i - 1].to
+      and @hops[i].departs >= @hops[i - 1].lands + turnaround + @hops[i - 1].overrun
   }
 
 // The airport that the plane is at or flying to, where it holds a stand.
@@ -105,15 +116,15 @@ pub fn Fleet.obstacle(self, plane: Size, to: Airport) -> Obstacle? {
   none
 }
 
-// Returns none, and moves nothing, if there's an obstacle.
-pub fn Fleet.take_off(edit self, plane: Size, to: Airport) -> Hop? {
+// Returns none, and moves nothing, if there's an obstacle. `overrun` is for the turnaround at `to`.
+pub fn Fleet.take_off(edit self, plane: Size, to: Airport, overrun: Overrun) -> Hop? {
   require plane < @planes.size
   claim (result is none) == ((old self).obstacle(plane, to) is not none)
   claim if result is some(hop) { @planes[plane].hops == old @planes[plane].hops + [hop] }
 
   if @obstacle(plane, to) is not none { return none }
   from = @planes[plane].airport()
-  hop = Hop { from, to, departs: @now, lands: @now + flight_minutes(from, to) }
+  hop = Hop { from, to, departs: @now, lands: @now + flight_minutes(from, to), overrun }
   @planes[plane].hops.push(hop)
   hop
 }

@@ -7,18 +7,18 @@ expect Fleet.at_midnight([:naxos, :naxos, :naxos], Weather {}) is none
 test "a plane goes on from where it landed, once it has turned around" {
   var fleet = fleet_at([:athens])
   fleet.advance_to(480)
-  expect fleet.take_off(0, :naxos) == Hop { from: :athens, to: :naxos, departs: 480, lands: 520 }
+  expect fleet.take_off(0, :naxos, 0) == Hop { from: :athens, to: :naxos, departs: 480, lands: 520 }
   fleet.advance_to(544)
-  expect fleet.obstacle(0, :paros) == :turnaround and fleet.take_off(0, :paros) is none
+  expect fleet.obstacle(0, :paros) == :turnaround and fleet.take_off(0, :paros, 0) is none
   fleet.advance_to(545)
-  expect fleet.take_off(0, :paros) == Hop { from: :naxos, to: :paros, departs: 545, lands: 560 }
+  expect fleet.take_off(0, :paros, 0) == Hop { from: :naxos, to: :paros, departs: 545, lands: 560 }
 }
 
 test "a stand is held by a plane that's parked on it or on its way to it" {
   var fleet = fleet_at([:naxos, :athens, :athens])
-  _ = fleet.take_off(1, :naxos)
+  _ = fleet.take_off(1, :naxos, 0)
   expect fleet.obstacle(2, :naxos) == :stand
-  _ = fleet.take_off(0, :paros)
+  _ = fleet.take_off(0, :paros, 0)
   expect fleet.obstacle(2, :naxos) is none
 }
 

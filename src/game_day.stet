@@ -2,7 +2,7 @@
 import random { Rng }
 import ./calendar { Weekday }
 import ./dispatch { FlownDay }
-import ./fleet { Fleet }
+import ./fleet { Fleet, Overrun }
 import ./sales { Sales }
 import ./schedule { Aircraft, Schedule, are_published, lineup }
 import ./travelers { Traveler }
@@ -60,7 +60,7 @@ pub fn play_out(
   weekday: Weekday,
   public: [Traveler],
   take weather: Weather,
-  overruns: [Int],
+  overruns: [Overrun],
 ) -> GameDay {
   claim result.keeps_rules() and result.weekday == weekday
   claim identical(result.aircraft, old aircraft) and result.flown.fleet.weather == old weather
