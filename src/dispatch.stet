@@ -67,7 +67,9 @@ spec fn is_true_outcome(outcome: Outcome, service: Service, fleet: Fleet) -> Boo
     and hop.departs >= service.flight.departs
 }
 
-// `overruns` has, for each service, the minutes by which the turnaround before it runs late.
+// `overruns` has, for each service, the minutes by which the turnaround before it runs late. A
+// plane turns around once after each landing, for the service that it came to fly, even if that's
+// canceled.
 pub fn fly(take fleet: Fleet, schedule: Schedule, overruns: [Overrun]) -> FlownDay {
   require fleet.planes.size == schedule.dawn.size, overruns.size == schedule.services.size
   claim result.fleet.starts() == (old fleet).starts() and result.fleet.weather == old fleet.weather
@@ -151,7 +153,6 @@ fn Dispatcher.is_in_place(self, service: Service) -> Bool {
 // What keeps a service from leaving, if its plane is in place.
 fn Dispatcher.obstacle(self, index: Size) -> Obstacle? {
   Service { plane, flight } = @services[index]
-  if @fleet.now < @fleet.planes[plane].ready_at() + @overruns[index] { return :turnaround }
   @fleet.obstacle(plane, flight.to)
 }
 
@@ -190,7 +191,7 @@ fn Dispatcher.send(edit self, index: Size) {
 // Blames this minute on something, if the service is due and only its own troubles hold it up.
 fn Dispatcher.count_wait(edit self, index: Size) {
   service = @services[index]
-  is_due = @fleet.now >= max(service.flight.departs, @fleet.planes[service.plane].ready_at())
+  is_due = @fleet.now >= max(service.flight.departs, @fleet.planes[service.plane].due_ready_at())
   if not is_due or not @is_in_place(service) { return }
   match @obstacle(index) else panic("a flight that could leave has left") {
     :turnaround => @waits[index].turnaround += 1
@@ -208,7 +209,7 @@ fn Dispatcher.delay_of(self, index: Size, minutes: Int) -> Delay {
 fn Dispatcher.is_hopeless(self, index: Size) -> Bool {
   service = @services[index]
   plane = @fleet.planes[service.plane]
-  var earliest = max(@fleet.now + 1, plane.ready_at())
+  var earliest = @fleet.now + 1
   if not @is_in_place(service) {
     earliest += flight_minutes(plane.airport(), service.flight.from) + turnaround
   }

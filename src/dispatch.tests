@@ -64,6 +64,18 @@ test "canceling a flight doesn't cut its plane's late turnaround short" {
   expect hops[1].departs == 715
 }
 
+test "a plane that turned around for a canceled flight is ready for its next one" {
+  day = fly_monday(
+    [shuttle()],
+    [0, 0, 0, 60],
+    [
+      Closure { airport: :naxos, from: 500, until: 630 },
+      Closure { airport: :paros, from: 500, until: 900 },
+    ],
+  )
+  expect day.outcomes[1] == :canceled(:late_plane) and day.delay(3) == Delay { carried: 21 }
+}
+
 test "a late plane keeps a rival waiting for its stand" {
   first = tour(:athens, [(480, :astypalaia), (560, :athens)])
   second = tour(:athens, [(570, :astypalaia), (800, :athens)])
@@ -146,7 +158,7 @@ test "in a gale, each flight is flown as published but late, or else canceled" (
     expect hop.from == flight.from and hop.to == flight.to
     expect hop.departs == flight.departs + delay.total() and delay.total() <= 120
     expect [delay.carried, delay.turnaround, delay.wind, delay.stand].all(part => part >= 0)
-    if at > 0 {
+    if at > 0 and day.service_after(hops[at - 1], plane, services) == index {
       expect hop.departs >= hops[at - 1].lands + 25 + overruns[index]
     }
   }

@@ -40,10 +40,12 @@ pub type Plane { pub readonly start: Airport, pub readonly hops: List<Hop> = [] 
 // The airport that the plane is at or flying to, where it holds a stand.
 pub fn Plane.airport(self) -> Airport { @hops.last()?.to else @start }
 
-// When the plane's turnaround ends, if nothing holds that up.
-pub fn Plane.ready_at(self) -> Int {
+// When the plane's turnaround would end, if it didn't run late.
+pub fn Plane.due_ready_at(self) -> Int {
   if @hops.last() is some(hop) { hop.lands + turnaround } else { 0 }
 }
+
+fn Plane.ready_at(self) -> Int { @due_ready_at() + (@hops.last()?.overrun else 0) }
 
 // Whether the plane has landed at this airport by the end of this minute, and hasn't left again.
 spec fn Plane.is_parked(self, airport: Airport, minute: Int) -> Bool {
