@@ -2,14 +2,24 @@
 
 ## Open questions
 - **Who gets a contested stand?** The spec only says that airlines compete. Here the first to publish
-  keeps it, and pays for it by the minute. Nothing else stops an airline from parking on an island
-  to keep rivals out.
+  keeps it, so an airline can park on an island to keep rivals out. It needn't even pay: the fee is
+  for the week that's published as the day flies, so it can withdraw just before and publish again
+  just after. The alternative is to charge for any stand that was held since the last day, or cap a stay.
+- **When should a plane give up on a flight?** Here it takes its flights in order, and doesn't know when
+  a closure will end. So a flight that could leave waits, as `carried`, until those before it are
+  canceled, and a plane may fly empty to a flight that's then canceled. It could skip ahead instead.
 - **Who counts as staff?** Anyone who can reach the server may join, so run it on the staff's network.
+  One person can take all 40 airlines under different names, and nobody can close an abandoned one or
+  reset a password. The alternative is invitations and an organizer's role.
+- **What may an airline be called?** Here it's any text that isn't blank, even a rival's name or one with
+  control characters, which reach a rival's terminal. Those could be refused.
 - **When does the summer end?** The spec gives no last day, so the game goes on. A new game takes an
-  empty data folder.
+  empty data folder. Every report stays in memory, so a full game with one-minute days grows by over
+  100 MB every 24 hours. The alternative is a last day, or dropping old reports.
 
 ## Rules that must always hold
-1. My plane departs only from the airport where it last landed, after its full turnaround.
+1. My plane departs only from the airport where it last landed, after its full turnaround, however
+   late that runs.
 2. No airport holds more planes than it has stands, on the timetable or on the day.
 3. Travelers are sold only connections that leave enough time to change planes on the published schedule.
 4. No flight is sold more seats than its plane has.
@@ -30,6 +40,8 @@
 - A plane that isn't where its day begins flies there empty in the night, by way of Athens if the
   stand isn't free yet. After a cancellation, it flies empty to the next flight that it can still
   make, and those before that are canceled as `plane_elsewhere`. Empty flights cost as much as others.
+- A plane turns around once after each landing, and one turnaround in four runs late, by up to an hour.
+  Canceling a flight neither shortens it nor starts another.
 - A plane waits on the ground until both airports are open and it has a stand to land on, so none is
   diverted. A late or stuck plane keeps its stand, even if a rival's timetable needs it.
 - On the day, a free stand goes to the flight that was due first, and to an empty plane last.

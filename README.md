@@ -65,20 +65,22 @@ NOTES.md has the finer rules.
 
 **Of each published week and each flown day:**
 
-- A plane departs only from where it last landed, after its full turnaround. The night is always long
-  enough for one. A list of flights that a plane can fly is accepted as its week, stands aside.
+- A plane departs only from where it last landed, after its full turnaround: 25 minutes, and on the day
+  however much longer that runs. The night is long enough for one that runs an hour late.
+- A list of flights that a plane can fly is accepted as its week, stands aside.
 - In no minute of a flown day does an airport hold more planes than it has stands, and no plane takes
   off or lands during one of the closures that were drawn for the day.
 - A day sells that weekday's published flights and no others. Each ticket goes from its traveler's
   origin to their destination, with 20 minutes for every connection, and no flight is sold more than 19 seats.
 - A flight that the dispatcher records as flown was made by its own plane, on its route, and not early.
+- A report that's made from a day ends each plane where it last landed.
 - When a week is refused for a stand, the clash that was found is real.
 
 **Of every change to the saved game,** by any route or job. Each change is also checked as it runs.
 
 - The timetable needs no more stands than an airport has, in any minute of the week.
-- When a day is flown, every airline gets a report, in which each plane starts where the last day left
-  it and ends where it last landed. Nothing else moves a plane or an airline's totals.
+- When a day is flown, every airline gets a report, in which each plane starts where its last report
+  ended. Nothing else moves a plane or an airline's totals.
 - Only its owner changes an airline, and a game has at most 40.
 - Days go in order. A day's bulletin and reports never change, except that closing an airline removes
   all of its reports and totals.
@@ -92,7 +94,8 @@ ask for a day's luck.
 - They take flight times, the numbers of stands, and the 25, 20 and 19 above from the code. Tests pin
   those numbers, and sample the flight times.
 - The proofs of the stands, the nights and the 40 airlines start from a new game, and assume that the map
-  stays the same. If a release took away a stand, a saved timetable might no longer fit.
+  stays the same. If a release took away a stand, a saved timetable might no longer fit. Other
+  players' weeks would then be refused, and if too many planes were parked there, no more days would fly.
 - They trust the server library to store the rows, and to say who is signed in.
 - They're about days that finish. That last night's planes fit the stands at midnight is **checked at run
   time**, as are a few of the dispatcher's steps. If one failed, that day wouldn't be flown or saved.
@@ -101,7 +104,9 @@ ask for a day's luck.
 
 **Only tested:** that a day is played with its own weekday and the wind that was forecast; that no flight
 is on sale twice; reading a week from a request, and saving one that fits; that no other reply gives the
-seed away; that travelers get their best journey; that a calm day runs on time; who gets a free stand,
-and that ties go each way; delays, cancellations and their causes, missed connections and money; the
-flights in a report, the bulletin and the standings; and that a day is flown once through crashes. A game
-with 40 airlines and every stand busy takes about 60 ms and 80 KB of memory for each day.
+seed away; that travelers get their best journey; that a calm day runs on time; that a flight takes
+its published minutes; how late each turnaround runs, and that it's never over an hour; who gets a free
+stand, and that ties go each way; delays, cancellations and their causes, missed connections and money;
+that the report that's saved is the one made from that day; the flights in a report, the bulletin and the
+standings; and that a day is flown once through crashes. A game with 40 airlines and every stand busy
+takes about 60 ms and 80 KB of memory for each day.
