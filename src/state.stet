@@ -6,6 +6,7 @@ import server/store
 import ./airports { Airport }
 import ./bulletin { Bulletin }
 import ./game_day { GameDay }
+import ./names
 import ./report { Report }
 import ./rotation { Rotation }
 import ./schedule { Aircraft, lineup }
@@ -29,10 +30,14 @@ pub data Airline {
   rotations: [Rotation; planes_per_airline] = [Rotation.grounded(); planes_per_airline],
 }
 
-pub data AirlineIndexes { owner: store.Index<Text> }
+// `name` isn't unique, because an old game may have two airlines with the same one.
+pub data AirlineIndexes { owner: store.Index<Text>, name: store.Index<Text> }
 
 pub AirlineIndexes is store.Indexes<Text, Airline> {
-  fn add_keys(edit self, _code: Text, airline: Airline) { @owner.add_unique(airline.owner) }
+  fn add_keys(edit self, _code: Text, airline: Airline) {
+    @owner.add_unique(airline.owner)
+    @name.add(names.key(airline.name))
+  }
 }
 
 // An airline's totals so far, and where its planes last landed. New planes are in Athens.
@@ -77,6 +82,10 @@ pub fn State.season(self) -> Season {
 }
 
 pub fn State.books_of(self, code: Str) -> Books { @books.get(code) else Books {} }
+
+pub fn State.count_named(self, name: Str) -> Int {
+  @airlines.count_by(it => it.name, names.key(name))
+}
 
 // The number of each of an airline's planes, and where its books say that it's parked.
 pub spec fn State.lineup(self, code: Str) -> List<(Int, Airport)> {
@@ -201,6 +210,16 @@ pub State is saved_state.Stored {
       and airlines.all_new_values(before.airlines, airline => airline.owner, id => id == tx.user_id)
     kept_only_owner = tx.keeps_rule("only its owner can change an airline", only_owner)
     proved require kept_only_owner
+
+    // An airline from an old game keeps its name, whatever that is.
+    fair_names = airlines.all_new_values(
+      before.airlines,
+      airline => airline.name,
+      name => { not names.has_control(name) and after.count_named(name) == 1 },
+    )
+
+    kept_fair_names = tx.keeps_rule("a new name has no controls, and isn't a rival's", fair_names)
+    proved require kept_fair_names
 
     has_room = airlines.size() <= max_airlines
     tx.guard_rule("the game has a limited number of airlines", has_room)

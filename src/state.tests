@@ -44,6 +44,26 @@ test "the game has at most 40 airlines" {
   expect not is_allowed(before, "bo", state => add_airline(edit state, "BO", "bo"))
 }
 
+fn add_named(edit state: State, code: Str, name: AirlineName) {
+  state.airlines.put(code, Airline { owner: code.lower_ascii(), name })
+}
+
+test "a new name has no controls, and isn't a rival's" {
+  (code, name) = (each("CY", "BO"), each("AIR ANN ", "Air\u{9b}X"))
+  expect is_allowed(ann_and_bo(), code.lower_ascii(), state => add_named(edit state, code, "Zeus"))
+  expect not is_allowed(
+    ann_and_bo(),
+    code.lower_ascii(),
+    state => add_named(edit state, code, name),
+  )
+}
+
+test "an airline from an old game plays on with a name that would now be refused" {
+  var before = ann_and_bo()
+  add_named(edit before, "CY", each("Air ann", "Air\u{9b}X"))
+  expect is_allowed(before, "cy", state => visit_astypalaia(edit state, "CY"))
+}
+
 fn visit_astypalaia(edit state: State, code: Str) {
   out = Flight { weekday: :mon, departs: 480, from: :athens, to: :astypalaia, fare: 50 }
   back = Flight { ..out, departs: 600, from: :astypalaia, to: :athens }
