@@ -11,8 +11,6 @@
 - **Who counts as staff?** Anyone who can reach the server may join, so run it on the staff's network.
   One person can take all 40 airlines under different names, and nobody can close an abandoned one or
   reset a password. The alternative is invitations and an organizer's role.
-- **What may an airline be called?** Here it's any text that isn't blank, even a rival's name or one with
-  control characters, which reach a rival's terminal. Those could be refused.
 - **When does the summer end?** The spec gives no last day, so the game goes on. A new game takes an
   empty data folder. Every report stays in memory, so a full game with one-minute days grows by over
   100 MB every 24 hours. The alternative is a last day, or dropping old reports.
@@ -27,10 +25,13 @@
 6. Nobody else can change my airline or its timetable.
 7. Each day is flown once, and my results for it never change.
 8. Until a day is flown, all that a player is told of its luck is the wind's force. No reply has the seed.
+9. No new airline has a rival's name, even when two are founded at the same moment.
 
 ## Other rules
 - A member runs one airline, and a game has at most 40. Leaving removes the airline and its reports,
-  and frees its code and its stands.
+  and frees its code, its name and its stands.
+- A bad name's 400 comes before any 409, and `name_taken` comes after the other 409s. An airline from an
+  older game keeps its name, even one that would now be refused, and it's shown as it was written.
 - Every player can read every airline's timetable and reports.
 - Day 1 is a Monday, and is flown one `DAY_LENGTH` after the server first starts. Days that pass
   while it's down aren't made up: the one that's overdue is flown, and the next keeps the usual hour.

@@ -49,6 +49,10 @@ Found an airline, and publish a week for its first plane. A flight without `days
 | `GET /days/:day` | The day's closures and totals, and the routes that most lacked a flight |
 | `GET /airlines` | The standings, by profit |
 
+- **A name** gets 400 if it has a control character (U+0000 to U+001F, U+007F to U+009F) or a direction
+  control (U+202A to U+202E, U+2066 to U+2069). It gets 409 `name_taken` if it equals another airline's,
+  ignoring spaces (U+0020) and the case of A to Z. Other look-alikes, such as a Greek "Α" for an "A" or
+  an invisible character, aren't caught, so go by an airline's code.
 - **A week** repeats, so it has to end where it began. Flights depart from 06:00 to 20:00, at least 25
   minutes after the plane lands. A fare is 1 to 1,000 euros.
 - **A stand** is held from the minute that a plane leaves for it, through the minute that it leaves
@@ -82,6 +86,8 @@ NOTES.md has the finer rules.
 - When a day is flown, every airline gets a report, in which each plane starts where its last report
   ended. Nothing else moves a plane or an airline's totals.
 - Only its owner changes an airline, and a game has at most 40.
+- A new airline's name has no controls, and isn't the same as a rival's. Which characters are controls,
+  and which names count as the same, are only tested.
 - Days go in order. A day's bulletin and reports never change, except that closing an airline removes
   all of its reports and totals.
 

@@ -8,6 +8,7 @@
 // - A plane takes off or lands at a closed airport. See Fleet's claims, and game_day.play's.
 // - A traveler is sold too tight a connection, or a flight is oversold. See Sales.is_valid_for.
 // - Someone changes another member's airline. `State.rules` proves that no route does.
+// - A new airline has a rival's name, or one that garbles a terminal. See `State.rules` again.
 // - A day is flown twice, or its results change. `State.rules` proves that too.
 // - A player learns the closures in advance. Season's seed is private. See today_hides_the_seed.
 
