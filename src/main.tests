@@ -12,7 +12,7 @@ import ./bulletin { Bulletin }
 import ./calendar { Weekday, clock }
 import ./game_day
 import ./report { Report }
-import ./samples { tour }
+import ./samples { plain_report, tour }
 import ./schedule { Aircraft }
 import ./rotation { Rotation }
 import ./season { Season, weekday_of }
@@ -415,7 +415,7 @@ test "each day is played with its own weekday, wind and luck, across restarts" w
 
       var luck = season.luck()
       played = game_day.play(aircraft, weekday_of(number), season.wind(), edit luck)
-      result = Report.of(played, "AN", report.missed_connections(played))
+      result = plain_report(played, "AN")
       expect bulletin_on(ann, number) == Bulletin.of(played, season.wind())
       expect report_on(ann, "AN", number) == result
       for index, log in result.planes { aircraft[index].parked_at = log.ended_at }

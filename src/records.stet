@@ -9,7 +9,7 @@ spec fn State.has_whole_books(self) -> Bool {
 }
 
 // Saves every airline's report of a day, and moves its books on.
-pub fn State.record(edit self, number: Int, day: GameDay) {
+pub fn State.record(edit self, number: Day, day: GameDay) {
   proved require day.keeps_rules()
   proved require every code: Text {
     @airlines.row(code) is none or is_permutation(lineup(day.aircraft, code), @lineup(code))
@@ -38,7 +38,7 @@ pub fn State.record(edit self, number: Int, day: GameDay) {
       every i in 0..done { @follows_on(old self, codes[i], number) }
     }
 
-    @add_report(code, number, Report.of(day, code, missed))
+    @add_report(code, number, Report.of(day, code, @stands_owed(code, number), missed))
   }
 }
 

@@ -5,6 +5,7 @@ import ./calendar { ClockTime, clock }
 import ./costs
 import ./dispatch { Cause, Delay }
 import ./game_day { GameDay }
+import ./held_stands { HeldStands }
 import ./schedule { lineup }
 import ./trips { Connection, Load }
 
@@ -70,13 +71,13 @@ spec fn PlaneLog.ends_as_flown(self, day: GameDay, airline: Str) -> Bool {
 }
 
 // `all_missed` is the day's `missed_connections`.
-pub fn Report.of(day: GameDay, airline: Str, all_missed: [Missed]) -> Report {
+pub fn Report.of(day: GameDay, airline: Str, held: HeldStands, all_missed: [Missed]) -> Report {
   proved require day.flown.fleet.starts() == day.aircraft.map(plane => plane.parked_at)
 
   claim result.lists(lineup(day.aircraft, airline))
   claim every log in result.planes { log.ends_as_flown(day, airline) }
 
-  var planes = List<PlaneLog>(), flying = 0, stands = 0
+  var planes = List<PlaneLog>(), flying = 0
   for plane, aircraft in day.aircraft {
     invariant planes.map(log => (log.plane, log.started_at))
       == lineup(day.aircraft[..plane], airline)
@@ -84,13 +85,13 @@ pub fn Report.of(day: GameDay, airline: Str, all_missed: [Missed]) -> Report {
     if aircraft.airline != airline { continue }
     planes.push(plane_log(day, plane))
     flying += day.flown.fleet.planes[plane].hops.sum(hop => costs.of_hop(hop))
-    stands += costs.of_stands(aircraft.rotation, day.weekday)
   }
 
   missed = all_missed.filter(it => it.inbound.airline == airline or it.onward.airline == airline)
   stranded = missed.filter(it => it.at_fault == airline).sum(it => it.travelers)
   compensation = stranded * costs.per_stranded_traveler
   fares = planes.sum(plane => plane.flights.sum(flight => flight.fare * flight.load.boarded))
+  stands = costs.of_stands(held)
   profit = fares - flying - stands - compensation
   Report {
     accounts: Accounts { fares, flying, stands, compensation, profit },

@@ -1,7 +1,7 @@
 import random
 import ./calendar { Weekday }
 import ./rotation { Rotation }
-import ./samples { random_timetable, tour }
+import ./samples { plain_report, random_timetable, tour }
 import ./schedule { Aircraft }
 import ./travelers { Traveler }
 import ./weather { Beaufort, Closure, Weather }
@@ -19,7 +19,7 @@ fn reports(overrun: Int, closures: [Closure] = []) -> (Report, Report) {
   traveler = Traveler { from: :paros, to: :athens, wants_to_leave: 480, time_value: 60 }
   weather = Weather { closures: copy closures }
   day = game_day.play_out(aircraft, :mon, [traveler; 3], weather, [0, overrun, 0, 0])
-  (Report.of(day, "AN", missed_connections(day)), Report.of(day, "BO", missed_connections(day)))
+  (plain_report(day, "AN"), plain_report(day, "BO"))
 }
 
 test "on a good day, each airline earns its own fares and pays its own costs" {
@@ -117,7 +117,7 @@ test "reports keep the rules through gales and new timetables" (seed: Int, wind:
     })
 
     day = game_day.play(aircraft, :mon, wind, edit rng)
-    logs = Report.of(day, "AN", missed_connections(day)).planes
+    logs = plain_report(day, "AN").planes
     expect logs.map(log => log.started_at) == parked
     audit(logs, day.flown.fleet.weather.closures)
     parked = logs.map(log => log.ended_at)
@@ -145,7 +145,7 @@ fn busy_day(seed: Int, weekday: Weekday) -> (List<Report>, List<Aircraft>) {
   }
 
   day = game_day.play(aircraft, weekday, 7, edit rng)
-  (List.filled_by(5, code => Report.of(day, "{code}", missed_connections(day))), aircraft)
+  (List.filled_by(5, code => plain_report(day, "{code}")), aircraft)
 }
 
 test "each airline's accounts follow from its report, at the README's prices" (seed: Int) {

@@ -1,6 +1,9 @@
-// Timetables for the tests.
+// Timetables and reports for the tests.
 import random { Rng }
 import ./airports { Airport, flight_minutes }
+import ./game_day { GameDay }
+import ./held_stands { HeldStands }
+import ./report { Report }
 import ./rotation { Flight, Rotation, last_departure, turnaround }
 import ./stands
 
@@ -43,4 +46,11 @@ pub fn random_timetable(edit rng: Rng, planes: Size) -> List<Rotation> {
   }
 
   rotations
+}
+
+// The report of an airline that has held no stands but those of the weeks that it flew.
+pub fn plain_report(day: GameDay, airline: Str) -> Report {
+  weeks = day.aircraft.filter(plane => plane.airline == airline).map(plane => plane.rotation)
+  held = HeldStands().including(weeks, day.weekday)
+  Report.of(day, airline, held, report.missed_connections(day))
 }

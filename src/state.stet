@@ -6,11 +6,12 @@ import server/store
 import ./airports { Airport }
 import ./bulletin { Bulletin }
 import ./game_day { GameDay }
+import ./held_stands { HeldStands }
 import ./names
 import ./report { Report }
 import ./rotation { Rotation }
 import ./schedule { Aircraft, lineup }
-import ./season { Season }
+import ./season { Day, Season, weekday_of }
 import ./stands
 import ./calendar
 
@@ -82,6 +83,12 @@ pub fn State.season(self) -> Season {
 }
 
 pub fn State.books_of(self, code: Str) -> Books { @books.get(code) else Books {} }
+
+// The stands that an airline has to pay for on `day`, which is the next to be flown.
+fn State.stands_owed(self, code: Str, day: Day) -> HeldStands {
+  airline = @airlines.get(code) else return HeldStands()
+  HeldStands().including(airline.rotations, weekday_of(day))
+}
 
 pub fn State.count_named(self, name: Str) -> Int {
   @airlines.count_by(it => it.name, names.key(name))
