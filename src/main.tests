@@ -347,6 +347,102 @@ test "the bulletin and the standings agree with the reports" with scenarios {
   })
 }
 
+// A week that keeps a plane on Astypalaia's only stand, except for two hours on Sunday.
+fn parking() -> List<Text> {
+  [
+    `{"days":["sun"],"departs":"08:00","from":"astypalaia","to":"athens","fare":50}`,
+    `{"days":["sun"],"departs":"10:00","from":"athens","to":"astypalaia","fare":50}`,
+  ]
+}
+
+// Publishes these weeks in turn for one of AA's planes.
+fn publish_each(aa: TestClient, plane: Int, weeks: [List<Text>]) {
+  for week in weeks { expect publish(aa, "AA", plane, week).status() == 200 }
+}
+
+// Flies the next day, and returns what each of these airlines paid for its stands.
+fn next_fees(client: TestClient, codes: [Str]) -> List<Int> {
+  number = client.get("/today").int_at("day")
+  end_the_day()
+  codes.map(code => report_on(client, code, number).accounts.stands)
+}
+
+test "a stand that's given up is paid for on the next day, even after a crash" with scenarios {
+  with_server(() => {
+    aa = player("aa")
+    publish_each(aa, 1, [parking(), []])
+    kill()
+    start([])
+    expect next_fees(aa, ["AA"]) == [840]
+
+    monday = report_on(aa, "AA", 1)
+    expect monday.accounts.profit == -840 and monday.planes.all(log => log.flights.is_empty())
+    expect aa.get("/airlines").int_at("airlines.0.profit") == -840
+    expect next_fees(aa, ["AA"]) == [0]
+  })
+}
+
+test "a stand from before the last day is paid for too, but is free for a rival" with scenarios {
+  with_server(() => {
+    (aa, bb) = (player("aa"), player("bb"))
+    publish_each(aa, 1, [parking()])
+    expect next_fees(aa, ["AA"]) == [840]
+    publish_each(aa, 1, [[]])
+    expect publish(bb, "BB", 1, day_trip("astypalaia")).status() == 200
+    expect next_fees(aa, ["AA", "BB"]) == [840, 120]
+    expect next_fees(aa, ["AA", "BB"]) == [0, 120]
+  })
+}
+
+test "new fares cost nothing, and new times cost only the minutes that they add" with scenarios {
+  with_server(() => {
+    aa = player("aa")
+    publish_each(aa, 1, [
+      day_trip("naxos"),
+      [line("08:00", "athens", "naxos", fare: 70), line("10:00", "naxos", "athens", fare: 80)],
+      [line("09:00", "athens", "naxos"), line("11:00", "naxos", "athens")],
+    ])
+
+    expect next_fees(aa, ["AA"]) == [180]
+    expect report_on(aa, "AA", 1).planes[0].flights.map(it => "{it.departs}") == ["09:00", "11:00"]
+    expect next_fees(aa, ["AA"]) == [120]
+  })
+}
+
+test "a trip that's moved to another island pays for both" with scenarios {
+  with_server(() => {
+    aa = player("aa")
+    publish_each(aa, 1, [day_trip("naxos"), day_trip("paros")])
+    expect next_fees(aa, ["AA"]) == [240]
+    expect next_fees(aa, ["AA"]) == [120]
+  })
+}
+
+test "a trip that's given to another plane costs more only if both had it at once" with scenarios {
+  with_server(() => {
+    (aa, both_at_once) = (player("aa"), each(false, true))
+    publish_each(aa, 1, [day_trip("naxos")])
+    if both_at_once { publish_each(aa, 2, [day_trip("naxos")]) }
+    publish_each(aa, 1, [[]])
+    if not both_at_once { publish_each(aa, 2, [day_trip("naxos")]) }
+    expect next_fees(aa, ["AA"]) == if both_at_once { [240] } else { [120] }
+  })
+}
+
+test "a refused week costs nothing, and nor does a stand on another weekday" with scenarios {
+  with_server(() => {
+    (aa, bb) = (player("aa"), player("bb"))
+    expect publish(bb, "BB", 1, parking()).status() == 200
+    expect publish(aa, "AA", 1, parking()).status() == 409
+    tuesday: List<Text> = [
+      `{"days":["tue"],"departs":"08:00","from":"athens","to":"naxos","fare":50}`,
+      `{"days":["tue"],"departs":"10:00","from":"naxos","to":"athens","fare":50}`,
+    ]
+    publish_each(aa, 1, [tuesday, []])
+    for _ in 0..2 { expect next_fees(aa, ["AA"]) == [0] }
+  })
+}
+
 fn bulletin_on(client: TestClient, number: Int) -> Bulletin {
   json.decode<Bulletin>(client.get("/days/{number}").body)
 }
