@@ -645,11 +645,31 @@ fn model_fits(planes: [ModelPlane]) -> Bool {
   }
 }
 
+// `timetables` has all six planes, as they were at each point since the last day was flown. A stay
+// is paid for until the minute that it ends.
+fn model_stand_fee(timetables: [List<ModelPlane>], member: Member) -> Int {
+  visits = timetables.map(planes => planes[3 * Int(member)..][..3].filter_map(plane => plane.visit))
+  var fee = 0
+  for island in Island.all {
+    for minute in 6 * 60..20 * 60 {
+      counts = visits.map(at_once => at_once.count(((to, visit)) => {
+        to == island and visit.holds_stand(minute) and minute != visit.back
+      }))
+
+      fee += counts.max() else 0
+    }
+  }
+
+  fee
+}
+
 fn compare_with_model(actions: List<Action>) {
   with_server(() => {
     var clients = Member.all.map(member => player(member.name)), today = 1
     var planes = List.filled(6, ModelPlane {}), history = List<(Member, Int, Report)>()
+    var since_last_day = List<List<ModelPlane>>()
     for action in actions + [Action.fly_a_day] {
+      since_last_day.push(planes)
       match action {
         :visit(member, number, island, visit) => {
           var wanted = copy planes
@@ -671,13 +691,18 @@ fn compare_with_model(actions: List<Action>) {
           wait(5m)
           clients[Int(member)] = player(member.name)
           expect clients[0].get("/airlines/{code_of(member.name)}/days/1").status() == 404
-          for index in 0..3 { planes[3 * Int(member) + index] = ModelPlane {} }
+          for index in 3 * Int(member)..3 * Int(member) + 3 {
+            planes[index] = ModelPlane {}
+            for edit earlier in since_last_day { earlier[index] = ModelPlane {} }
+          }
+
           history.retain(it => it.0 != member)
         }
         :fly_a_day => {
           end_the_day()
           for member in Member.all {
             result = report_on(clients[0], code_of(member.name), today)
+            expect result.accounts.stands == model_stand_fee(since_last_day, member)
             for index, log in result.planes {
               edit plane = planes[3 * Int(member) + index]
               expect log.started_at == plane.parked_at
@@ -689,6 +714,7 @@ fn compare_with_model(actions: List<Action>) {
           }
 
           today += 1
+          since_last_day.clear()
         }
         :crash => {
           kill()
@@ -726,6 +752,19 @@ test "the server agrees with the model when stands are refused, freed and taken 
     :fly_a_day,
     :start_over(:bo),
     :visit(:bo, 2, :astypalaia, :overnight),
+  ])
+}
+
+test "the server agrees with the model when an airline closes with stands to pay for"
+    with scenarios {
+  compare_with_model([
+    :visit(:ann, 1, :naxos, :early),
+    :visit(:ann, 1, :naxos, :overnight),
+    :visit(:bo, 1, :astypalaia, :overnight),
+    :visit(:bo, 1, :naxos, :just_after),
+    :start_over(:bo),
+    :visit(:ann, 2, :naxos, :on_its_end),
+    :ground(:ann, 1),
   ])
 }
 

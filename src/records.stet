@@ -29,6 +29,12 @@ pub fn State.record(edit self, number: Day, day: GameDay) {
         and @airlines.row(key.0) is not none)
   }
 
+  claim every key: (Text, Int) {
+    if (old self).reports.row(key) is none and @reports.row(key) is some(saved) {
+      saved.accounts.stands == costs.of_stands((old self).stands_owed(key.0, number))
+    }
+  }
+
   missed = report.missed_connections(day)
   codes = @airlines.all().keys()
   for done, code in codes {
@@ -48,6 +54,7 @@ fn State.add_report(edit self, code: Str, day: Int, report: Report) {
   claim @books.differs_only_at(old @books, code)
     and @reports.differs_only_at(old @reports, (code, day))
   claim (old self).reports.row((code, day)) is none
+  claim @reports.row((code, day))?.accounts.stands == report.accounts.stands
 
   books = @books_of(code)
   prove if @has_whole_books() {

@@ -76,6 +76,7 @@ pub fn Report.of(day: GameDay, airline: Str, held: HeldStands, all_missed: [Miss
 
   claim result.lists(lineup(day.aircraft, airline))
   claim every log in result.planes { log.ends_as_flown(day, airline) }
+  claim result.accounts.stands == costs.of_stands(held)
 
   var planes = List<PlaneLog>(), flying = 0
   for plane, aircraft in day.aircraft {

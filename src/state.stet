@@ -5,6 +5,7 @@ import server/saved_state { Tx }
 import server/store
 import ./airports { Airport }
 import ./bulletin { Bulletin }
+import ./costs
 import ./game_day { GameDay }
 import ./held_stands { HeldStands }
 import ./names
@@ -88,6 +89,13 @@ pub fn State.books_of(self, code: Str) -> Books { @books.get(code) else Books {}
 fn State.stands_owed(self, code: Str, day: Day) -> HeldStands {
   airline = @airlines.get(code) else return HeldStands()
   HeldStands().including(airline.rotations, weekday_of(day))
+}
+
+// Whether an airline owes for all that it did `before` and for its weeks now, and for nothing else.
+fn State.still_owes(self, before: State, code: Str, day: Day) -> Bool {
+  airline = @airlines.get(code) else return true
+  @stands_owed(code, day)
+    == before.stands_owed(code, day).including(airline.rotations, weekday_of(day))
 }
 
 pub fn State.count_named(self, name: Str) -> Int {
@@ -274,6 +282,20 @@ pub State is saved_state.Stored {
     kept_only_by_flying =
       tx.keeps_rule("planes and money only move as a day is flown", only_by_flying)
     proved require kept_only_by_flying
+
+    stays_owed = today is not some(day)
+      or flown is not none
+      or airlines.all_changes(before.airlines, (code, _, _) => after.still_owes(before, code, day))
+    kept_stays_owed = tx.keeps_rule("a stand that was held is owed until its day", stays_owed)
+    proved require kept_stays_owed
+
+    is_charged = reports.all_changes(before.reports, ((code, day), _, now) => {
+      now is not some(saved)
+        or saved.accounts.stands == costs.of_stands(before.stands_owed(code, day))
+    })
+
+    kept_is_charged = tx.keeps_rule("a day charges for the stands that are owed", is_charged)
+    proved require kept_is_charged
 
     leaves_nothing = airlines.all_changes(before.airlines, (code, _, now) => {
       now is not none or (not books.has(code) and reports.count_under(code) == 0)

@@ -164,6 +164,33 @@ test "planes and money only move as a day is flown" {
   })
 }
 
+// Day 1 is next, and AN holds Astypalaia's stand for two hours of it.
+fn with_a_stand() -> State {
+  var state = ann_and_bo()
+  set_day(edit state, 1)
+  visit_astypalaia(edit state, "AN")
+  state
+}
+
+test "a stand that was held is owed until its day" {
+  expect broken_rule(with_a_stand(), "ann", state => add_airline(edit state, "AN", "ann"))
+    == "a stand that was held is owed until its day"
+}
+
+// Flies day 1, and charges AN this much for its stands.
+fn fly_for_fee(edit state: State, fee: Int) {
+  var report = report_of(:athens, :kos)
+  fly(edit state, 1, report)
+  report.accounts.stands = fee
+  state.reports.put(("AN", 1), report)
+}
+
+test "a day charges for the stands that are owed" {
+  expect is_allowed(with_a_stand(), "", state => fly_for_fee(edit state, 120))
+  expect broken_rule(with_a_stand(), "", state => fly_for_fee(edit state, each(0, 121)))
+    == "a day charges for the stands that are owed"
+}
+
 test "a closed airline leaves nothing for the next one that takes its code" {
   expect breaks("closed airline", "ann", state => {
     state.airlines.remove("AN")
