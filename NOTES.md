@@ -1,10 +1,6 @@
 # Notes
 
 ## Open questions
-- **Who gets a contested stand?** The spec only says that airlines compete. Here the first to publish
-  keeps it, so an airline can park on an island to keep rivals out. It needn't even pay: the fee is
-  for the week that's published as the day flies, so it can withdraw just before and publish again
-  just after. The alternative is to charge for any stand that was held since the last day, or cap a stay.
 - **When should a plane give up on a flight?** Here it takes its flights in order, and doesn't know when
   a closure will end. So a flight that could leave waits, as `carried`, until those before it are
   canceled, and a plane may fly empty to a flight that's then canceled. It could skip ahead instead.
@@ -26,15 +22,20 @@
 7. Each day is flown once, and my results for it never change.
 8. Until a day is flown, all that a player is told of its luck is the wind's force. No reply has the seed.
 9. No new airline has a rival's name, even when two are founded at the same moment.
+10. If my airline kept a stand from its rivals for the day that's flown next, I pay for it, whatever I
+    publish afterwards.
+11. If I've published nothing since the last day, I pay for just the stands of the weeks that are flown.
+12. Republishing any number of times doesn't make the game grow without bound.
 
 ## Other rules
 - A member runs one airline, and a game has at most 40. Leaving removes the airline and its reports,
-  and frees its code, its name and its stands.
+  and frees its code, its name and its stands. What it owed for stands goes with it.
 - A bad name's 400 comes before any 409, and `name_taken` comes after the other 409s. An airline from an
   older game keeps its name, even one that would now be refused, and it's shown as it was written.
 - Every player can read every airline's timetable and reports.
 - Day 1 is a Monday, and is flown one `DAY_LENGTH` after the server first starts. Days that pass
   while it's down aren't made up: the one that's overdue is flown, and the next keeps the usual hour.
+- The first to publish keeps a contested stand, with no cap on a stay.
 - A new week applies from the next day to be flown. A plane without flights waits in Athens.
 - Athens never closes, and has a stand for every plane, at no charge. Closures fall between 07:00 and 21:00.
   The forecast gives the wind's force, but not what it will close.
@@ -55,4 +56,6 @@
   rebooks them, and seats that they don't use earn nothing.
 - A stranded traveler is paid by the airline that canceled the onward flight, or else by the one that
   brought them late. Someone whose first flight is canceled never sets out, and is paid nothing.
-- Stands are charged as published, however the day goes. An airline can lose any amount and play on.
+- Stands are charged as published, however the day goes. The minute in which a plane leaves is free,
+  so 08:00 to 10:00 costs €120. An older game's saved weeks count as held since its last day.
+- An airline can lose any amount and play on.

@@ -62,6 +62,10 @@ Found an airline, and publish a week for its first plane. A flight without `days
   hours. Its `delay` has the minutes for each, and `carried` is what the plane brought from earlier flights.
 - **You earn** the fares of those who board. You pay €100 a landing, €10 a minute in the air, €1 a
   minute for an island's stand from 06:00 to 20:00, and €40 for each traveler that you strand midway.
+- **A stand that you give up** is free for rivals at once, but you still pay for it on the next day. A day
+  charges for what any of your accepted weeks held on its weekday, since the last day was flown or you
+  founded the airline. For each island and minute, you pay for the most stands that you held at once. So
+  a new fare costs nothing, and nor does taking a week off one plane and then giving it to another.
 
 NOTES.md has the finer rules.
 
@@ -85,6 +89,9 @@ NOTES.md has the finer rules.
 - The timetable needs no more stands than an airport has, in any minute of the week.
 - When a day is flown, every airline gets a report, in which each plane starts where its last report
   ended. Nothing else moves a plane or an airline's totals.
+- The stands that an airline owes for only grow until the day is flown, and only by those of its saved
+  weeks. That day's report charges for just those, and then none are carried over. A closed airline
+  leaves none. Counting a week's stands minute by minute, and their price, are only tested.
 - Only its owner changes an airline, and a game has at most 40.
 - A new airline's name has no controls, and isn't the same as a rival's. Which characters are controls,
   and which names count as the same, are only tested.

@@ -1,4 +1,5 @@
 // The stands that one airline has to pay for on one day.
+import server/store
 import ./airports { Airport }
 import ./calendar { Weekday }
 import ./rotation { Rotation, first_departure, last_departure }
@@ -12,6 +13,8 @@ type Counts = List<Int> where it.size == paid_minutes
 
 // The most that its planes held at once. It has just the islands where they held any.
 pub type HeldStands { most: Map<Airport, Counts> = Map() }
+
+pub HeldStands is store.Row
 
 pub fn HeldStands.new() -> HeldStands { HeldStands {} }
 

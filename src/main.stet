@@ -9,6 +9,8 @@
 // - A traveler is sold too tight a connection, or a flight is oversold. See Sales.is_valid_for.
 // - Someone changes another member's airline. `State.rules` proves that no route does.
 // - A new airline has a rival's name, or one that garbles a terminal. See `State.rules` again.
+// - An airline keeps a stand from its rivals without paying. `State.rules` proves that it stays
+//   owed until its day, which charges for it.
 // - A day is flown twice, or its results change. `State.rules` proves that too.
 // - A player learns the closures in advance. Season's seed is private. See today_hides_the_seed.
 

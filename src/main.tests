@@ -607,6 +607,10 @@ test "a week that's published as the day flies is flown whole, on that day or th
     routes = [1, 2].map(number => report_on(ann, "AN", number).planes[0].flights.map(it => it.to))
     expect routes[0] == [:naxos, :athens] or routes[0] == [:kos, :athens]
     expect routes[1] == [:kos, :athens]
+
+    // The day on which the trip moved pays for both islands.
+    fees = [1, 2].map(number => report_on(ann, "AN", number).accounts.stands)
+    expect fees == if routes[0][0] == :kos { [240, 120] } else { [120, 240] }
     expect ann.get("/airlines/BO/days/1").status() == 404
   })
 }

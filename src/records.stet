@@ -8,7 +8,7 @@ spec fn State.has_whole_books(self) -> Bool {
   }
 }
 
-// Saves every airline's report of a day, and moves its books on.
+// Saves every airline's report of a day, which settles its stands, and moves its books on.
 pub fn State.record(edit self, number: Day, day: GameDay) {
   proved require day.keeps_rules()
   proved require every code: Text {
@@ -17,7 +17,8 @@ pub fn State.record(edit self, number: Day, day: GameDay) {
 
   claim if (old self).has_whole_books() { @has_whole_books() and @all_follow_on(old self, number) }
 
-  // It writes nothing but the day's new reports and the books of airlines that exist.
+  // The only reports that it writes are the day's new ones, and the only books are of airlines that
+  // exist.
   claim every code: Text {
     @airlines.row(code) is not none or @books.row(code) == (old self).books.row(code)
   }
@@ -46,6 +47,8 @@ pub fn State.record(edit self, number: Day, day: GameDay) {
 
     @add_report(code, number, Report.of(day, code, @stands_owed(code, number), missed))
   }
+
+  @earlier_stands.clear()
 }
 
 fn State.add_report(edit self, code: Str, day: Int, report: Report) {

@@ -70,6 +70,8 @@ pub SeasonIndexes is store.Indexes<Int, Season> {
 pub type State {
   pub airlines: store.Table<Text, Airline, store.InMemory, AirlineIndexes> = store.Table(),
   pub books: store.Table<Text, Books> = store.Table(),
+  // What the weeks that were replaced since the last day held, on the next day to be flown.
+  pub earlier_stands: store.Table<Text, HeldStands> = store.Table(),
   pub reports: store.Table<(Text, Int), Report> = store.Table(),
   pub bulletins: store.Table<Int, Bulletin> = store.Table(),
   pub seasons: store.Table<Int, Season, store.InMemory, SeasonIndexes> = store.Table(),
@@ -87,15 +89,24 @@ pub fn State.books_of(self, code: Str) -> Books { @books.get(code) else Books {}
 
 // The stands that an airline has to pay for on `day`, which is the next to be flown.
 fn State.stands_owed(self, code: Str, day: Day) -> HeldStands {
-  airline = @airlines.get(code) else return HeldStands()
-  HeldStands().including(airline.rotations, weekday_of(day))
+  earlier = @earlier_stands.get(code) else HeldStands()
+  airline = @airlines.get(code) else return earlier
+  earlier.including(airline.rotations, weekday_of(day))
 }
 
 // Whether an airline owes for all that it did `before` and for its weeks now, and for nothing else.
+// One that has closed owes nothing.
 fn State.still_owes(self, before: State, code: Str, day: Day) -> Bool {
-  airline = @airlines.get(code) else return true
+  airline = @airlines.get(code) else return not @earlier_stands.has(code)
   @stands_owed(code, day)
     == before.stands_owed(code, day).including(airline.rotations, weekday_of(day))
+}
+
+fn State.all_still_owe(self, before: State, day: Day) -> Bool {
+  @airlines.all_changes(before.airlines, (code, _, _) => @still_owes(before, code, day))
+    and @earlier_stands.all_changes(before.earlier_stands, (code, _, _) => {
+      @still_owes(before, code, day)
+    })
 }
 
 pub fn State.count_named(self, name: Str) -> Int {
@@ -204,13 +215,22 @@ pub fn State.found_airline(edit self, code: Code, owner: Str, name: AirlineName)
   }
 }
 
+// The stands that the old week held are free at once, but are still paid for on the next day.
+pub fn State.replace_week(edit self, code: Str, plane: PlaneNumber, take week: Rotation) {
+  var airline = @airlines.get(code) else panic("the caller has found the airline")
+  @earlier_stands.put(code, @stands_owed(code, @season().day))
+  airline.rotations[plane - 1] = week
+  @airlines.put(code, airline)
+}
+
 // Closes a removed member's airline. The library calls it as that member.
 pub fn State.remove_member(edit self, edit tx: Tx, _member_id: Str) {
   // A new table won't compile until it's listed here.
-  State { airlines: _, books: _, reports: _, bulletins: _, seasons: _ } = self
+  State { airlines: _, books: _, earlier_stands: _, reports: _, bulletins: _, seasons: _ } = self
   (code, _) = @airlines.find(it => it.owner, tx.user_id) else return
   @airlines.remove(code)
   @books.remove(code)
+  @earlier_stands.remove(code)
   _ = @reports.remove_range(:under(code))
 }
 
@@ -219,7 +239,7 @@ pub State is saved_state.Stored {
 
   fn rules(before: State, after: State, edit tx: Tx) {
     // A new table won't compile until it's listed here.
-    State { airlines, books, reports, bulletins, seasons } = after
+    State { airlines, books, earlier_stands, reports, bulletins, seasons } = after
 
     only_owner = airlines.all_old_rows(before.airlines, airline => airline.owner == tx.user_id)
       and airlines.all_new_values(before.airlines, airline => airline.owner, id => id == tx.user_id)
@@ -283,9 +303,7 @@ pub State is saved_state.Stored {
       tx.keeps_rule("planes and money only move as a day is flown", only_by_flying)
     proved require kept_only_by_flying
 
-    stays_owed = today is not some(day)
-      or flown is not none
-      or airlines.all_changes(before.airlines, (code, _, _) => after.still_owes(before, code, day))
+    stays_owed = today is not some(day) or flown is not none or after.all_still_owe(before, day)
     kept_stays_owed = tx.keeps_rule("a stand that was held is owed until its day", stays_owed)
     proved require kept_stays_owed
 
@@ -296,6 +314,10 @@ pub State is saved_state.Stored {
 
     kept_is_charged = tx.keeps_rule("a day charges for the stands that are owed", is_charged)
     proved require kept_is_charged
+
+    is_settled = flown is none or earlier_stands.size() == 0
+    kept_is_settled = tx.keeps_rule("a stand that was given up is paid for once", is_settled)
+    proved require kept_is_settled
 
     leaves_nothing = airlines.all_changes(before.airlines, (code, _, now) => {
       now is not none or (not books.has(code) and reports.count_under(code) == 0)

@@ -177,6 +177,22 @@ test "a stand that was held is owed until its day" {
     == "a stand that was held is owed until its day"
 }
 
+fn give_up_stand(edit state: State) { state.replace_week("AN", 3, Rotation.grounded()) }
+
+test "what's owed for a stand that was given up can't be dropped, passed on or charged again" {
+  expect is_allowed(with_a_stand(), "ann", give_up_stand)
+  var before = with_a_stand()
+  give_up_stand(edit before)
+  expect broken_rule(before, "ann", state => match each(1, 2, 3) {
+    1 => state.earlier_stands.remove("AN")
+    2 => state.earlier_stands.put(each("BO", "CY"), before.stands_owed("AN", 1))
+    else => state.airlines.remove("AN")
+  }) == "a stand that was held is owed until its day"
+
+  expect broken_rule(before, "", state => fly_for_fee(edit state, 120))
+    == "a stand that was given up is paid for once"
+}
+
 // Flies day 1, and charges AN this much for its stands.
 fn fly_for_fee(edit state: State, fee: Int) {
   var report = report_of(:athens, :kos)

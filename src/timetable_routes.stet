@@ -90,10 +90,9 @@ fn publish(
 ) -> Response {
   rotation = week.rotation()
   database.write(request, caller, (state, tx) => {
-    var airline = error.found(state.airlines.get(code))
+    airline = error.found(state.airlines.get(code))
     if airline.owner != tx.user_id { fail error.forbidden() }
-    airline.rotations[plane - 1] = rotation
-    state.airlines.put(code, airline)
+    state.replace_week(code, plane, rotation)
     if stands.find_clash(state.rotations()) is some(clash) { fail explain_clash(clash) }
     http.json_of(200, Week.of(rotation))
   })
