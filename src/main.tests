@@ -443,6 +443,25 @@ test "a refused week costs nothing, and nor does a stand on another weekday" wit
   })
 }
 
+test "republishing keeps one count for each island and minute, until the day flies" with scenarios {
+  set_time_limit(120s)
+  with_server(() => {
+    aa = player("aa")
+    saved_sizes = [6 * 60, 7 * 60].map(hour => {
+      publish_each(aa, 1, List.filled_by(60, minute => [
+        line("{clock(hour + minute)}", "athens", "naxos"),
+        line("{clock(hour + minute + 120)}", "naxos", "athens"),
+      ]))
+
+      scenarios.stored_rows("earlier_stands").map(row => row.value.size)
+    })
+
+    expect saved_sizes[0].size == 1 and saved_sizes[0] == saved_sizes[1]
+    expect next_fees(aa, ["AA"]) == [239]
+    expect scenarios.stored_rows("earlier_stands").is_empty()
+  })
+}
+
 fn bulletin_on(client: TestClient, number: Int) -> Bulletin {
   json.decode<Bulletin>(client.get("/days/{number}").body)
 }

@@ -17,6 +17,8 @@ data Line { departs: Text, from: Text, to: Text, fare: Int }
 data Week is Json { flights: List<Line> }
 data Today is Json { day: Int }
 data Bulletin is Json { flights: Int, tickets: Int, with_connections: Int }
+data Accounts { stands: Int }
+data Report is Json { accounts: Accounts }
 
 // Starts the server, and waits until it says that it's ready.
 fn start(day_length: Str) -> exec.Child {
@@ -68,15 +70,34 @@ fn shuttles(airports: [Airport]) -> List<Week> {
   weeks
 }
 
+fn publish(api: web.Client, code: Str, plane: Int, week: Week) {
+  put = web.Request { method: "PUT", body: :json(json.encode(week)) }
+  _ = api.request("/airlines/{code}/planes/{plane}", put)
+}
+
+// The most that an airline can owe for: as many of its planes as fit stay all day on each island
+// in turn, and are then withdrawn.
+fn hold_every_island(api: web.Client, code: Str, airports: [Airport]) {
+  for island in airports.filter(airport => airport.name != "athens") {
+    stay = Week { flights: [line(360, "athens", island.name), line(1200, island.name, "athens")] }
+    for plane in 1..=3 {
+      publish(api, code, plane, if plane <= island.stands { stay } else { Week { flights: [] } })
+    }
+  }
+
+  for plane in 1..=3 { publish(api, code, plane, Week { flights: [] }) }
+}
+
 fn main() {
   url = settings.url("URL") else panic("URL isn't set")
   var server = start("24h")
   players = List.filled_by(40, number => join(url, code_of(number)))
   api = players[0]
-  weeks = shuttles(api.get_json<Airports>("/airports").airports)
+  airports = api.get_json<Airports>("/airports").airports
+  for number, player in players { hold_every_island(player, code_of(number), airports) }
+  weeks = shuttles(airports)
   for index, week in weeks {
-    put = web.Request { method: "PUT", body: :json(json.encode(week)) }
-    _ = players[index % 40].request("/airlines/{code_of(index % 40)}/planes/{index / 40 + 1}", put)
+    publish(players[index % 40], code_of(index % 40), index / 40 + 1, week)
   }
 
   // The timetables are really on the disk, and a week of them can be flown.
@@ -92,6 +113,12 @@ fn main() {
   if sunday.flights != weeks.sum(week => week.flights.size) { panic("flights were lost") }
   if sunday.tickets < 3_000 or sunday.with_connections < 1_000 {
     panic("too few tickets were sold")
+  }
+
+  // The islands have 24 stands, if none is counted as having more than an airline's three planes.
+  for number in 0..40 {
+    monday = api.get_json<Report>("/airlines/{code_of(number)}/days/1")
+    if monday.accounts.stands != 24 * 840 { panic("stands that were given up weren't charged") }
   }
 
   _ = api.get("/airlines")
