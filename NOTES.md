@@ -1,15 +1,10 @@
 # Notes
 
 ## Open questions
-- **When should a plane give up on a flight?** Here it takes its flights in order, and doesn't know when
-  a closure will end. So a flight that could leave waits, as `carried`, until those before it are
-  canceled, and a plane may fly empty to a flight that's then canceled. It could skip ahead instead.
-- **Who counts as staff?** Anyone who can reach the server may join, so run it on the staff's network.
-  One person can take all 40 airlines under different names, and nobody can close an abandoned one or
-  reset a password. The alternative is invitations and an organizer's role.
-- **When does the summer end?** The spec gives no last day, so the game goes on. A new game takes an
-  empty data folder. Every report stays in memory, so a full game with one-minute days grows by over
-  100 MB every 24 hours. The alternative is a last day, or dropping old reports.
+- **Should a stand on a later weekday cost anything?** Only the weekday that's flown is charged. So an
+  airline can hold a stand for Friday, give it up before Wednesday is flown, and pay nothing. Until then
+  it refuses every rival's week that needs that stand on Friday, including any daily one. The rival can
+  still have the next day's stand, by leaving Friday out. The alternative is to charge for those days too.
 
 ## Rules that must always hold
 1. My plane departs only from the airport where it last landed, after its full turnaround, however
@@ -28,13 +23,15 @@
 12. Republishing any number of times doesn't make the game grow without bound.
 
 ## Other rules
-- A member runs one airline, and a game has at most 40. Leaving removes the airline and its reports,
-  and frees its code, its name and its stands. What it owed for stands goes with it.
+- Anyone who can reach the server may join. A member runs one airline, and a game has at most 40.
+- Leaving closes the airline a moment after the reply. That removes its reports and what it owed for
+  stands, and frees its code, its name and its stands.
 - A bad name's 400 comes before any 409, and `name_taken` comes after the other 409s. An airline from an
   older game keeps its name, even one that would now be refused, and it's shown as it was written.
 - Every player can read every airline's timetable and reports.
 - Day 1 is a Monday, and is flown one `DAY_LENGTH` after the server first starts. Days that pass
   while it's down aren't made up: the one that's overdue is flown, and the next keeps the usual hour.
+- The game has no last day, and keeps its reports.
 - The first to publish keeps a contested stand, with no cap on a stay.
 - A new week applies from the next day to be flown. A plane without flights waits in Athens.
 - Athens never closes, and has a stand for every plane, at no charge. Closures fall between 07:00 and 21:00.
@@ -42,6 +39,9 @@
 - A plane that isn't where its day begins flies there empty in the night, by way of Athens if the
   stand isn't free yet. After a cancellation, it flies empty to the next flight that it can still
   make, and those before that are canceled as `plane_elsewhere`. Empty flights cost as much as others.
+- A plane takes its flights in order, and doesn't know when a closure will end. So a flight that could
+  leave waits, as `carried`, until those before it are canceled, and a plane may fly empty to a flight
+  that's then canceled.
 - A plane turns around once after each landing, and one turnaround in four runs late, by up to an hour.
   Canceling a flight neither shortens it nor starts another.
 - A plane waits on the ground until both airports are open and it has a stand to land on, so none is

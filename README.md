@@ -14,6 +14,12 @@ to your loads, missed connections and delays.
 It listens on `HOST` and `PORT` (127.0.0.1:8080), and saves the game in `DATA` (data/). `DAY_LENGTH`
 is the real time between two of the game's days, which is 24h unless you set it.
 
+**Keep it on the staff's own network.** Anyone who can reach the server may join, so one person could
+take all 40 airlines under different names. Nobody can close another's airline, or reset a password.
+
+The game has no last day, and a new one takes an empty data folder. Every report stays in memory, so a
+full game with one-minute days grows by over 100 MB every 24 hours.
+
 ## Playing
 
 Join, and put the `token` that comes back in `TOKEN`:
@@ -91,7 +97,8 @@ NOTES.md has the finer rules.
   ended. Nothing else moves a plane or an airline's totals.
 - The stands that an airline owes for only grow until the day is flown, and only by those of its saved
   weeks. That day's report charges for just those, and then none are carried over. A closed airline
-  leaves none. Counting a week's stands minute by minute, and their price, are only tested.
+  leaves none. Which stands a week is counted as holding on that weekday, adding them up and their price
+  are only tested.
 - Only its owner changes an airline, and a game has at most 40.
 - A new airline's name has no controls, and isn't the same as a rival's. Which characters are controls,
   and which names count as the same, are only tested.
@@ -121,5 +128,5 @@ seed away; that travelers get their best journey; that a calm day runs on time; 
 its published minutes; how late each turnaround runs, and that it's never over an hour; who gets a free
 stand, and that ties go each way; delays, cancellations and their causes, missed connections and money;
 that the report that's saved is the one made from that day; the flights in a report, the bulletin and the
-standings; and that a day is flown once through crashes. A game with 40 airlines and every stand busy
-takes about 60 ms and 80 KB of memory for each day.
+standings; that republishing doesn't grow the game; and that a day is flown once through crashes. A game
+with 40 airlines and every stand busy takes about 60 ms and 80 KB of memory for each day.
