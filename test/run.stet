@@ -80,12 +80,10 @@ fn publish(api: web.Client, code: Str, plane: Int, week: Week) {
 fn hold_every_island(api: web.Client, code: Str, airports: [Airport]) {
   for island in airports.filter(airport => airport.name != "athens") {
     stay = Week { flights: [line(360, "athens", island.name), line(1200, island.name, "athens")] }
-    for plane in 1..=3 {
-      publish(api, code, plane, if plane <= island.stands { stay } else { Week { flights: [] } })
-    }
+    planes = min(3, island.stands)
+    for plane in 1..=planes { publish(api, code, plane, stay) }
+    for plane in 1..=planes { publish(api, code, plane, Week { flights: [] }) }
   }
-
-  for plane in 1..=3 { publish(api, code, plane, Week { flights: [] }) }
 }
 
 fn main() {
