@@ -5,6 +5,8 @@
   airline can hold a stand for Friday, give it up before Wednesday is flown, and pay nothing. Until then
   it refuses every rival's week that needs that stand on Friday, including any daily one. The rival can
   still have the next day's stand, by leaving Friday out. The alternative is to charge for those days too.
+- **Should closing an airline cancel its bill?** It does, so a player with no profit to lose can block an
+  island, leave just before the day flies, and join again. Nothing links the new member to the old one.
 
 ## Rules that must always hold
 1. My plane departs only from the airport where it last landed, after its full turnaround, however
