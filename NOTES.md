@@ -1,12 +1,7 @@
 # Notes
 
 ## Open questions
-- **Should a stand on a later weekday cost anything?** Only the weekday that's flown is charged. So an
-  airline can hold a stand for Friday, give it up before Wednesday is flown, and pay nothing. Until then
-  it refuses every rival's week that needs that stand on Friday, including any daily one. The rival can
-  still have the next day's stand, by leaving Friday out. The alternative is to charge for those days too.
-- **Should closing an airline cancel its bill?** It does, so a player with no profit to lose can block an
-  island, leave just before the day flies, and join again. Nothing links the new member to the old one.
+None.
 
 ## Rules that must always hold
 1. My plane departs only from the airport where it last landed, after its full turnaround, however
@@ -23,6 +18,10 @@
     publish afterwards.
 11. If I've published nothing since the last day, I pay for just the stands of the weeks that are flown.
 12. Republishing any number of times doesn't make the game grow without bound.
+13. A trial changes nothing, costs nothing and tells me nothing of any day's luck. Games that differ only
+    in their seeds give the same reply.
+14. A trial says that my plan fits exactly when publishing it at that moment would be accepted.
+15. A plan is published whole or not at all. Nobody sees half of one, and no day flies half of one.
 
 ## Other rules
 - Anyone who can reach the server may join. A member runs one airline, and a game has at most 40.
@@ -61,3 +60,9 @@
 - Stands are charged as published, however the day goes. The minute in which a plane leaves is free,
   so 08:00 to 10:00 costs €120. An older game's saved weeks count as held since its last day.
 - An airline can lose any amount and play on.
+- As with a week, a bad plan gets its 400 before any 404 or 403. It names the first bad week that's found.
+- A trial lists a clash's stays as the stands page does: by their start, and then by code and number. A stay
+  is shown whole for that weekday, and isn't cut to the clash.
+- In a trial, travelers who tie take a rival's plane before mine. Connections that tie on both departures
+  go in that order of planes too, by the onward flight and then the inbound.
+- An estimate charges every plane for its stand, even where two of mine want the same one.

@@ -75,6 +75,14 @@ Found an airline, and publish a week for its first plane. A flight without `days
 
 NOTES.md has the finer rules.
 
+### Limits of the stand charge
+
+- **A stand on a later weekday costs nothing until that day is next.** So an airline can hold one for
+  Friday, give it up before Wednesday is flown, and pay nothing. Until then it refuses every rival's week
+  that needs that stand on Friday, including any daily one.
+- **Closing an airline cancels its bill.** So a player with no profit to lose can block an island, leave
+  just before the day flies, and join again. Nothing links the new member to the old one.
+
 ## What's proved
 
 **Of each published week and each flown day:**
