@@ -26,6 +26,7 @@ import ./accounts
 import ./airline_routes
 import ./daily
 import ./map_routes
+import ./plan_routes
 import ./result_routes
 import ./season { DayLength }
 import ./state { database }
@@ -36,6 +37,7 @@ fn add_routes(edit router: http.Router<Text>) {
   airline_routes.add_routes(edit router)
   map_routes.add_routes(edit router)
   timetable_routes.add_routes(edit router)
+  plan_routes.add_routes(edit router)
   result_routes.add_routes(edit router)
   daily.add_job(edit router)
   router.health("/healthz", () => true)

@@ -443,6 +443,92 @@ test "a refused week costs nothing, and nor does a stand on another weekday" wit
   })
 }
 
+// A plan's JSON, from the number and the lines of each plane that it names.
+fn plan_of(weeks: [(Int, List<Text>)]) -> Text {
+  planes =
+    weeks.map(((plane, lines)) => `{"plane":` + "{plane}" + `,"flights":[` + lines.join(",") + "]}")
+  `{"planes":[` + planes.join(",") + "]}"
+}
+
+fn publish_plan(client: TestClient, code: Str, weeks: [(Int, List<Text>)]) -> Reply {
+  client.put("/airlines/{code}/planes", plan_of(weeks))
+}
+
+// 08:00 from Athens to an island and 10:00 back, every day, at 1 euro.
+fn cheap_trip(island: Str) -> List<Text> {
+  [line("08:00", "athens", island, fare: 1), line("10:00", island, "athens", fare: 1)]
+}
+
+test "two planes trade their stands in one plan, which anyone can read" with scenarios {
+  with_server(() => {
+    (aa, bb) = (player("aa"), player("bb"))
+    parked = publish(aa, "AA", 1, parking()).json_at("flights")
+    to_naxos = publish(aa, "AA", 2, cheap_trip("naxos")).json_at("flights")
+    expect publish_plan(aa, "AA", [(2, parking())]).text_at("error") == "no_stand"
+
+    swapped = publish_plan(aa, "AA", [(2, parking()), (1, cheap_trip("naxos"))])
+    expect swapped.status() == 200
+    expect swapped.body
+      == `{"planes":[{"plane":1,"flights":`
+        + to_naxos
+        + `},{"plane":2,"flights":`
+        + parked
+        + `},{"plane":3,"flights":[]}]}`
+    expect bb.get("/airlines/AA/planes").body == swapped.body
+    expect bb.get("/airlines/ZZ/planes").status() == 404
+
+    // It can be published again, and a plane that's left out keeps its week.
+    expect aa.put("/airlines/AA/planes", swapped.body).body == swapped.body
+    expect publish_plan(aa, "AA", [(3, [])]).body == swapped.body
+    expect publish_plan(aa, "AA", []).body == swapped.body
+    expect next_fees(aa, ["AA"]) == [960]
+  })
+}
+
+test "a plan that gives a trip to another plane pays for one stand" with scenarios {
+  with_server(() => {
+    aa = player("aa")
+    publish_each(aa, 1, [cheap_trip("naxos")])
+    expect publish_plan(aa, "AA", [(2, cheap_trip("naxos")), (1, [])]).status() == 200
+    expect next_fees(aa, ["AA"]) == [120]
+  })
+}
+
+test "a refused plan publishes none of its weeks, and costs nothing" with scenarios {
+  with_server(() => {
+    (aa, bb, naxos) = (player("aa"), player("bb"), cheap_trip("naxos"))
+    expect publish(bb, "BB", 1, parking()).status() == 200
+    clash = publish_plan(aa, "AA", [(1, naxos), (2, parking())])
+    expect clash.status() == 409 and clash.text_at("error") == "no_stand"
+
+    rushed: List<Text> = [line("08:00", "athens", "paros"), line("08:59", "paros", "athens")]
+    refusal = publish_plan(aa, "AA", [(1, naxos), (2, rushed)])
+    expect refusal.status() == 400 and refusal.text_at("error") == "short_turnaround"
+    for plane in [0, 1, 4] {
+      expect publish_plan(aa, "AA", [(1, naxos), (plane, [])]).status() == 400
+    }
+
+    expect publish_plan(bb, "AA", [(1, naxos)]).status() == 403
+    expect publish_plan(aa, "ZZ", [(1, naxos)]).status() == 404
+    expect aa.get("/airlines/AA/planes").body == plan_of([(1, []), (2, []), (3, [])])
+    expect next_fees(aa, ["AA"]) == [0]
+  })
+}
+
+test "a plan has room for three of the largest weeks" with scenarios {
+  with_server(() => {
+    (aa, padded) = (player("aa"), cheap_trip("kos"))
+    largest = [
+      " ".repeat(65_536 - `{"flights":[,]}`.size - padded.sum(it => it.size)) + padded[0],
+      padded[1],
+    ]
+    expect publish(aa, "AA", 1, largest).status() == 200
+    expect publish(aa, "AA", 1, [" " + largest[0], largest[1]]).status() == 413
+    expect publish_plan(aa, "AA", [1, 2, 3].map(plane => (plane, List<Text>() + largest))).status()
+      == 200
+  })
+}
+
 test "republishing keeps one count for each island and minute, until the day flies" with scenarios {
   set_time_limit(120s)
   with_server(() => {
@@ -837,6 +923,7 @@ fn set_up_customer(name: Str) -> Customer {
   expect found(owner, code_of(name)).status() == 201
   expect publish(owner, code_of(name), 1, day_trip("rhodes")).status() == 200
   expect publish(owner, code_of(name), 2, grand_tour(Weekday.all[turn])).status() == 200
+  expect publish_plan(owner, code_of(name), [(1, day_trip("heraklion"))]).status() == 200
   wait(1m)
 
   // The spare isn't among the `leavers`, who may still use what's shared, as every read is.

@@ -215,11 +215,14 @@ pub fn State.found_airline(edit self, code: Code, owner: Str, name: AirlineName)
   }
 }
 
-// The stands that the old week held are free at once, but are still paid for on the next day.
-pub fn State.replace_week(edit self, code: Str, plane: PlaneNumber, take week: Rotation) {
+// New weeks for some of an airline's planes. The others keep theirs.
+pub type Plan = Map<PlaneNumber, Rotation>
+
+// The stands that the old weeks held are free at once, but are still paid for on the next day.
+pub fn State.replace_weeks(edit self, code: Str, plan: Plan) {
   var airline = @airlines.get(code) else panic("the caller has found the airline")
   @earlier_stands.put(code, @stands_owed(code, @season().day))
-  airline.rotations[plane - 1] = week
+  for plane, week in plan { airline.rotations[plane - 1] = week }
   @airlines.put(code, airline)
 }
 

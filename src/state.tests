@@ -177,7 +177,9 @@ test "a stand that was held is owed until its day" {
     == "a stand that was held is owed until its day"
 }
 
-fn give_up_stand(edit state: State) { state.replace_week("AN", 3, Rotation.grounded()) }
+fn give_up_stand(edit state: State) {
+  state.replace_weeks("AN", Map.of_pairs([(PlaneNumber(3), Rotation.grounded())]))
+}
 
 test "what's owed for a stand that was given up can't be dropped, passed on or charged again" {
   expect is_allowed(with_a_stand(), "ann", give_up_stand)

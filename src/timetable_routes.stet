@@ -8,7 +8,7 @@ import ./calendar { ClockTime, Weekday, clock }
 import ./rotation { Departure, Fare, Flight, Gap, Rotation, turnaround }
 import ./schedule { Schedule, Service }
 import ./stands { Clash }
-import ./state { PlaneNumber, database }
+import ./state { Plan, PlaneNumber, State, database }
 
 pub fn add_routes(edit router: http.Router<Text>) {
   router.write("PUT /airlines/:code/planes/:plane", publish)
@@ -17,14 +17,20 @@ pub fn add_routes(edit router: http.Router<Text>) {
   router.read("GET /airports/:airport/stands/:weekday", show_stands)
 }
 
-type Days = List<Weekday> where 1 <= it.size <= 7, "must have one to seven days"
+pub type Days = List<Weekday> where 1 <= it.size <= 7, "must have one to seven days"
 
 // One line of a timetable, which is flown on each of its days.
-data Line { days: Days = Weekday.all, departs: ClockTime, from: Airport, to: Airport, fare: Fare }
+pub data Line {
+  days: Days = Weekday.all,
+  departs: ClockTime,
+  from: Airport,
+  to: Airport,
+  fare: Fare,
+}
 
-data Week is Json { flights: List<Line> }
+pub data Week is Json { flights: List<Line> }
 
-fn Week.of(rotation: Rotation) -> Week {
+pub fn Week.of(rotation: Rotation) -> Week {
   var lines = List<Line>()
   for Flight { weekday, departs, from, to, fare } in rotation.flights {
     line = Line { days: [weekday], departs: clock(departs), from, to, fare }
@@ -37,7 +43,7 @@ fn Week.of(rotation: Rotation) -> Week {
   Week { flights: lines.sorted_by(line => line.departs.minute) }
 }
 
-fn Week.rotation(self) -> Rotation {
+pub fn Week.rotation(self) -> Rotation {
   var flights = List<Flight>()
   for Line { days, departs: time, from, to, fare } in @flights {
     departs = Departure.of(time.minute)
@@ -81,6 +87,17 @@ fn at(weekday: Weekday, minute: calendar.Minute) -> error.Sentence {
   "{weekday} at {minute / 600}{minute / 60 % 10}:{minute % 60 / 10}{minute % 10}"
 }
 
+pub fn check_owner(state: State, code: Str, member_id: Str) {
+  if error.found(state.airlines.get(code)).owner != member_id { fail error.forbidden() }
+}
+
+// Only the final timetable has to fit the stands. If it doesn't, this fails, and the change that
+// it's in saves nothing.
+pub fn publish_weeks(edit state: State, code: Str, plan: Plan) {
+  state.replace_weeks(code, plan)
+  if stands.find_clash(state.rotations()) is some(clash) { fail explain_clash(clash) }
+}
+
 fn publish(
   caller: SignedIn<Text>,
   request: Request,
@@ -90,10 +107,8 @@ fn publish(
 ) -> Response {
   rotation = week.rotation()
   database.write(request, caller, (state, tx) => {
-    airline = error.found(state.airlines.get(code))
-    if airline.owner != tx.user_id { fail error.forbidden() }
-    state.replace_week(code, plane, rotation)
-    if stands.find_clash(state.rotations()) is some(clash) { fail explain_clash(clash) }
+    check_owner(state, code, tx.user_id)
+    publish_weeks(edit state, code, Map.of_pairs([(plane, rotation)]))
     http.json_of(200, Week.of(rotation))
   })
 }
