@@ -515,6 +515,51 @@ test "a refused plan publishes none of its weeks, and costs nothing" with scenar
   })
 }
 
+test "a bad week in a plan gets a week's own refusal, with its plane's number" with scenarios {
+  with_server(() => {
+    (aa, out) = (player("aa"), line("08:00", "athens", "paros"))
+    unflyable: List<List<Text>> = [
+      [out, line("08:59", "paros", "athens")],
+      [out],
+      [out, line("20:01", "paros", "athens")],
+      [line("08:00", "kos", "kos")],
+    ]
+
+    for week in unflyable {
+      (alone, in_plan) = (publish(aa, "AA", 2, week), publish_plan(aa, "AA", [(3, []), (2, week)]))
+      expect in_plan.status() == 400 and in_plan.text_at("error") == alone.text_at("error")
+      expect in_plan.text_at("message") == "For plane 2: " + alone.text_at("message")
+    }
+
+    unreadable: List<Text> = [
+      line("10:00", "paros", "athens", fare: 0),
+      line("10:00", "paros", "atlantis"),
+      line("10", "paros", "athens"),
+      out.replace("departs", "leaves"),
+      out.replace(`"fare"`, `"days":[],"fare"`),
+      out.replace(`"fare"`, `"gate":1,"fare"`),
+      out.replace(`"fare"`, `"fare":1,"fare"`),
+      `{"fare":0,"gate":1}`,
+      `{"gate":1,"fare":0}`,
+      `{}`,
+      "null",
+    ]
+
+    for bad in unreadable {
+      alone = publish(aa, "AA", 3, [out, bad])
+      in_plan = publish_plan(aa, "AA", [(2, []), (3, [out, bad])])
+      expect in_plan.status() == 400 and in_plan.text_at("error") == alone.text_at("error")
+      expect in_plan.text_at("field") == "planes[1]." + alone.text_at("field")
+      expect in_plan.text_at("message") == "planes[1]." + alone.text_at("message") + ", for plane 3"
+    }
+
+    expect aa.put("/airlines/AA/planes", `{"planes":[{"plane":2}]}`).text_at("message")
+      == "planes[0].flights: is needed, for plane 2"
+    expect aa.put("/airlines/AA/planes", each(`{}`, `{"planes":[`, `{"flights":[]}`)).status()
+      == 400
+  })
+}
+
 test "a plan has room for three of the largest weeks" with scenarios {
   with_server(() => {
     (aa, padded) = (player("aa"), cheap_trip("kos"))
@@ -923,7 +968,7 @@ fn set_up_customer(name: Str) -> Customer {
   expect found(owner, code_of(name)).status() == 201
   expect publish(owner, code_of(name), 1, day_trip("rhodes")).status() == 200
   expect publish(owner, code_of(name), 2, grand_tour(Weekday.all[turn])).status() == 200
-  expect publish_plan(owner, code_of(name), [(1, day_trip("heraklion"))]).status() == 200
+  expect publish_plan(owner, code_of(name), [(2, grand_tour(Weekday.all[turn]))]).status() == 200
   wait(1m)
 
   // The spare isn't among the `leavers`, who may still use what's shared, as every read is.

@@ -1,7 +1,7 @@
 // The routes for a plan, which has new weeks for several of an airline's planes.
 import error
 import json { Json }
-import server/http { Request, Response, SignedIn }
+import server/http { Later, Request, Response, SignedIn }
 import server/verbs { Verbs }
 import ./state { Plan, PlaneNumber, State, database, planes_per_airline }
 import ./timetable_routes { Line, Week, check_owner, publish_weeks }
@@ -29,21 +29,53 @@ fn Weeks.of(state: State, code: Str) -> Weeks {
   Weeks { planes }
 }
 
-fn Weeks.plan(self) -> Plan {
+// `sent` and `body` are the same request's body, as bytes and as JSON.
+fn read_plan(sent: Later<http.Body>, body: Later<Weeks>) -> Plan {
+  weeks = body.read() catch failure { fail name_plane_in(failure, sent.read().bytes) }
   var plan: Plan = Map()
-  for PlaneWeek { plane, flights } in @planes {
+  for PlaneWeek { plane, flights } in weeks.planes {
     if plan.has(plane) {
       fail error.bad_request("The plan names plane {plane} twice.")
     }
 
-    plan[plane] = Week { flights }.rotation()
+    plan[plane] = Week { flights }.rotation(prefix: "For plane {plane}: ")
   }
 
   plan
 }
 
-fn publish(caller: SignedIn<Text>, request: Request, code: Str, weeks: Weeks) -> Response {
-  plan = weeks.plan()
+// A plan with its weeks left unread.
+data Numbered { plane: Int }
+data Outline is Json { planes: List<Numbered> }
+
+// The path of a bad field only has its week's position in the list. An Error can't be reworded, so
+// this makes the library's again, with the plane's number.
+fn name_plane_in(failure: error.Error, sent: [u8]) -> error.Error {
+  field = error.field_of(failure)
+  problem = failure.problems().first_where(it => it.field == field) else return failure
+  outline = json.decode<Outline>(sent) catch _ { return failure }
+  for index, Numbered { plane } in outline.planes {
+    if not field.starts_with("planes[{index}]") { continue }
+    named = if problem.kind is :unknown {
+      error.bad_request("isn't a known field, for plane {plane}", code: "unknown_name")
+    } else {
+      error.bad_request("{problem.reason}, for plane {plane}")
+    }
+
+    return error.with_field(named, field)
+  }
+
+  failure
+}
+
+fn publish(
+  caller: SignedIn<Text>,
+  request: Request,
+  code: Str,
+  sent: Later<http.Body>,
+  body: Later<Weeks>,
+) -> Response {
+  plan = read_plan(sent, body)
   database.write(request, caller, (state, tx) => {
     check_owner(state, code, tx.user_id)
     publish_weeks(edit state, code, plan)

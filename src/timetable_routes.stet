@@ -43,25 +43,32 @@ pub fn Week.of(rotation: Rotation) -> Week {
   Week { flights: lines.sorted_by(line => line.departs.minute) }
 }
 
-pub fn Week.rotation(self) -> Rotation {
+// A refusal's message begins with `prefix`.
+pub fn Week.rotation(self, prefix: error.Sentence = "") -> Rotation {
   var flights = List<Flight>()
   for Line { days, departs: time, from, to, fare } in @flights {
-    departs = Departure.of(time.minute)
-      else fail error.bad_request("Flights depart from 06:00 to 20:00.", code: "outside_hours")
+    departs = Departure.of(time.minute) else fail error.bad_request(
+      "{prefix}Flights depart from 06:00 to 20:00.",
+      code: "outside_hours",
+    )
     if from == to {
-      fail error.bad_request("A flight from {from} has to go somewhere else.", code: "same_airport")
+      fail error.bad_request(
+        "{prefix}A flight from {from} has to go somewhere else.",
+        code: "same_airport",
+      )
     }
 
     for weekday in days { flights.push(Flight { weekday, departs, from, to, fare }) }
   }
 
   flights.sort_by(flight => flight.departs_in_week())
-  Rotation.of(flights) catch gap { fail explain_gap(gap) }
+  Rotation.of(flights) catch gap { fail explain_gap(gap, prefix) }
 }
 
-fn explain_gap(gap: Gap) -> error.Error {
+fn explain_gap(gap: Gap, prefix: error.Sentence) -> error.Error {
   Gap { reason, previous, flight } = gap
-  leaving: error.Sentence = "The flight from {flight.from} on {at(flight.weekday, flight.departs)}"
+  leaving: error.Sentence =
+    "{prefix}The flight from {flight.from} on {at(flight.weekday, flight.departs)}"
   landing: error.Sentence = "{previous.to} on {at(previous.weekday, previous.lands())}"
   match reason {
     :plane_elsewhere => error.bad_request(
