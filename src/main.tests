@@ -765,6 +765,60 @@ test "a week that's published as the day flies is flown whole, on that day or th
   })
 }
 
+// A plan in which each of the three planes makes a day trip to this island.
+fn all_to(island: Str) -> List<(Int, List<Text>)> {
+  [1, 2, 3].map(plane => (plane, day_trip(island)))
+}
+
+test "whatever fails, a plan is saved whole or not at all" with scenarios {
+  set_time_limit(5m)
+  with_server(() => {
+    aa = player("aa")
+    before = publish_plan(aa, "AA", all_to("kos")).body
+    reply = simulate(() => publish_plan(aa, "AA", all_to("rhodes")))
+    wait(2m)
+
+    saved = aa.get("/airlines/AA/planes").body
+    expect saved == before.replace("kos", "rhodes")
+      or (saved == before and reply.end is not :status(200))
+    expect next_fees(aa, ["AA"]) == if saved == before { [360] } else { [720] }
+  })
+}
+
+test "nobody sees half of a plan, and no day flies half of one" with scenarios {
+  set_time_limit(5m)
+  with_server(() => {
+    (aa, bb) = (player("aa"), player("bb"))
+    before = publish_plan(aa, "AA", all_to("kos")).body
+    simulate(only: [], () => {
+      _ = tasks.map_index(3, turn => match turn {
+        0 => move_clock(day)
+        1 => expect publish_plan(aa, "AA", all_to("rhodes")).status() == 200
+        else => {
+          seen = bb.get("/airlines/AA/planes").body
+          expect seen == before or seen == before.replace("kos", "rhodes")
+        }
+      })
+    })
+
+    wait(1m)
+    islands = report_on(aa, "AA", 1).planes.map(plane => plane.flights[0].to)
+    expect islands == [:kos, :kos, :kos] or islands == [:rhodes, :rhodes, :rhodes]
+  })
+}
+
+test "when two plans race for an island's stands, one gets them all" with scenarios {
+  with_server(() => {
+    (players, codes) = ([player("aa"), player("bb")], ["AA", "BB"])
+    statuses = simulate(only: [], () => {
+      tasks.map_index(2, i => publish_plan(players[i], codes[i], all_to("rhodes")).status())
+    })
+
+    expect statuses.sorted() == [200, 409]
+    expect players[0].get("/airports/rhodes/stands/mon").int_at("held.size") == 3
+  })
+}
+
 type Member = ann | bo
 type Island = astypalaia | naxos
 
