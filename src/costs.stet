@@ -7,6 +7,8 @@ const per_minute_flown = 10
 const per_minute_on_island_stand = 1
 pub const per_stranded_traveler = 40
 
-pub fn of_hop(hop: Hop) -> Int { per_landing + per_minute_flown * (hop.lands - hop.departs) }
+pub fn of_flying(minutes: Int) -> Int { per_landing + per_minute_flown * minutes }
+
+pub fn of_hop(hop: Hop) -> Int { of_flying(hop.lands - hop.departs) }
 
 pub fn of_stands(held: HeldStands) -> Int { held.total_minutes() * per_minute_on_island_stand }

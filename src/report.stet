@@ -6,7 +6,7 @@ import ./costs
 import ./dispatch { Cause, Delay }
 import ./game_day { GameDay }
 import ./held_stands { HeldStands }
-import ./schedule { lineup }
+import ./schedule { Aircraft, Service, lineup }
 import ./trips { Connection, Load }
 
 pub data Report { accounts: Accounts, planes: List<PlaneLog>, missed_connections: List<Missed> }
@@ -160,8 +160,11 @@ fn describe(day: GameDay, connection: Connection, travelers: Int) -> Missed {
 }
 
 fn name_of(day: GameDay, index: Size) -> FlightName {
-  service = day.schedule.services[index]
-  aircraft = day.aircraft[service.plane]
+  FlightName.of(day.schedule.services[index], day.aircraft)
+}
+
+pub fn FlightName.of(service: Service, all_aircraft: [Aircraft]) -> FlightName {
+  aircraft = all_aircraft[service.plane]
   FlightName {
     airline: aircraft.airline,
     plane: aircraft.number,
