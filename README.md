@@ -49,6 +49,7 @@ Found an airline, and publish a week for its first plane. A flight without `days
 | `POST /airlines` | Founds your airline |
 | `PUT /airlines/:code/planes/:plane` | Replaces the week of your plane 1, 2 or 3. `GET` reads anyone's |
 | `PUT /airlines/:code/planes` | Publishes a plan for several of your planes in one step. `GET` reads anyone's three weeks |
+| `POST /airlines/:code/trial` | Tries a plan, with its clashes and an estimate of each weekday, and changes nothing |
 | `GET /timetable/:weekday` | Every airline's flights on `mon` to `sun` |
 | `GET /airports/:airport/stands/:weekday` | Who holds its stands, and when |
 | `GET /today` | The next day to be flown, and its wind forecast |

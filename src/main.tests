@@ -17,6 +17,7 @@ import ./schedule { Aircraft }
 import ./rotation { Rotation }
 import ./season { Season, weekday_of }
 import ./state { PlaneNumber, season_key }
+import ./trial { Trial }
 
 fn with_server(scenario: fn()) { scenarios.run(main, scenario) }
 
@@ -459,12 +460,32 @@ fn cheap_trip(island: Str) -> List<Text> {
   [line("08:00", "athens", island, fare: 1), line("10:00", island, "athens", fare: 1)]
 }
 
+fn send_trial(client: TestClient, code: Str, weeks: [(Int, List<Text>)]) -> Reply {
+  client.post("/airlines/{code}/trial", plan_of(weeks))
+}
+
+fn trial_of(client: TestClient, code: Str, weeks: [(Int, List<Text>)]) -> Trial {
+  reply = send_trial(client, code, weeks)
+  expect reply.status() == 200
+  json.decode<Trial>(reply.body)
+}
+
+fn clash_times(trial: Trial) -> List<Text> {
+  trial.clashes.map(clash => "{clash.weekday} {clash.from} {clash.through}")
+}
+
 test "two planes trade their stands in one plan, which anyone can read" with scenarios {
   with_server(() => {
     (aa, bb) = (player("aa"), player("bb"))
     parked = publish(aa, "AA", 1, parking()).json_at("flights")
     to_naxos = publish(aa, "AA", 2, cheap_trip("naxos")).json_at("flights")
     expect publish_plan(aa, "AA", [(2, parking())]).text_at("error") == "no_stand"
+
+    expect clash_times(trial_of(aa, "AA", [(2, parking())]))
+      == Weekday.all[..6].map(weekday => "{weekday} 00:00 23:59")
+        + ["sun 00:00 08:00", "sun 10:00 23:59"]
+    swap_trial = trial_of(aa, "AA", [(2, parking()), (1, cheap_trip("naxos"))])
+    expect swap_trial.fits and swap_trial.next_day_stands == 960
 
     swapped = publish_plan(aa, "AA", [(2, parking()), (1, cheap_trip("naxos"))])
     expect swapped.status() == 200
@@ -489,6 +510,12 @@ test "a plan that gives a trip to another plane pays for one stand" with scenari
   with_server(() => {
     aa = player("aa")
     publish_each(aa, 1, [cheap_trip("naxos")])
+    moved = trial_of(aa, "AA", [(1, cheap_trip("paros"))])
+    expect moved.days.all(it => it.accounts.stands == 120) and moved.next_day_stands == 240
+    as_it_is = trial_of(aa, "AA", [])
+    expect as_it_is.days.all(it => it.flights.map(flight => flight.to) == [:naxos, :athens])
+    expect as_it_is.next_day_stands == 120
+
     expect publish_plan(aa, "AA", [(2, cheap_trip("naxos")), (1, [])]).status() == 200
     expect next_fees(aa, ["AA"]) == [120]
   })
@@ -502,14 +529,19 @@ test "a refused plan publishes none of its weeks, and costs nothing" with scenar
     expect clash.status() == 409 and clash.text_at("error") == "no_stand"
 
     rushed: List<Text> = [line("08:00", "athens", "paros"), line("08:59", "paros", "athens")]
-    refusal = publish_plan(aa, "AA", [(1, naxos), (2, rushed)])
-    expect refusal.status() == 400 and refusal.text_at("error") == "short_turnaround"
-    for plane in [0, 1, 4] {
-      expect publish_plan(aa, "AA", [(1, naxos), (plane, [])]).status() == 400
+    for (method, route) in [("PUT", "planes"), ("POST", "trial")] {
+      path = "/airlines/AA/{route}"
+      refusal = aa.call(method, path, plan_of([(1, naxos), (2, rushed)]))
+      expect refusal.status() == 400 and refusal.text_at("error") == "short_turnaround"
+      expect refusal.text_at("message").contains("plane 2")
+      for plane in [0, 1, 4] {
+        expect aa.call(method, path, plan_of([(1, naxos), (plane, [])])).status() == 400
+      }
+
+      expect bb.call(method, path, plan_of([(1, naxos)])).status() == 403
+      expect aa.call(method, "/airlines/ZZ/{route}", plan_of([(1, naxos)])).status() == 404
     }
 
-    expect publish_plan(bb, "AA", [(1, naxos)]).status() == 403
-    expect publish_plan(aa, "ZZ", [(1, naxos)]).status() == 404
     expect aa.get("/airlines/AA/planes").body == plan_of([(1, []), (2, []), (3, [])])
     expect next_fees(aa, ["AA"]) == [0]
   })
@@ -571,6 +603,109 @@ test "a plan has room for three of the largest weeks" with scenarios {
     expect publish(aa, "AA", 1, [" " + largest[0], largest[1]]).status() == 413
     expect publish_plan(aa, "AA", [1, 2, 3].map(plane => (plane, List<Text>() + largest))).status()
       == 200
+  })
+}
+
+test "a trial estimates each weekday, and changes nothing" with scenarios {
+  with_server(() => {
+    aa = player("aa")
+    reply = send_trial(aa, "AA", [(1, cheap_trip("naxos"))])
+    expect reply.json_at("fits") == "true" and reply.json_at("clashes") == "[]"
+    expect reply.int_at("next_day_stands") == 120 and reply.int_at("profit") == -7574
+    expect reply.int_at("days.size") == 7
+    for index, weekday in Weekday.all {
+      expect reply.json_at("days.{index}")
+        == `{"weekday":"`
+          + weekday.name
+          + `","flights":[`
+          + `{"plane":1,"departs":"08:00","from":"athens","to":"naxos","fare":1,"sold":19},`
+          + `{"plane":1,"departs":"10:00","from":"naxos","to":"athens","fare":1,"sold":19}],`
+          + `"connections":[],"accounts":{"fares":38,"flying":1000,"stands":120,"profit":-1082}}`
+    }
+
+    dear = trial_of(aa, "AA", [(1, day_trip("naxos").map(it => it.replace(":50", ":1000")))])
+    expect dear.days.all(it => it.flights.all(flight => flight.sold == 0)) and dear.profit == -7840
+
+    expect aa.get("/timetable/mon").int_at("flights.size") == 0
+    end_the_day()
+    expect report_on(aa, "AA", 1).accounts.profit == 0
+  })
+}
+
+// A daily trip from Athens to an island, at 1 euro.
+fn trip_at(out: Str, island: Str, back: Str) -> List<Text> {
+  [line(out, "athens", island, fare: 1), line(back, island, "athens", fare: 1)]
+}
+
+test "a trial shows every clash, and who holds the stands then" with scenarios {
+  with_server(() => {
+    (aa, bb) = (player("aa"), player("bb"))
+    two_days = cheap_trip("astypalaia").map(it => `{"days":["mon","tue"],` + it[1..])
+    expect publish(bb, "BB", 1, two_days).status() == 200
+
+    overlapping = [(1, trip_at("09:00", "astypalaia", "11:00"))]
+    reply = send_trial(aa, "AA", overlapping)
+    expect reply.json_at("fits") == "false" and reply.int_at("days.size") == 7
+    expect reply.int_at("clashes.size") == 2
+    for index, weekday in ["mon", "tue"] {
+      expect reply.json_at("clashes.{index}")
+        == `{"airport":"astypalaia","weekday":"`
+          + weekday
+          + `","from":"09:00","through":"10:00","held":[`
+          + `{"from":"08:00","through":"10:00","airline":"BB","plane":1},`
+          + `{"from":"09:00","through":"11:00","airline":"AA","plane":1}]}`
+    }
+
+    expect publish_plan(aa, "AA", overlapping).text_at("error") == "no_stand"
+    touching = trial_of(aa, "AA", [(1, trip_at("10:00", "astypalaia", "12:00"))])
+    expect clash_times(touching) == ["mon 10:00 10:00", "tue 10:00 10:00"]
+    expect touching.clashes.all(clash => clash.held.size == 2)
+
+    // Stays that begin together go by code, and one that's clear of the clash isn't listed.
+    together = trial_of(aa, "AA", [
+      (3, cheap_trip("astypalaia")),
+      (1, trip_at("10:01", "astypalaia", "12:00")),
+    ])
+    expect together.clashes[0].held.map(it => "{it.airline} {it.plane}") == ["AA 3", "BB 1"]
+
+    just_after = [(1, trip_at("10:01", "astypalaia", "12:00"))]
+    expect trial_of(aa, "AA", just_after).fits
+    expect publish_plan(aa, "AA", just_after).status() == 200
+  })
+}
+
+// A plan whose plane 1 leaves Paros for Naxos at this time.
+fn onward_from_paros(departs: Str) -> List<(Int, List<Text>)> {
+  [(1, [line(departs, "paros", "naxos", fare: 1), line("10:00", "naxos", "paros", fare: 1)])]
+}
+
+test "a trial shows a connection from a rival, if it has 20 minutes" with scenarios {
+  with_server(() => {
+    (aa, bb) = (player("aa"), player("bb"))
+    expect publish(bb, "BB", 1, trip_at("08:00", "paros", "12:00")).status() == 200
+    reply = send_trial(aa, "AA", onward_from_paros("08:55"))
+    travelers = reply.int_at("days.0.connections.0.travelers")
+    expect travelers >= 1
+    expect reply.json_at("days.0.connections.0")
+      == `{"at":"paros","travelers":`
+        + "{travelers}"
+        + `,"inbound":{"airline":"BB","plane":1,"departs":"08:00","from":"athens","to":"paros"}`
+        + `,"onward":{"airline":"AA","plane":1,"departs":"08:55","from":"paros","to":"naxos"}`
+        + `,"minutes":20}`
+
+    too_soon = trial_of(aa, "AA", onward_from_paros("08:54"))
+    expect too_soon.days.all(it => it.connections.all(change => change.onward.to != :naxos))
+  })
+}
+
+test "a trial wins no traveler by copying a rival's week" with scenarios {
+  with_server(() => {
+    (aa, bb) = (player("aa"), player("bb"))
+    week: List<Text> = [line("08:00", "athens", "syros", 90), line("10:00", "syros", "athens", 90)]
+    expect publish(bb, "BB", 1, week).status() == 200
+    expect trial_of(aa, "AA", [(1, week)]).days
+      .all(it => it.flights.map(flight => flight.sold) == [0, 0])
+    expect trial_of(bb, "BB", []).days.any(it => it.flights.any(flight => flight.sold > 0))
   })
 }
 
@@ -722,6 +857,26 @@ test "no reply tells two seeds apart, unless their forecasts differ" with scenar
     })
 
     expect seen[0] == seen[1] and seen[0] != seen[2]
+  })
+}
+
+test "a trial is the same whatever the seed or the forecast, and after a restart" with scenarios {
+  set_time_limit(120s)
+  seeds =
+    List.filled_by(100, seed => seed).group_by(seed => Season(seed, Moment.epoch(), day).wind())
+  scenarios.run(main_with_seed, () => {
+    (aa, bb, plan) = (player("aa"), player("bb"), onward_from_paros("08:55"))
+    expect publish(bb, "BB", 1, trip_at("08:00", "paros", "12:00")).status() == 200
+    first = send_trial(aa, "AA", plan)
+    expect send_trial(aa, "AA", plan).body == first.body
+    for seed in [seeds[3][0], seeds[8][0]] {
+      start(["SEED={seed}"])
+      expect saved_seed() == seed and send_trial(aa, "AA", plan).body == first.body
+    }
+
+    end_the_day()
+    expect aa.get("/today").int_at("day") == 2
+    expect send_trial(aa, "AA", plan).json_at("days") == first.json_at("days")
   })
 }
 
@@ -1022,6 +1177,7 @@ fn set_up_customer(name: Str) -> Customer {
   expect found(owner, code_of(name)).status() == 201
   expect publish(owner, code_of(name), 1, day_trip("rhodes")).status() == 200
   expect publish(owner, code_of(name), 2, grand_tour(Weekday.all[turn])).status() == 200
+  expect send_trial(owner, code_of(name), [(2, grand_tour(Weekday.all[turn]))]).status() == 200
   expect publish_plan(owner, code_of(name), [(2, grand_tour(Weekday.all[turn]))]).status() == 200
   wait(1m)
 

@@ -1,10 +1,11 @@
-// The routes for a plan, which has new weeks for several of an airline's planes.
+// The routes for trying and publishing a plan: new weeks for several of an airline's planes.
 import error
 import json { Json }
 import server/http { Later, Request, Response, SignedIn }
 import server/verbs { Verbs }
 import ./state { Plan, PlaneNumber, State, database, planes_per_airline }
 import ./timetable_routes { Line, Week, check_owner, publish_weeks }
+import ./trial { Trial }
 
 // Room for three weeks of the 64 KiB that main allows for one, and for what's around them.
 const max_plan_bytes = 4 * 65_536
@@ -13,6 +14,7 @@ pub fn add_routes(edit router: http.Router<Text>) {
   router.read("GET /airlines/:code/planes", show_weeks)
   router.with(http.Options { max_body: max_plan_bytes }, group => {
     group.write("PUT /airlines/:code/planes", publish)
+    group.read("POST /airlines/:code/trial", try_plan)
   })
 }
 
@@ -80,6 +82,20 @@ fn publish(
     check_owner(state, code, tx.user_id)
     publish_weeks(edit state, code, plan)
     http.json_of(200, Weeks.of(state, code))
+  })
+}
+
+fn try_plan(
+  caller: SignedIn<Text>,
+  request: Request,
+  code: Str,
+  sent: Later<http.Body>,
+  body: Later<Weeks>,
+) -> Trial {
+  plan = read_plan(sent, body)
+  database.read(request, state => {
+    check_owner(state, code, caller.id)
+    Trial.of(state, code, plan)
   })
 }
 

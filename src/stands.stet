@@ -4,8 +4,9 @@
 // leaves for an airport, through the minute that it leaves there again. Counting both of those
 // minutes means that no take-off on the timetable depends on another in the same minute.
 import ./airports { Airport }
-import ./calendar { Minute, Weekday }
+import ./calendar { ClockTime, Minute, Weekday, clock }
 import ./rotation { Flight, Rotation }
+import ./schedule { Aircraft }
 
 // `minute` counts from the start of the week, here and below.
 pub fn holds_stand(rotation: Rotation, airport: Airport, minute: Int) -> Bool {
@@ -55,6 +56,22 @@ pub fn stays_on(rotation: Rotation, weekday: Weekday) -> List<Stay> {
   }
 
   stays + [Stay { airport, from, through: calendar.minutes_per_day - 1 }]
+}
+
+pub data StayView { from: ClockTime, through: ClockTime, airline: Text, plane: Int }
+
+// Returns who holds an airport's stands on one day, as players are shown it.
+pub fn stays_at(aircraft: [Aircraft], airport: Airport, weekday: Weekday) -> List<StayView> {
+  var held = List<StayView>()
+  for plane in aircraft {
+    for stay in stays_on(plane.rotation, weekday) {
+      if stay.airport != airport { continue }
+      (from, through) = (clock(stay.from), clock(stay.through))
+      held.push(StayView { from, through, airline: plane.airline, plane: plane.number })
+    }
+  }
+
+  held.sorted_by(stay => stay.from.minute)
 }
 
 // A time at which an airport would need more stands than it has.

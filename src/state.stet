@@ -88,7 +88,7 @@ pub fn State.season(self) -> Season {
 pub fn State.books_of(self, code: Str) -> Books { @books.get(code) else Books {} }
 
 // The stands that an airline has to pay for on `day`, which is the next to be flown.
-fn State.stands_owed(self, code: Str, day: Day) -> HeldStands {
+pub fn State.stands_owed(self, code: Str, day: Day) -> HeldStands {
   earlier = @earlier_stands.get(code) else HeldStands()
   airline = @airlines.get(code) else return earlier
   earlier.including(airline.rotations, weekday_of(day))

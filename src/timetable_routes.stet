@@ -7,7 +7,7 @@ import ./airports { Airport }
 import ./calendar { ClockTime, Weekday, clock }
 import ./rotation { Departure, Fare, Flight, Gap, Rotation, turnaround }
 import ./schedule { Schedule, Service }
-import ./stands { Clash }
+import ./stands { Clash, StayView }
 import ./state { Plan, PlaneNumber, State, database }
 
 pub fn add_routes(edit router: http.Router<Text>) {
@@ -156,7 +156,6 @@ fn show_departures(_: SignedIn<Text>, request: Request, weekday: Weekday) -> Dep
   })
 }
 
-data StayView { from: ClockTime, through: ClockTime, airline: Text, plane: PlaneNumber }
 data StandsView is Json { stands: Int, held: List<StayView> }
 
 fn show_stands(
@@ -166,15 +165,6 @@ fn show_stands(
   weekday: Weekday,
 ) -> StandsView {
   database.read(request, state => {
-    var held = List<StayView>()
-    for plane in state.aircraft() {
-      for stay in stands.stays_on(plane.rotation, weekday) {
-        if stay.airport != airport { continue }
-        (from, through) = (clock(stay.from), clock(stay.through))
-        held.push(StayView { from, through, airline: plane.airline, plane: plane.number })
-      }
-    }
-
-    StandsView { stands: airport.stands, held: held.sorted_by(stay => stay.from.minute) }
+    StandsView { stands: airport.stands, held: stands.stays_at(state.aircraft(), airport, weekday) }
   })
 }

@@ -1,0 +1,54 @@
+// What would come of publishing a plan now. Money is in euros.
+import json { Json }
+import ./airports { Airport }
+import ./calendar { ClockTime, Weekday, clock }
+import ./costs
+import ./estimate { Estimate, sample_crowd }
+import ./schedule { Aircraft }
+import ./shortages { Shortage }
+import ./stands { StayView }
+import ./state { Plan, State }
+
+pub data Trial {
+  fits: Bool,
+  clashes: List<ClashView>,
+  next_day_stands: Int,
+  days: List<Estimate>,
+  profit: Int,
+}
+
+pub Trial is Json
+
+pub data ClashView {
+  airport: Airport,
+  weekday: Weekday,
+  from: ClockTime,
+  through: ClockTime,
+  held: List<StayView>,
+}
+
+fn ClashView.of(shortage: Shortage, aircraft: [Aircraft]) -> ClashView {
+  Shortage { airport, weekday, from, through } = shortage
+  held = stands.stays_at(aircraft, airport, weekday)
+    .filter(stay => stay.from.minute <= through and from <= stay.through.minute)
+  ClashView { airport, weekday, from: clock(from), through: clock(through), held }
+}
+
+// This makes the same edit that publishing does, on a copy of the game.
+pub fn Trial.of(state: State, code: Str, plan: Plan) -> Trial {
+  var tried = copy state
+
+  // allow(lost-edit): a trial saves nothing.
+  tried.replace_weeks(code, plan)
+  aircraft = tried.aircraft()
+
+  clashes = shortages.find(tried.rotations()).map(shortage => ClashView.of(shortage, aircraft))
+  days = Weekday.all.map(weekday => Estimate.of(aircraft, code, weekday, sample_crowd(weekday)))
+  Trial {
+    fits: clashes.is_empty(),
+    clashes,
+    next_day_stands: costs.of_stands(tried.stands_owed(code, tried.season().day)),
+    days,
+    profit: days.sum(day => day.accounts.profit),
+  }
+}
