@@ -985,9 +985,13 @@ table Visit  | out: Int | back: Int {
   overnight  | 720      | 479
 }
 
+// What a plan does with one plane.
+type Change = left_out | grounded | visits(Island, Visit)
+
 type Action =
   | visit(Member, PlaneNumber, Island, Visit)
   | ground(Member, PlaneNumber)
+  | plan(Member, [Change; 3])
   | start_over(Member)
   | fly_a_day
   | crash
@@ -998,6 +1002,10 @@ data ModelPlane { visit: (Island, Visit)? = none, parked_at: Airport = :athens }
 
 fn Visit.holds_stand(self, minute: Int) -> Bool {
   if @out < @back { @out <= minute <= @back } else { minute >= @out or minute <= @back }
+}
+
+fn Visit.lines(self, island: Island) -> List<Text> {
+  [line("{clock(@out)}", "athens", island.name), line("{clock(@back)}", island.name, "athens")]
 }
 
 fn model_fits(planes: [ModelPlane]) -> Bool {
@@ -1026,6 +1034,40 @@ fn model_stand_fee(timetables: [List<ModelPlane>], member: Member) -> Int {
   fee
 }
 
+// Tries a plan and then publishes it. Returns all six planes, as the model then has them.
+fn compare_plan(
+  client: TestClient,
+  member: Member,
+  changes: [Change; 3],
+  timetables: [List<ModelPlane>],
+) -> List<ModelPlane> {
+  planes = timetables.last() else panic("the last one is the timetable as it is now")
+  var wanted = copy planes, weeks = List<(Int, List<Text>)>()
+  for index, change in changes {
+    edit plane = wanted[3 * Int(member) + index]
+    match change {
+      :left_out => {}
+      :grounded => {
+        plane.visit = none
+        weeks.push((index + 1, []))
+      }
+      :visits(island, visit) => {
+        plane.visit = (island, visit)
+        weeks.push((index + 1, visit.lines(island)))
+      }
+    }
+  }
+
+  trial = trial_of(client, code_of(member.name), weeks)
+  expect trial.fits == model_fits(wanted)
+  expect trial.next_day_stands == model_stand_fee(timetables + [wanted], member)
+  expect trial.days.map(it => it.accounts.stands)
+    == List.filled(7, model_stand_fee([wanted], member))
+  expect publish_plan(client, code_of(member.name), weeks).status()
+    == if trial.fits { 200 } else { 409 }
+  if trial.fits { wanted } else { planes }
+}
+
 fn compare_with_model(actions: List<Action>) {
   with_server(() => {
     var clients = Member.all.map(member => player(member.name)), today = 1
@@ -1037,16 +1079,16 @@ fn compare_with_model(actions: List<Action>) {
         :visit(member, number, island, visit) => {
           var wanted = copy planes
           wanted[3 * Int(member) + number - 1].visit = (island, visit)
-          reply = publish(clients[Int(member)], code_of(member.name), number, [
-            line("{clock(visit.out)}", "athens", island.name),
-            line("{clock(visit.back)}", island.name, "athens"),
-          ])
+          reply = publish(clients[Int(member)], code_of(member.name), number, visit.lines(island))
           expect reply.status() == if model_fits(wanted) { 200 } else { 409 }
           if model_fits(wanted) { planes = wanted }
         }
         :ground(member, number) => {
           expect publish(clients[Int(member)], code_of(member.name), number, []).status() == 200
           planes[3 * Int(member) + number - 1].visit = none
+        }
+        :plan(member, changes) => {
+          planes = compare_plan(clients[Int(member)], member, changes, since_last_day)
         }
         :start_over(member) => {
           password = json.object().put("password", "{member} password").finish()
@@ -1129,6 +1171,33 @@ test "the server agrees with the model when an airline closes with stands to pay
     :visit(:ann, 2, :naxos, :on_its_end),
     :ground(:ann, 1),
   ])
+}
+
+test "the server agrees with the model when plans trade stands, and are refused" with scenarios {
+  compare_with_model([
+    :plan(:ann, [:visits(:astypalaia, :early), :visits(:naxos, :overnight), :left_out]),
+    :plan(:bo, [:visits(:naxos, :early), :visits(:astypalaia, :on_its_end), :grounded]),
+    :plan(:ann, [:visits(:naxos, :overnight), :visits(:astypalaia, :early), :left_out]),
+    :plan(:ann, [:left_out, :left_out, :visits(:astypalaia, :early)]),
+    :fly_a_day,
+    :plan(:ann, [:grounded, :grounded, :visits(:naxos, :just_after)]),
+    :plan(:bo, [:visits(:naxos, :early), :visits(:astypalaia, :on_its_end), :grounded]),
+    :crash,
+    :plan(:ann, [:left_out, :left_out, :left_out]),
+  ])
+}
+
+test "a trial's next day is the next to be flown, whatever its weekday" with scenarios {
+  with_server(() => {
+    aa = player("aa")
+    tuesday = [(1, cheap_trip("naxos").map(it => `{"days":["tue"],` + it[1..]))]
+    for fee in [0, 120, 0] {
+      trial = trial_of(aa, "AA", tuesday)
+      expect trial.next_day_stands == fee
+      expect trial.days.map(it => it.accounts.stands) == [0, 120, 0, 0, 0, 0, 0]
+      end_the_day()
+    }
+  })
 }
 
 test "the game pauses while the server is down, and days can be made shorter" with scenarios {
