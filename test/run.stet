@@ -15,6 +15,10 @@ data Airport { name: Text, stands: Int, minutes_to: Map<Text, Int> }
 data Airports is Json { airports: List<Airport> }
 data Line { departs: Text, from: Text, to: Text, fare: Int }
 data Week is Json { flights: List<Line> }
+data PlaneWeek { plane: Int, flights: List<Line> }
+data Plan is Json { planes: List<PlaneWeek> }
+data Clash { airport: Text }
+data Trial is Json { fits: Bool, clashes: List<Clash> }
 data Today is Json { day: Int }
 data Bulletin is Json { flights: Int, tickets: Int, with_connections: Int }
 data Accounts { stands: Int }
@@ -86,6 +90,21 @@ fn hold_every_island(api: web.Client, code: Str, airports: [Airport]) {
   }
 }
 
+// The most flights that a plan can have: each plane goes between Paros and Naxos every 40 minutes.
+fn busiest_plan() -> Plan {
+  islands = ["paros", "naxos"]
+  flights = List.filled_by(22, i => line(360 + 40 * i, islands[i % 2], islands[1 - i % 2]))
+  Plan { planes: [1, 2, 3].map(plane => PlaneWeek { plane, flights }) }
+}
+
+// Returns how long the trial took.
+fn try_busiest_plan(api: web.Client, code: Str) -> Duration {
+  started = Clock.monotonic()
+  trial = api.post_json<Trial>("/airlines/{code}/trial", json.encode(busiest_plan()))
+  if trial.fits or trial.clashes.size < 7 { panic("a trial missed some clashes") }
+  Clock.monotonic() - started
+}
+
 fn main() {
   url = settings.url("URL") else panic("URL isn't set")
   var server = start("24h")
@@ -96,6 +115,18 @@ fn main() {
   weeks = shuttles(airports)
   for index, week in weeks {
     publish(players[index % 40], code_of(index % 40), index / 40 + 1, week)
+  }
+
+  // One quick trial of three is enough, since other tests share the machine.
+  if [1, 2, 3].all(_ => try_busiest_plan(players[39], code_of(39)) >= 1s) {
+    panic("a trial took a second")
+  }
+
+  _ = tasks.map_index(8, number => try_busiest_plan(players[number], code_of(number)))
+  for number, player in players {
+    path: Url = "/airlines/{code_of(number)}/planes"
+    published = player.get_json<json.RawJson>(path)
+    _ = player.request(path, web.Request { method: "PUT", body: :json(json.encode(published)) })
   }
 
   // The timetables are really on the disk, and a week of them can be flown.
