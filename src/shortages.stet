@@ -2,25 +2,105 @@
 import ./airports { Airport }
 import ./calendar { Minute, Weekday, minutes_per_day }
 import ./rotation { Rotation }
-import ./stands { stands_held }
+import ./stands { holds_stand, stands_held }
 
 // A longest run of minutes, within one weekday, in which an airport needs more stands than it has.
 pub data Shortage { airport: Airport, weekday: Weekday, from: Minute, through: Minute }
 
+spec fn lacks_stands(
+  rotations: [Rotation],
+  airport: Airport,
+  weekday: Weekday,
+  minute: Int,
+) -> Bool {
+  0 <= minute < minutes_per_day
+    and stands_held(rotations, airport, weekday.at(minute)) > airport.stands
+}
+
+// Whether stands are lacking in all of its minutes, and not in the one before or after.
+spec fn Shortage.is_exact(self, rotations: [Rotation]) -> Bool {
+  @from <= @through
+    and not lacks_stands(rotations, @airport, @weekday, @from - 1)
+    and not lacks_stands(rotations, @airport, @weekday, @through + 1)
+    and every minute in @from..=@through { lacks_stands(rotations, @airport, @weekday, minute) }
+}
+
+spec fn covers(found: [Shortage], airport: Airport, weekday: Weekday, minute: Int) -> Bool {
+  any it in found {
+    it.airport == airport and it.weekday == weekday and it.from <= minute <= it.through
+  }
+}
+
+// Whether these have every minute of that day in which the airport lacks stands.
+spec fn covers_day(
+  found: [Shortage],
+  rotations: [Rotation],
+  airport: Airport,
+  weekday: Weekday,
+) -> Bool {
+  every minute in 0..minutes_per_day {
+    if lacks_stands(rotations, airport, weekday, minute) { covers(found, airport, weekday, minute) }
+  }
+}
+
 // Returns them by weekday, start and airport's name.
 pub fn find(rotations: [Rotation]) -> List<Shortage> {
+  claim every shortage in result { shortage.is_exact(rotations) }
+  claim every weekday: Weekday {
+    every airport: Airport { covers_day(result, rotations, airport, weekday) }
+  }
+
   var all = List<Shortage>()
-  for weekday in Weekday.all {
-    for airport in Airport.all { all.append(find_at(rotations, airport, weekday)) }
+  for days_done, weekday in Weekday.all {
+    invariant every shortage in all { shortage.is_exact(rotations) }
+    invariant every earlier in Weekday.all[..days_done] {
+      every airport: Airport { covers_day(all, rotations, airport, earlier) }
+    }
+
+    all.append(find_on(rotations, weekday))
   }
 
   all.sorted_by(it => (Int(it.weekday), it.from, it.airport.name))
 }
 
+fn find_on(rotations: [Rotation], weekday: Weekday) -> List<Shortage> {
+  claim every shortage in result { shortage.is_exact(rotations) }
+  claim every airport: Airport { covers_day(result, rotations, airport, weekday) }
+
+  var all = List<Shortage>()
+  for done, airport in Airport.all {
+    invariant every shortage in all { shortage.is_exact(rotations) }
+    invariant every earlier in Airport.all[..done] { covers_day(all, rotations, earlier, weekday) }
+
+    all.append(find_at(rotations, airport, weekday))
+  }
+
+  all
+}
+
 fn find_at(rotations: [Rotation], airport: Airport, weekday: Weekday) -> List<Shortage> {
+  claim every shortage in result { shortage.is_exact(rotations) }
+  claim covers_day(result, rotations, airport, weekday)
+
   is_short = short_minutes(rotations, airport, weekday)
   var found = List<Shortage>(), from: Minute = 0
   for minute in 0..minutes_per_day {
+    invariant every shortage in found { shortage.is_exact(rotations) }
+    invariant if 0 < minute < minutes_per_day and is_short[minute - 1] and is_short[minute] {
+      from < minute
+        and (from == 0 or not is_short[from - 1])
+        and every earlier in from..minute { is_short[earlier] }
+    }
+
+    invariant every earlier in 0..minute {
+      not is_short[earlier]
+        or covers(found, airport, weekday, earlier)
+        or (minute < minutes_per_day
+          and is_short[minute - 1]
+          and is_short[minute]
+          and from <= earlier)
+    }
+
     if not is_short[minute] { continue }
     if minute == 0 or not is_short[minute - 1] { from = minute }
     if minute == minutes_per_day - 1 or not is_short[minute + 1] {
@@ -32,19 +112,64 @@ fn find_at(rotations: [Rotation], airport: Airport, weekday: Weekday) -> List<Sh
 }
 
 // Whether the airport lacks stands, in each minute of the day. Counting is slow, so it's only done
-// as a plane leaves for the airport, and in the minute after one has left it.
+// when the count may have changed.
 fn short_minutes(rotations: [Rotation], airport: Airport, weekday: Weekday) -> List<Bool> {
-  flights = rotations
-    .flat_map(rotation => rotation.flights_on(weekday))
-    .filter(flight => flight.to == airport or flight.from == airport)
+  claim result.size == minutes_per_day
+  claim every minute in 0..minutes_per_day {
+    result[minute] == lacks_stands(rotations, airport, weekday, minute)
+  }
+
+  var changes = Set<Int>()
+  for done, rotation in rotations {
+    invariant every minute in 1..minutes_per_day {
+      changes.has(minute)
+        or every earlier in rotations[..done] { stays_put(earlier, airport, weekday, minute) }
+    }
+
+    changes.extend(changes_of(rotation, airport, weekday))
+  }
+
   var minutes = List<Bool>(), is_short = false
   for minute in 0..minutes_per_day {
-    if minute == 0
-        or flights.any(flight => flight.departs + Int(flight.from == airport) == minute) {
+    invariant minutes.size == minute
+      and is_short == lacks_stands(rotations, airport, weekday, minute - 1)
+    invariant every earlier in 0..minute {
+      minutes[earlier] == lacks_stands(rotations, airport, weekday, earlier)
+    }
+
+    if minute == 0 or changes.has(minute) {
       is_short = stands_held(rotations, airport, weekday.at(minute)) > airport.stands
     }
 
     minutes.push(is_short)
+  }
+
+  minutes
+}
+
+// Whether a plane holds a stand here in both this minute and the one before, or in neither.
+spec fn stays_put(rotation: Rotation, airport: Airport, weekday: Weekday, minute: Minute) -> Bool {
+  holds_stand(rotation, airport, weekday.at(minute))
+    == holds_stand(rotation, airport, weekday.at(minute) - 1)
+}
+
+// A plane takes a stand as it leaves for an airport, and frees it the minute after it has left.
+fn changes_of(rotation: Rotation, airport: Airport, weekday: Weekday) -> List<Int> {
+  claim every minute in 1..minutes_per_day {
+    result.has(minute) or stays_put(rotation, airport, weekday, minute)
+  }
+
+  var minutes = List<Int>()
+  for done, flight in rotation.flights {
+    invariant every earlier in rotation.flights[..done] {
+      earlier.weekday != weekday
+        or ((earlier.to != airport or minutes.has(earlier.departs))
+          and (earlier.from != airport or minutes.has(earlier.departs + 1)))
+    }
+
+    if flight.weekday != weekday { continue }
+    if flight.to == airport { minutes.push(flight.departs) }
+    if flight.from == airport { minutes.push(flight.departs + 1) }
   }
 
   minutes
