@@ -13,6 +13,10 @@
 //   owed until its day, which charges for it.
 // - A day is flown twice, or its results change. `State.rules` proves that too.
 // - A player learns the closures in advance. Season's seed is private. See today_hides_the_seed.
+// - A trial changes the game, or gives away a day's luck. Its route is a `read`, which can't save.
+//   See the claims on plan_routes.try_plan too.
+// - A trial and publishing disagree on whether a plan fits. See Trial.of and publish_weeks.
+// - Half of a plan is published. See State.replace_weeks, which is called in one change.
 
 import cores
 import settings

@@ -3,6 +3,7 @@ import error
 import json { Json }
 import server/http { Later, Request, Response, SignedIn }
 import server/verbs { Verbs }
+import ./season { Season }
 import ./state { Plan, PlaneNumber, State, database, planes_per_airline }
 import ./timetable_routes { Line, Week, check_owner, publish_weeks }
 import ./trial { Trial }
@@ -92,6 +93,11 @@ fn try_plan(
   sent: Later<http.Body>,
   body: Later<Weeks>,
 ) -> Trial {
+  // The wind and the luck are all that's worked out from the seed.
+  claim never uses Season.wind
+  claim never uses Season.luck
+  claim never uses Random
+
   plan = read_plan(sent, body)
   database.read(request, state => {
     check_owner(state, code, caller.id)

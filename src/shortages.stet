@@ -50,6 +50,12 @@ pub fn find(rotations: [Rotation]) -> List<Shortage> {
     every airport: Airport { covers_day(result, rotations, airport, weekday) }
   }
 
+  claim result.is_empty() == every airport: Airport {
+    every minute in 0..calendar.minutes_per_week {
+      stands_held(rotations, airport, minute) <= airport.stands
+    }
+  }
+
   var all = List<Shortage>()
   for days_done, weekday in Weekday.all {
     invariant every shortage in all { shortage.is_exact(rotations) }
@@ -58,6 +64,10 @@ pub fn find(rotations: [Rotation]) -> List<Shortage> {
     }
 
     all.append(find_on(rotations, weekday))
+  }
+
+  prove if all.first() is some(first) {
+    stands_held(rotations, first.airport, first.weekday.at(first.from)) > first.airport.stands
   }
 
   all.sorted_by(it => (Int(it.weekday), it.from, it.airport.name))

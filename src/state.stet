@@ -191,7 +191,7 @@ spec fn State.stands_held(self, airport: Airport, minute: Int) -> Int {
 }
 
 // In no minute of the week does the saved timetable need more stands than an airport has.
-spec fn State.fits_stands(self) -> Bool {
+pub spec fn State.fits_stands(self) -> Bool {
   every airport: Airport {
     every minute in 0..calendar.minutes_per_week { @stands_held(airport, minute) <= airport.stands }
   }
@@ -220,10 +220,27 @@ pub type Plan = Map<PlaneNumber, Rotation>
 
 // The stands that the old weeks held are free at once, but are still paid for on the next day.
 pub fn State.replace_weeks(edit self, code: Str, plan: Plan) {
+  claim @airlines.differs_only_at(old @airlines, code)
+  claim (old self).airlines.row(code) is some(was)
+    and @airlines.row(code) is some(now)
+    and every plane: PlaneNumber {
+      now.rotations[plane - 1] == (plan.get(plane) else was.rotations[plane - 1])
+    }
+
   var airline = @airlines.get(code) else panic("the caller has found the airline")
   @earlier_stands.put(code, @stands_owed(code, @season().day))
-  for plane, week in plan { airline.rotations[plane - 1] = week }
+  for plane in 1..=planes_per_airline {
+    if plan.get(plane) is some(week) { airline.rotations[plane - 1] = week }
+  }
+
   @airlines.put(code, airline)
+}
+
+// A copy of the game, as it would be with this plan.
+pub fn State.with_weeks(self, code: Str, plan: Plan) -> State {
+  var game = copy self
+  game.replace_weeks(code, plan)
+  game
 }
 
 // Closes a removed member's airline. The library calls it as that member.

@@ -101,6 +101,8 @@ pub fn check_owner(state: State, code: Str, member_id: Str) {
 // Only the final timetable has to fit the stands. If it doesn't, this fails, and the change that
 // it's in saves nothing.
 pub fn publish_weeks(edit state: State, code: Str, plan: Plan) {
+  claim succeeds == (old state).with_weeks(code, plan).fits_stands()
+
   state.replace_weeks(code, plan)
   if stands.find_clash(state.rotations()) is some(clash) { fail explain_clash(clash) }
 }

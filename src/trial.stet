@@ -34,12 +34,11 @@ fn ClashView.of(shortage: Shortage, aircraft: [Aircraft]) -> ClashView {
   ClashView { airport, weekday, from: clock(from), through: clock(through), held }
 }
 
-// This makes the same edit that publishing does, on a copy of the game.
 pub fn Trial.of(state: State, code: Str, plan: Plan) -> Trial {
-  var tried = copy state
+  // `publish_weeks` claims to succeed on just the same condition.
+  claim result.fits == state.with_weeks(code, plan).fits_stands()
 
-  // allow(lost-edit): a trial saves nothing.
-  tried.replace_weeks(code, plan)
+  tried = state.with_weeks(code, plan)
   aircraft = tried.aircraft()
 
   clashes = shortages.find(tried.rotations()).map(shortage => ClashView.of(shortage, aircraft))
