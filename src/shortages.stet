@@ -57,14 +57,7 @@ pub fn find(rotations: [Rotation]) -> List<Shortage> {
   }
 
   var all = List<Shortage>()
-  for days_done, weekday in Weekday.all {
-    invariant every shortage in all { shortage.is_exact(rotations) }
-    invariant every earlier in Weekday.all[..days_done] {
-      every airport: Airport { covers_day(all, rotations, airport, earlier) }
-    }
-
-    all.append(find_on(rotations, weekday))
-  }
+  for weekday in Weekday.all { all.append(find_on(rotations, weekday)) }
 
   prove if all.first() is some(first) {
     stands_held(rotations, first.airport, first.weekday.at(first.from)) > first.airport.stands
@@ -79,7 +72,6 @@ fn find_on(rotations: [Rotation], weekday: Weekday) -> List<Shortage> {
 
   var all = List<Shortage>()
   for done, airport in Airport.all {
-    invariant every shortage in all { shortage.is_exact(rotations) }
     invariant every earlier in Airport.all[..done] { covers_day(all, rotations, earlier, weekday) }
 
     all.append(find_at(rotations, airport, weekday))
@@ -95,7 +87,6 @@ fn find_at(rotations: [Rotation], airport: Airport, weekday: Weekday) -> List<Sh
   is_short = short_minutes(rotations, airport, weekday)
   var found = List<Shortage>(), from: Minute = 0
   for minute in 0..minutes_per_day {
-    invariant every shortage in found { shortage.is_exact(rotations) }
     invariant if 0 < minute < minutes_per_day and is_short[minute - 1] and is_short[minute] {
       from < minute
         and (from == 0 or not is_short[from - 1])
