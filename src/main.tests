@@ -815,6 +815,8 @@ fn everything_seen_by(client: TestClient) -> List<Reply> {
     found(client, "XY"),
     publish(client, "AN", 1, day_trip("astypalaia")),
     publish(client, "AN", 2, day_trip("astypalaia")),
+    send_trial(client, "AN", [(2, day_trip("astypalaia"))]),
+    publish_plan(client, "AN", []),
   ]
 
   writes + paths.map(path => client.get(path))
