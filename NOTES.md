@@ -60,7 +60,8 @@ None.
 - Stands are charged as published, however the day goes. The minute in which a plane leaves is free,
   so 08:00 to 10:00 costs €120. An older game's saved weeks count as held since its last day.
 - An airline can lose any amount and play on.
-- As with a week, a bad plan gets its 400 before any 404 or 403. It names the first bad week that's found.
+- As with a week, a bad plan gets its 400 before any 404 or 403. It names one bad week, if there are several.
+  A plan's body may take 256 KiB, which is room for three weeks of the 64 KiB that one may take.
 - A trial lists a clash's stays as the stands page does: by their start, and then by code and number. A stay
   is shown whole for that weekday, and isn't cut to the clash.
 - In a trial, travelers who tie take a rival's plane before mine. Connections that tie on both departures

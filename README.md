@@ -42,6 +42,17 @@ Found an airline, and publish a week for its first plane. A flight without `days
     api /today
     api /airlines/MA/days/1
 
+To plan all three planes at once, try a plan, and publish it when you like what you see. A plane that's
+left out keeps its week.
+
+    plan='{"planes": [
+      {"plane": 2, "flights": [
+        {"departs": "08:00", "from": "athens", "to": "naxos", "fare": 85},
+        {"departs": "10:00", "from": "naxos", "to": "athens", "fare": 85}]},
+      {"plane": 3, "flights": []}]}'
+    api /airlines/MA/trial --json "$plan"
+    api /airlines/MA/planes -X PUT --json "$plan"
+
 | Route | What it's for |
 |-|-|
 | `POST /join`, `POST /login`, `POST /logout`, `DELETE /me` | Your account. All but the first two need a token, as do the routes below |
@@ -76,6 +87,32 @@ Found an airline, and publish a week for its first plane. A flight without `days
   a new fare costs nothing, and nor does taking a week off one plane and then giving it to another.
 
 NOTES.md has the finer rules.
+
+### Plans and trials
+
+A plan is published whole or not at all. Only the final timetable has to fit the stands, so your planes
+can trade them, and the stand charge counts the plan as one change. A bad week gets its usual 400, with
+the plane's number in the message.
+
+A trial is free, and gives 200 even if stands clash:
+
+| Field | What it has |
+|-|-|
+| `fits` | Whether publishing the plan now would be accepted. A trial reserves nothing |
+| `clashes` | Each longest run of minutes, within a weekday, in which an airport would lack stands, and the stays that overlap it |
+| `next_day_stands` | What the next day would charge you for stands, with what you already owe |
+| `days` | An estimate for each weekday: your `flights` and their seats sold, the `connections` to and from them, and your `accounts` |
+| `profit` | The sum of the seven days' profits |
+
+**An estimate is of a calm day, so a real one usually earns less.** It leaves out:
+
+- The wind, late turnarounds and waits for a stand, and so every cancellation, missed connection and
+  payment to a stranded traveler. Every stand is granted, even one that clashes.
+- Empty flights, such as the one that takes a plane to where its new week begins.
+- Stands that you've given up and still owe for. Only `next_day_stands` has those.
+- The real day's travelers. Each weekday has one sample crowd, which is the same in every trial and game.
+- Ties that you'd win. In a trial they all go to your rivals, and on the day they're drawn.
+- Whatever your rivals publish later.
 
 ### Limits of the stand charge
 
@@ -115,6 +152,19 @@ NOTES.md has the finer rules.
 - Days go in order. A day's bulletin and reports never change, except that closing an airline removes
   all of its reports and totals.
 
+**Of plans and trials:**
+
+- A trial says that a plan fits exactly when the stands would let it be published in the same game.
+- Each clash that's found is a longest run of minutes in which its airport lacks stands, and no such
+  minute is missed. Their order, that none is listed twice, and the stays shown with them are only tested.
+- Applying a plan gives each plane that it names its new week, and leaves every other plane's alone.
+  That a refused plan saves nothing, and that nobody sees or flies half of one, rest on the server
+  library's transactions, and are tested with crashes and races.
+- A trial saves nothing, draws nothing at random, and never asks for a day's wind or luck. The compiler
+  checks those. That two games with different seeds give the same reply is tested.
+- An estimate's tickets are sold by the same code as a real day's, so they keep the rules above for
+  connections and seats. The figures that it shows, and `next_day_stands`, are only tested.
+
 **Of the secret:** `/today` is built from the day, its time and the wind's force, and nothing else about
 the seed that decides the closures. Only src/season.stet can read the seed, and only the daily job can
 ask for a day's luck.
@@ -133,10 +183,12 @@ ask for a day's luck.
   worked out from the forecasts and the days that have been flown.
 
 **Only tested:** that a day is played with its own weekday and the wind that was forecast; that no flight
-is on sale twice; reading a week from a request, and saving one that fits; that no other reply gives the
+is on sale twice; reading a week or a plan from a request, and saving one that fits; that no other reply gives the
 seed away; that travelers get their best journey; that a calm day runs on time; that a flight takes
 its published minutes; how late each turnaround runs, and that it's never over an hour; who gets a free
 stand, and that ties go each way; delays, cancellations and their causes, missed connections and money;
 that the report that's saved is the one made from that day; the flights in a report, the bulletin and the
 standings; that republishing doesn't grow the game; and that a day is flown once through crashes. A game
-with 40 airlines and every stand busy takes about 60 ms and 80 KB of memory for each day.
+with 40 airlines and every stand busy takes about 60 ms and 80 KB of memory for each day. A trial in that game
+takes about 0.2 s, and 0.45 s with the slowest fares that were tried. Trials that are sent together share
+the machine's cores, so 40 at once took up to 4.5 s on four.
