@@ -1,14 +1,20 @@
 # Notes
 
 ## Open questions
-None.
+- **Which seats may a rebooked traveler take?** The ticket says "the first flight that can take them", but
+  its list doesn't mention seats. For now a flight takes them only while fewer than 19 are aboard. A seat
+  that was sold to someone who didn't make the flight counts as empty, so `sold` and `rebooked` together
+  can be over 19.
+- **Who gets the last empty seat?** For now, whoever bought their ticket first, and not whoever landed
+  first. The others try the next flight, so those who missed one connection can be split up.
 
 ## Rules that must always hold
 1. My plane departs only from the airport where it last landed, after its full turnaround, however
    late that runs.
 2. No airport holds more planes than it has stands, on the timetable or on the day.
 3. Travelers are sold only connections that leave enough time to change planes on the published schedule.
-4. No flight is sold more seats than its plane has.
+4. No flight is sold more seats than its plane has, or carries more. Nobody with a ticket loses their seat
+   to a rebooked traveler.
 5. No plane takes off or lands at an airport that the wind has closed.
 6. Nobody else can change my airline or its timetable.
 7. Each day is flown once, and my results for it never change.
@@ -22,6 +28,8 @@ None.
     in their seeds give the same reply.
 14. A trial says that my plan fits exactly when publishing it at that moment would be accepted.
 15. A plan is published whole or not at all. Nobody sees half of one, and no day flies half of one.
+16. A rebooked traveler has 20 minutes to change planes, and lands at their destination.
+17. Each €40 that's earned for a rebooked traveler is paid once, by the airline at fault.
 
 ## Other rules
 - Anyone who can reach the server may join. A member runs one airline, and a game has at most 40.
@@ -50,13 +58,16 @@ None.
 - On the day, a free stand goes to the flight that was due first, and to an empty plane last.
 - A canceled flight is blamed on whatever held it up longest. A tie goes to the wind, then the stand,
   then the turnaround.
-- Ties between planes, for a stand or a traveler, go by an order that's drawn anew each day.
+- Ties between planes, for a stand, a sale or a rebooking, go by an order that's drawn anew each day.
 - Travelers book one at a time, for one day, and know nothing of the wind or of delays. Each weighs
   the fares against the journey's length, its connections, and how far it is from their chosen hour.
-- Staying on the same plane counts as a connection. Nobody holds a plane for a late traveler or
-  rebooks them, and seats that they don't use earn nothing.
-- A stranded traveler is paid by the airline that canceled the onward flight, or else by the one that
-  brought them late. Someone whose first flight is canceled never sets out, and is paid nothing.
+- Staying on the same plane counts as a connection. Nobody holds a plane for a late traveler, and
+  the flights of their ticket that they don't use earn nothing, even if they're rebooked.
+- A missed connection is the fault of the airline that canceled the onward flight, or else of the one that
+  brought the traveler late. Someone whose first flight is canceled never sets out, isn't rebooked, and is
+  paid nothing.
+- A rebooked traveler still counts as `missed` on their ticket's unused flights that flew. The airline that
+  carries them sees the missed connection only if one of its two flights was its own.
 - Stands are charged as published, however the day goes. The minute in which a plane leaves is free,
   so 08:00 to 10:00 costs €120. An older game's saved weeks count as held since its last day.
 - An airline can lose any amount and play on.
