@@ -1218,6 +1218,27 @@ test "the game pauses while the server is down, and days can be made shorter" wi
   })
 }
 
+// The last build without rebooking saved this game, in which a traveler was stranded on day 1
+// though a later flight had room. Each line of the replies has a path, and what that build sent for
+// it.
+const old_game = embed "../test/before_rebooking/data/"
+const old_replies: Str = embed "../test/before_rebooking/replies.txt"
+
+test "a game that was saved before rebooking reads as it did, and plays on" with scenarios {
+  files = old_game.map(((name, bytes)) => ("data/{name}", bytes))
+  scenarios.run(main, files: files.map(((path, bytes)) => (path[..], bytes)), () => {
+    visitor = sign_up("visitor")
+    expect old_replies.lines().size == 4
+    for saved in old_replies.lines() {
+      (path, body) = saved.cut(' ')
+      expect body == visitor.get(path).body[..]
+    }
+
+    end_the_day()
+    expect report_on(visitor, "BB", 2).planes[0].flights.size == 4
+  })
+}
+
 // A day passes during each set-up, while its sessions are still new enough to close an account.
 fn with_short_days(scenario: fn()) { scenarios.run(main, settings: ["DAY_LENGTH=1m"], scenario) }
 

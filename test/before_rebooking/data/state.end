@@ -1,0 +1,3 @@
+
+3742045349 8537 7 3 7159
+
