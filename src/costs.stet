@@ -5,7 +5,9 @@ import ./held_stands { HeldStands }
 const per_landing = 100
 const per_minute_flown = 10
 const per_minute_on_island_stand = 1
-pub const per_stranded_traveler = 40
+
+// The airline at fault pays this for each traveler, and one that rebooks them earns it.
+pub const per_missed_connection = 40
 
 pub fn of_flying(minutes: Int) -> Int { per_landing + per_minute_flown * minutes }
 

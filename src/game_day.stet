@@ -66,10 +66,11 @@ pub fn play_out(
   claim identical(result.aircraft, old aircraft) and result.flown.fleet.weather == old weather
 
   schedule = Schedule.of(aircraft.map(plane => plane.rotation), weekday)
-  sold = sales.sell(schedule.services.map(service => service.flight), public)
+  flights = schedule.services.map(service => service.flight)
+  sold = sales.sell(flights, public)
   fleet = Fleet.at_midnight(aircraft.map(plane => plane.parked_at), weather)
     else panic("the planes fitted the stands last night, and new ones are in Athens")
   flown = dispatch.fly(fleet, schedule, overruns)
-  journeys = trips.follow(sold.tickets, flown.outcomes)
+  journeys = trips.follow(sold.tickets, flights, flown.outcomes)
   GameDay { weekday, aircraft, schedule, sales: sold, flown, trips: journeys }
 }

@@ -11,7 +11,7 @@ test "in an ordinary game, many travelers connect, and a few are stranded" {
   day = play(aircraft, :mon, 5, edit rng)
   connecting = day.sales.tickets.count(ticket => ticket.legs.size > 1)
   expect connecting * 10 > day.sales.tickets.size
-  expect 0 < day.trips.broken.values().sum() < connecting / 2
+  expect 0 < day.trips.misses.size < connecting / 2
 }
 
 // Plays 20 calm Mondays on which two airlines fly the same week.

@@ -7,7 +7,7 @@ import ./dispatch { Cause, Delay }
 import ./game_day { GameDay }
 import ./held_stands { HeldStands }
 import ./schedule { Aircraft, Service, lineup }
-import ./trips { Connection, Load }
+import ./trips { Connection, Load, Miss }
 
 pub data Report { accounts: Accounts, planes: List<PlaneLog>, missed_connections: List<Missed> }
 pub Report is Json
@@ -37,18 +37,27 @@ pub data Flown { left: ClockTime, landed: ClockTime, minutes_late: Int, delay: D
 
 pub data EmptyLegLog { left: ClockTime, landed: ClockTime, from: Airport, to: Airport }
 
-// The airline that's `at_fault` pays these travelers, and both airlines see this in their reports.
+// The airline that's `at_fault` pays for all of these travelers, including the `rebooked`, who went
+// on. Both airlines see this in their reports.
 pub data Missed {
   at: Airport,
   travelers: Int,
+  rebooked: Int = 0,
   inbound: FlightName,
   onward: FlightName,
   reason: MissedReason,
   at_fault: Text,
 }
 
+pub Missed is Json { omits_defaults = true }
+
 pub type MissedReason = inbound_late | onward_canceled
 pub data FlightName { airline: Text, plane: Int, departs: ClockTime, from: Airport, to: Airport }
+
+// A rebooked traveler brings their compensation, in place of the flight's own fare.
+fn FlightLog.fares(self) -> Int {
+  @fare * (@load.boarded - @load.rebooked) + costs.per_missed_connection * @load.rebooked
+}
 
 pub fn Report.passengers(self) -> Int {
   @planes.sum(plane => plane.flights.sum(flight => flight.load.boarded))
@@ -89,9 +98,9 @@ pub fn Report.of(day: GameDay, airline: Str, held: HeldStands, all_missed: [Miss
   }
 
   missed = all_missed.filter(it => it.inbound.airline == airline or it.onward.airline == airline)
-  stranded = missed.filter(it => it.at_fault == airline).sum(it => it.travelers)
-  compensation = stranded * costs.per_stranded_traveler
-  fares = planes.sum(plane => plane.flights.sum(flight => flight.fare * flight.load.boarded))
+  let_down = missed.filter(it => it.at_fault == airline).sum(it => it.travelers)
+  compensation = let_down * costs.per_missed_connection
+  fares = planes.sum(plane => plane.flights.sum(flight => flight.fares()))
   stands = costs.of_stands(held)
   profit = fares - flying - stands - compensation
   Report {
@@ -145,18 +154,20 @@ fn flight_log(day: GameDay, index: Size) -> FlightLog {
 
 // Returns every airline's, in order of time.
 pub fn missed_connections(day: GameDay) -> List<Missed> {
-  missed = day.trips.broken.map((connection, travelers) => describe(day, connection, travelers))
+  by_connection = day.trips.misses.group_by(miss => miss.connection)
+  missed = by_connection.map((connection, misses) => describe(day, connection, misses))
   missed.sorted_by(it => (it.onward.departs.minute, it.inbound.departs.minute))
 }
 
-fn describe(day: GameDay, connection: Connection, travelers: Int) -> Missed {
+fn describe(day: GameDay, connection: Connection, misses: [Miss]) -> Missed {
   (inbound, onward) = (name_of(day, connection.inbound), name_of(day, connection.onward))
   (reason, at_fault) = match day.flown.outcomes[connection.onward] {
     :canceled(_) => (MissedReason.onward_canceled, onward.airline)
     :flown(_, _) => (MissedReason.inbound_late, inbound.airline)
   }
 
-  Missed { at: inbound.to, travelers, inbound, onward, reason, at_fault }
+  rebooked = misses.count(miss => miss.rebooked_on is not none)
+  Missed { at: inbound.to, travelers: misses.size, rebooked, inbound, onward, reason, at_fault }
 }
 
 fn name_of(day: GameDay, index: Size) -> FlightName {

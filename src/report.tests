@@ -47,7 +47,7 @@ test "a late airline pays for the connection that it breaks, and its rival loses
     delay: Delay { turnaround: 5 },
   }
 
-  expect bo.planes[0].flights[0].load == Load { sold: 3, missed: 3 }
+  expect bo.planes[0].flights[0].load == Load { sold: 3, boarded: 0, missed: 3 }
   expect ann.missed_connections == bo.missed_connections
   expect ann.missed_connections is [Missed { at: :naxos, travelers: 3, reason: :inbound_late, .. }]
   expect (ann.accounts.compensation, bo.accounts.compensation, bo.accounts.fares) == (120, 0, 0)
@@ -97,7 +97,11 @@ fn audit(logs: [PlaneLog], closures: [Closure]) {
       since = move.landed
     }
 
-    expect log.ended_at == at and log.flights.all(it => it.load.boarded <= it.load.sold <= 19)
+    expect log.ended_at == at
+    for FlightLog { load, .. } in log.flights {
+      expect 0 <= load.boarded - load.rebooked <= load.sold <= 19 and load.boarded <= 19
+    }
+
     parked.push((at, since, 1440))
   }
 
@@ -153,7 +157,10 @@ test "each airline's accounts follow from its report, at the README's prices" (s
   weekday = [Weekday.mon, Weekday.tue][seed.floor_mod(2)]
   (all, aircraft) = busy_day(seed, weekday)
   for code, Report { accounts, planes, missed_connections: missed } in all {
-    fares = planes.flat_map(log => copy log.flights).sum(it => it.fare * it.load.boarded)
+    fares = planes.flat_map(log => copy log.flights).sum(it => {
+      it.fare * (it.load.boarded - it.load.rebooked) + 40 * it.load.rebooked
+    })
+
     flying = planes.flat_map(log => log.moves()).sum(it => 100 + 10 * (it.landed - it.left))
     stands = aircraft[3 * code..3 * code + 3].sum(it => model_stand_fee(it.rotation, weekday))
     compensation = 40 * missed.filter(it => it.at_fault == "{code}").sum(it => it.travelers)

@@ -1,17 +1,27 @@
-// Follows each ticket through the day as it was really flown.
+// Follows each ticket through the day as it was really flown, and rebooks those who miss a
+// connection.
+import json { Json }
+import ./airports { Airport }
 import ./dispatch { Outcome }
-import ./sales { Ticket, change_time }
+import ./rotation { Flight }
+import ./sales { Ticket, change_time, seats }
 
-// `missed` counts those who held a seat but hadn't got to the airport in time.
-pub data Load { sold: Int = 0, boarded: Int = 0, missed: Int = 0 }
+// `missed` counts those who held a seat but hadn't got to the airport in time. The `rebooked` count
+// in `boarded`, but not in `sold`. Only they have a default, so only they are left out when 0.
+pub data Load { sold: Int, boarded: Int, missed: Int, rebooked: Int = 0 }
+pub Load is Json { omits_defaults = true }
 
 // Two positions in the day's flights.
 pub data Connection { inbound: Size, onward: Size }
 
-// `broken` counts the travelers who flew a connection's first flight, and got no further.
-pub data Trips { loads: List<Load>, broken: Map<Connection, Int> = Map(), arrived: Int = 0 }
+// A traveler who flew a connection's first flight, but not its second. Unless they were rebooked on
+// another of the day's flights, they're stranded.
+pub data Miss { connection: Connection, destination: Airport, rebooked_on: Size? = none }
 
-// Returns how many of its legs a traveler flies. Nobody holds a plane for them, or rebooks them.
+// `misses` are in the order that their tickets were sold.
+pub data Trips { loads: List<Load>, misses: List<Miss> = [], arrived: Int = 0 }
+
+// Returns how many of its legs a traveler flies. Nobody holds a plane for them.
 fn legs_flown(legs: [Size], outcomes: [Outcome]) -> Size {
   var can_leave_at = 0
   for done, leg in legs {
@@ -23,9 +33,24 @@ fn legs_flown(legs: [Size], outcomes: [Outcome]) -> Size {
   legs.size
 }
 
-pub fn follow(tickets: [Ticket], outcomes: [Outcome]) -> Trips {
-  var trips = Trips { loads: List.filled(outcomes.size, Load {}) }
-  for Ticket { legs, .. } in tickets {
+// `flights` are in order of departure, and then in the day's order of planes.
+pub fn follow(tickets: [Ticket], flights: [Flight], outcomes: [Outcome]) -> Trips {
+  // Everyone with a ticket boards first, so that none of them loses their seat.
+  var trips = follow_tickets(tickets, outcomes)
+  for edit miss in trips.misses {
+    leg = first_to_take(miss, flights, outcomes, trips.loads) else continue
+    miss.rebooked_on = leg
+    trips.loads[leg].boarded += 1
+    trips.loads[leg].rebooked += 1
+    trips.arrived += 1
+  }
+
+  trips
+}
+
+fn follow_tickets(tickets: [Ticket], outcomes: [Outcome]) -> Trips {
+  var trips = Trips { loads: List.filled(outcomes.size, Load { sold: 0, boarded: 0, missed: 0 }) }
+  for Ticket { traveler, legs } in tickets {
     flown = legs_flown(legs, outcomes)
     for position, leg in legs {
       edit load = trips.loads[leg]
@@ -40,9 +65,25 @@ pub fn follow(tickets: [Ticket], outcomes: [Outcome]) -> Trips {
     if flown == legs.size {
       trips.arrived += 1
     } else if flown > 0 {
-      trips.broken.increment(Connection { inbound: legs[flown - 1], onward: legs[flown] })
+      connection = Connection { inbound: legs[flown - 1], onward: legs[flown] }
+      trips.misses.push(Miss { connection, destination: traveler.to })
     }
   }
 
   trips
+}
+
+// Returns the first flight that can take this traveler the rest of the way, and has an empty seat.
+fn first_to_take(miss: Miss, flights: [Flight], outcomes: [Outcome], loads: [Load]) -> Size? {
+  Connection { inbound, onward } = miss.connection
+  :flown(came, _) = outcomes[inbound] else panic("they flew the connection's first flight")
+  for leg, flight in flights {
+    :flown(hop, _) = outcomes[leg] else continue
+    if hop.from != came.to or hop.to != miss.destination { continue }
+    is_in_time =
+      flight.departs > flights[onward].departs and hop.departs >= came.lands + change_time
+    if is_in_time and loads[leg].boarded < seats { return leg }
+  }
+
+  none
 }
