@@ -1,17 +1,19 @@
-// Whole days on which three travelers hold the same ticket, from Syros by way of Athens.
+// Rebooking on whole days, as the reports show it.
 import json
-import ./airports { Airport }
+import random
+import ./airports { Airport, flight_minutes }
 import ./bulletin { Bulletin }
 import ./fleet { Overrun }
 import ./game_day { GameDay }
-import ./report { Missed }
+import ./report { FlightLog, FlightName, Missed }
 import ./rotation { Rotation }
-import ./samples { plain_report, tour }
+import ./samples { plain_report, random_timetable, tour }
 import ./schedule { Aircraft, Schedule }
+import ./stands
 import ./state { Books }
 import ./travelers { Traveler }
 import ./trips { Load }
-import ./weather { Closure, Weather }
+import ./weather { Beaufort, Closure, Weather }
 
 fn plane(airline: Str, rotation: Rotation) -> Aircraft {
   Aircraft { airline, number: 1, rotation, parked_at: rotation.airport_at_dawn(:mon) }
@@ -28,7 +30,8 @@ const cc = dear_flight("CC", 600, :athens, :mykonos)
 
 fn syros_closed(until: Int) -> Closure { Closure { airport: :syros, from: 420, until } }
 
-// `overrun` holds up the turnaround before each 10:00 flight.
+// Three travelers hold the same ticket from Syros, by way of Athens. `overrun` holds up the
+// turnaround before each 10:00 flight.
 fn fly(
   aircraft: [Aircraft],
   closure: Closure,
@@ -152,4 +155,131 @@ test "someone whose first flight is canceled isn't rebooked" {
   expect left(day, "AA") is none and left(day, "DD") == 720
   expect ["AA", "BB", "CC", "DD"].all(it => money(day, it) == (0, 0))
   expect not mentions_rebooking(day) and arrived(day) == 0
+}
+
+const codes = ["AA", "BB", "CC", "DD", "EE", "FF", "GG", "HH", "II", "JJ"]
+
+// A plane that goes between Athens and one island all day, with little time to spare.
+fn shuttle(edit rng: random.Rng) -> Rotation {
+  island = Airport.all[rng.between(1, Airport.all.size - 1)]
+  gap = flight_minutes(:athens, island) + 25 + 5 * rng.below(3)
+  var stops = List<(Int, Airport)>(), out = 360 + 5 * rng.below(60)
+  while out + gap <= 1200 {
+    stops.extend([(out, island), (out + gap, Airport.athens)])
+    out += 2 * gap
+  }
+
+  tour(:athens, stops, fare: rng.between(1, 60))
+}
+
+// Half of the planes are shuttles, since random routes seldom have a second flight to rebook on.
+fn crowded_day(seed: Int, wind: Beaufort) -> GameDay {
+  var rng = random.new(seed), weeks = random_timetable(edit rng, 15)
+  for _ in 0..15 {
+    week = shuttle(edit rng)
+    weeks.push(if stands.find_clash(weeks + [week]) is none { week } else { Rotation.grounded() })
+  }
+
+  aircraft = List.filled_by(weeks.size, index => {
+    Aircraft {
+      airline: codes[index % codes.size],
+      number: index / codes.size + 1,
+      rotation: weeks[index],
+    }
+  })
+
+  game_day.play(aircraft, :mon, wind, edit rng)
+}
+
+// A flight as its report shows it, and its plane's place in the day's order.
+data Shown { name: FlightName, turn: Int, log: FlightLog }
+
+fn shown_flights(day: GameDay) -> List<Shown> {
+  reports = Map.of(codes, code => (code, plain_report(day, code)))
+  day.schedule.services.map(service => {
+    name = FlightName.of(service, day.aircraft)
+    log = reports[name.airline].planes[name.plane - 1].flights.first_where(
+      it => it.departs == name.departs
+    ) else panic("that plane has that flight")
+    Shown { name, turn: service.plane, log }
+  })
+}
+
+fn can_change(inbound: Shown, onward: Shown) -> Bool {
+  inbound.log.flown is some(came)
+    and onward.log.flown is some(went)
+    and went.left.minute - came.landed.minute >= 20
+}
+
+// `carrier` is the flight that took the traveler on.
+data ModelMiss { inbound: FlightName, onward: FlightName, carrier: FlightName? }
+
+// A plain model of the rules, which goes by the tickets and the times in the reports. It returns
+// those who missed a connection, and a flight's name for each person who flew on it.
+fn model_day(day: GameDay, flights: [Shown]) -> (List<ModelMiss>, List<FlightName>) {
+  var aboard = List<FlightName>(), waiting = List<(Shown, Shown, Airport)>()
+  for ticket in day.sales.tickets {
+    legs = ticket.legs.map(leg => flights[leg])
+    if legs[0].log.canceled is not none { continue }
+    for i, leg in legs {
+      if i > 0 and not can_change(legs[i - 1], leg) {
+        waiting.push((legs[i - 1], leg, ticket.traveler.to))
+        break
+      }
+
+      aboard.push(leg.name)
+    }
+  }
+
+  var misses = List<ModelMiss>()
+  for (inbound, onward, destination) in waiting {
+    carrier = flights
+      .filter(it => it.name.from == inbound.name.to and it.name.to == destination)
+      .filter(it => it.name.departs.minute > onward.name.departs.minute and can_change(inbound, it))
+      .filter(it => aboard.count(name => name == it.name) < 19)
+      .min_by(it => (it.name.departs.minute, it.turn))?.name
+    if carrier is some(name) { aboard.push(name) }
+    misses.push(ModelMiss { inbound: inbound.name, onward: onward.name, carrier })
+  }
+
+  (misses, aboard)
+}
+
+fn compare_with_model(day: GameDay) {
+  flights = shown_flights(day)
+  (misses, aboard) = model_day(day, flights)
+  for Shown { name, log, .. } in flights {
+    expect log.load.boarded == aboard.count(it => it == name)
+    expect log.load.rebooked == misses.count(it => it.carrier == name)
+  }
+
+  var paid = 0
+  for code in codes {
+    result = plain_report(day, code)
+    paid += result.accounts.compensation
+    for missed in result.missed_connections {
+      party = misses.filter(it => it.inbound == missed.inbound and it.onward == missed.onward)
+      expect missed.travelers == party.size
+      expect missed.rebooked == party.count(it => it.carrier is not none)
+    }
+  }
+
+  set_out = day.sales.tickets.count(ticket => flights[ticket.legs[0]].log.canceled is none)
+  expect arrived(day) == set_out - misses.count(it => it.carrier is none)
+  expect paid == 40 * misses.size
+}
+
+test "a crowded day's reports agree with a plain model of rebooking" (seed: Int, wind: Beaufort) {
+  set_time_limit(120s)
+  compare_with_model(crowded_day(seed, wind))
+}
+
+// This makes sure that the limit on seats is among what's compared.
+test "the reports agree with the model on days when rebooking fills planes" {
+  days = List.filled_by(20, seed => crowded_day(seed, 6))
+  for day in days { compare_with_model(day) }
+  expect days
+      .flat_map(day => copy day.trips.loads)
+      .count(it => it.rebooked > 0 and it.boarded == 19)
+    >= 5
 }
