@@ -27,6 +27,14 @@ pub spec fn GameDay.keeps_rules(self) -> Bool {
     and @flown.fleet.starts() == @aircraft.map(plane => plane.parked_at)
 }
 
+pub spec fn GameDay.rebooks_fairly(self) -> Bool {
+  @trips.rebooks_fairly(
+    @sales.tickets,
+    @schedule.services.map(service => service.flight),
+    @flown.outcomes,
+  )
+}
+
 pub fn play(
   take aircraft: List<Aircraft>,
   weekday: Weekday,
@@ -34,6 +42,7 @@ pub fn play(
   edit rng: Rng,
 ) -> GameDay {
   claim result.keeps_rules() and result.weekday == weekday
+  claim result.rebooks_fairly()
   claim is_permutation(result.aircraft, old aircraft)
   claim every airline: Text {
     is_permutation(lineup(result.aircraft, airline), lineup(old aircraft, airline))
@@ -63,6 +72,7 @@ pub fn play_out(
   overruns: [Overrun],
 ) -> GameDay {
   claim result.keeps_rules() and result.weekday == weekday
+  claim result.rebooks_fairly()
   claim identical(result.aircraft, old aircraft) and result.flown.fleet.weather == old weather
 
   schedule = Schedule.of(aircraft.map(plane => plane.rotation), weekday)
