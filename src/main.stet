@@ -7,6 +7,10 @@
 //   the timetable within them, and Fleet's claims cover the day.
 // - A plane takes off or lands at a closed airport. See Fleet's claims, and game_day.play's.
 // - A traveler is sold too tight a connection, or a flight is oversold. See Sales.is_valid_for.
+// - A rebooked traveler has too tight a change, lands elsewhere, or joins a full plane. See
+//   Trips.rebooks_fairly.
+// - A carrier earns 40 euros that the airline at fault didn't pay. See Trips.rebooks_fairly again,
+//   and the claims on report.missed_connections and Report.of.
 // - Someone changes another member's airline. `State.rules` proves that no route does.
 // - A new airline has a rival's name, or one that garbles a terminal. See `State.rules` again.
 // - An airline keeps a stand from its rivals without paying. `State.rules` proves that it stays

@@ -79,13 +79,31 @@ spec fn PlaneLog.ends_as_flown(self, day: GameDay, airline: Str) -> Bool {
   }
 }
 
+spec fn charged_to(all_missed: [Missed], airline: Str) -> Int {
+  all_missed.sum(it => if it.at_fault == airline { it.travelers } else { 0 })
+}
+
+// Whether this airline canceled the onward flight, or else brought the traveler too late for it.
+spec fn is_at_fault(day: GameDay, connection: Connection, airline: Str) -> Bool {
+  is_canceled = day.flown.outcomes.get(connection.onward) is some(:canceled(_))
+  leg = if is_canceled { connection.onward } else { connection.inbound }
+  day.schedule.services.get(leg) is some(service)
+    and day.aircraft.get(service.plane) is some(aircraft)
+    and aircraft.airline == airline
+}
+
 // `all_missed` is the day's `missed_connections`.
 pub fn Report.of(day: GameDay, airline: Str, held: HeldStands, all_missed: [Missed]) -> Report {
   proved require day.flown.fleet.starts() == day.aircraft.map(plane => plane.parked_at)
 
+  proved require every it in all_missed {
+    it.at_fault == it.inbound.airline or it.at_fault == it.onward.airline
+  }
+
   claim result.lists(lineup(day.aircraft, airline))
   claim every log in result.planes { log.ends_as_flown(day, airline) }
   claim result.accounts.stands == costs.of_stands(held)
+  claim result.accounts.compensation == 40 * charged_to(all_missed, airline)
 
   var planes = List<PlaneLog>(), flying = 0
   for plane, aircraft in day.aircraft {
@@ -154,12 +172,43 @@ fn flight_log(day: GameDay, index: Size) -> FlightLog {
 
 // Returns every airline's, in order of time.
 pub fn missed_connections(day: GameDay) -> List<Missed> {
+  claim every it in result {
+    it.at_fault == it.inbound.airline or it.at_fault == it.onward.airline
+  }
+
+  // Each traveler is charged once, to the airline at fault, whether or not they were rebooked.
+  claim every airline: Text {
+    charged_to(result, airline)
+      == day.trips.misses.count(miss => is_at_fault(day, miss.connection, airline))
+  }
+
   by_connection = day.trips.misses.group_by(miss => miss.connection)
   missed = by_connection.map((connection, misses) => describe(day, connection, misses))
+  prove every airline: Text {
+    charged_to(missed, airline)
+      == day.trips.misses.count(miss => is_at_fault(day, miss.connection, airline))
+  } by {
+    sum_by_groups(
+      day.trips.misses,
+      miss => miss.connection,
+      by_connection,
+      miss => Int(is_at_fault(day, miss.connection, airline)),
+    )
+    prove every connection, misses in by_connection {
+      misses.sum(miss => Int(is_at_fault(day, miss.connection, airline)))
+        == if is_at_fault(day, connection, airline) { misses.size } else { 0 }
+    }
+  }
+
   missed.sorted_by(it => (it.onward.departs.minute, it.inbound.departs.minute))
 }
 
 fn describe(day: GameDay, connection: Connection, misses: [Miss]) -> Missed {
+  claim result.travelers == misses.size and 0 <= result.rebooked <= result.travelers
+  claim every airline: Text {
+    (result.at_fault == airline) == is_at_fault(day, connection, airline)
+  }
+
   (inbound, onward) = (name_of(day, connection.inbound), name_of(day, connection.onward))
   (reason, at_fault) = match day.flown.outcomes[connection.onward] {
     :canceled(_) => (MissedReason.onward_canceled, onward.airline)
