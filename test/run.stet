@@ -22,7 +22,11 @@ data Trial is Json { fits: Bool, clashes: List<Clash> }
 data Today is Json { day: Int }
 data Bulletin is Json { flights: Int, tickets: Int, with_connections: Int }
 data Accounts { stands: Int }
-data Report is Json { accounts: Accounts }
+data Load { boarded: Int, rebooked: Int = 0 }
+data FlightLog { load: Load }
+data PlaneLog { flights: List<FlightLog> }
+data Missed { at_fault: Text, rebooked: Int = 0 }
+data Report is Json { accounts: Accounts, planes: List<PlaneLog>, missed_connections: List<Missed> }
 
 // Starts the server, and waits until it says that it's ready.
 fn start(day_length: Str) -> exec.Child {
@@ -105,6 +109,25 @@ fn try_busiest_plan(api: web.Client, code: Str) -> Duration {
   Clock.monotonic() - started
 }
 
+// Returns how many travelers were rebooked on this day.
+fn check_rebooking(api: web.Client, day: Int) -> Int {
+  var carried = 0, paid_for = 0
+  for number in 0..40 {
+    code = code_of(number)
+    report = api.get_json<Report>("/airlines/{code}/days/{day}")
+    loads = report.planes.flat_map(plane => plane.flights.map(flight => flight.load))
+    if loads.any(load => load.boarded > 19) { panic("a plane carried too many") }
+    carried += loads.sum(load => load.rebooked)
+    paid_for += report.missed_connections.filter(it => it.at_fault == code).sum(it => it.rebooked)
+  }
+
+  if carried != paid_for {
+    panic("the rebooked who were carried aren't those who were paid for")
+  }
+
+  carried
+}
+
 fn main() {
   url = settings.url("URL") else panic("URL isn't set")
   var server = start("24h")
@@ -149,6 +172,9 @@ fn main() {
     monday = api.get_json<Report>("/airlines/{code_of(number)}/days/1")
     if monday.accounts.stands != 24 * 840 { panic("stands that were given up weren't charged") }
   }
+
+  rebooked = [1, 2, 3, 4, 5, 6, 7].map(day => check_rebooking(api, day))
+  if rebooked.sum() == 0 { panic("nobody was rebooked all week") }
 
   _ = api.get("/airlines")
   _ = api.get("/airlines/AA/days/7")
