@@ -80,13 +80,35 @@ left out keeps its week.
 - **A flight waits** for its plane, its turnaround, the wind and a stand, and is canceled after two
   hours. Its `delay` has the minutes for each, and `carried` is what the plane brought from earlier flights.
 - **You earn** the fares of those who board. You pay €100 a landing, €10 a minute in the air, €1 a
-  minute for an island's stand from 06:00 to 20:00, and €40 for each traveler that you strand midway.
+  minute for an island's stand from 06:00 to 20:00, and €40 for each traveler whose connection you break.
 - **A stand that you give up** is free for rivals at once, but you still pay for it on the next day. A day
   charges for what any of your accepted weeks held on its weekday, since the last day was flown or you
   founded the airline. For each island and minute, you pay for the most stands that you held at once. So
   a new fare costs nothing, and nor does taking a week off one plane and then giving it to another.
 
 NOTES.md has the finer rules.
+
+### Rebooking
+
+A traveler who misses a connection, by a late inbound or a canceled onward flight, is put on the first
+flight that can take them. It can be any airline's that day, if it:
+
+- goes straight from where they are to their final destination,
+- is published to depart later than the flight that they missed,
+- really leaves, at least 20 minutes after they really landed, and
+- has an empty seat, once those who hold tickets for it have boarded.
+
+"First" is by published time, and a tie goes by the day's order of planes. If seats are short, whoever bought
+their ticket first goes first. No flight waits, and anyone who isn't rebooked is stranded. Someone whose
+first flight is canceled never sets out.
+
+The airline at fault pays €40 of `compensation` either way. For a rebooked traveler it goes to the airline
+that carries them, even if that's the same one, and counts in its `fares` in place of the flight's own
+fare. The ticket's unused flights earn nothing.
+
+In a report, a flight's `load` has `rebooked` for those who joined it this way. They count in `boarded`, but
+not in `sold`. A missed connection has `rebooked` for how many of its `travelers` went on. Both are left out
+when they're 0. Rebooked travelers also count in the day's `arrived`, and in their carrier's `passengers`.
 
 ### Plans and trials
 
@@ -106,8 +128,8 @@ A trial is free, and gives 200 even if stands clash:
 
 **An estimate is of a calm day, so a real one usually earns less.** It leaves out:
 
-- The wind, late turnarounds and waits for a stand, and so every cancellation, missed connection and
-  payment to a stranded traveler. Every stand is granted, even one that clashes.
+- The wind, late turnarounds and waits for a stand, and so every cancellation, missed connection,
+  rebooking and payment of compensation. Every stand is granted, even one that clashes.
 - Empty flights, such as the one that takes a plane to where its new week begins.
 - Stands that you've given up and still owe for. Only `next_day_stands` has those.
 - The real day's travelers. Each weekday has one sample crowd, which is the same in every trial and game.
@@ -136,6 +158,19 @@ A trial is free, and gives 200 even if stands clash:
 - A flight that the dispatcher records as flown was made by its own plane, on its route, and not early.
 - A report that's made from a day ends each plane where it last landed.
 - When a week is refused for a stand, the clash that was found is real.
+
+**Of rebooking:**
+
+- A rebooked traveler's flight really leaves from where they landed, at least 20 minutes later, and lands at
+  their ticket's destination. It was published to depart after the flight that they missed.
+- A traveler who missed a connection is stranded, or passed over for a flight that comes earlier in the day's
+  list, only if that flight couldn't take them or left with 19 aboard. That ties in the list go by the day's
+  order of planes, and who gets the last seat, are only tested.
+- A flight that takes rebooked travelers has at most 19 aboard, and no ticket holder loses a seat to one.
+- Each rebooked traveler counts as `rebooked` on just one flight. An airline's `compensation` is €40 for each
+  traveler whose missed connection was its fault, rebooked or not, so each is paid for once.
+- Finding who missed a connection, the counts that a report shows, and adding the €40 to the carrier's
+  `fares` are only tested, against a plain model.
 
 **Of every change to the saved game,** by any route or job. Each change is also checked as it runs.
 
@@ -182,13 +217,14 @@ ask for a day's luck.
 - The seed is 63 random bits, but its generator isn't cryptographic. Nothing shows that it can't be
   worked out from the forecasts and the days that have been flown.
 
-**Only tested:** that a day is played with its own weekday and the wind that was forecast; that no flight
-is on sale twice; reading a week or a plan from a request, and saving one that fits; that no other reply gives the
-seed away; that travelers get their best journey; that a calm day runs on time; that a flight takes
-its published minutes; how late each turnaround runs, and that it's never over an hour; who gets a free
-stand, and that ties go each way; delays, cancellations and their causes, missed connections and money;
-that the report that's saved is the one made from that day; the flights in a report, the bulletin and the
-standings; that republishing doesn't grow the game; and that a day is flown once through crashes. A game
-with 40 airlines and every stand busy takes about 60 ms and 80 KB of memory for each day. A trial in that game
-takes about 0.2 s, and 0.45 s with the slowest fares that were tried. Trials that are sent together share
-the machine's cores, so 40 at once took up to 4.5 s on four.
+**Only tested:** that a day is played with its own weekday and the wind that was forecast; that no flight is
+on sale twice; reading a week or a plan from a request, and saving one that fits; that no other reply gives
+the seed away; that travelers get their best journey; that a calm day runs on time; that a flight takes its
+published minutes; how late each turnaround runs, and that it's never over an hour; who gets a free stand,
+and that ties go each way; delays, cancellations and their causes, missed connections and the rest of the
+money; that a game from before rebooking reads as it did; that the report that's saved is the one made from
+that day; the flights in a report, the bulletin and the standings; that republishing doesn't grow the game;
+and that a day is flown once through crashes. A game with 40 airlines and every stand busy takes about 60 ms
+and 80 KB of memory for each day. A trial in that game takes about 0.2 s, and 0.45 s with the slowest fares
+that were tried. Trials that are sent together share the machine's cores, so 40 at once took up to 4.5 s on
+four.
