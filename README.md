@@ -20,6 +20,10 @@ take all 40 airlines under different names. Nobody can close another's airline, 
 The game has no last day, and a new one takes an empty data folder. Every report stays in memory, so a
 full game with one-minute days grows by over 100 MB every 24 hours.
 
+With 40 airlines and every stand busy, each day takes about 60 ms and 80 KB of memory. A trial in that game
+takes about 0.2 s, and 0.45 s with the slowest fares that were tried. Trials that are sent together share the
+machine's cores, so 40 at once took up to 4.5 s on four.
+
 ## Playing
 
 Join, and put the `token` that comes back in `TOKEN`:
@@ -152,79 +156,79 @@ A trial is free, and gives 200 even if stands clash:
   however much longer that runs. The night is long enough for one that runs an hour late.
 - A list of flights that a plane can fly is accepted as its week, stands aside.
 - In no minute of a flown day does an airport hold more planes than it has stands, and no plane takes
-  off or lands during one of the closures that were drawn for the day.
+  off or lands during one of the day's closures.
 - A day sells that weekday's published flights and no others. Each ticket goes from its traveler's
   origin to their destination, with 20 minutes for every connection, and no flight is sold more than 19 seats.
-- A flight that the dispatcher records as flown was made by its own plane, on its route, and not early.
-- A report that's made from a day ends each plane where it last landed.
-- When a week is refused for a stand, the clash that was found is real.
+- A flight that counts as flown was made by its own plane, on its route, and not early.
+- A day's report ends each plane where it last landed.
+- A week is refused for a stand only if an airport would lack one.
 
 **Of rebooking:**
 
 - A rebooked traveler's flight really leaves from where they landed, at least 20 minutes later, and lands at
   their ticket's destination. It was published to depart after the flight that they missed.
-- A traveler who missed a connection is stranded, or passed over for a flight that comes earlier in the day's
-  list, only if that flight couldn't take them or left with 19 aboard. That ties in the list go by the day's
-  order of planes, and who gets the last seat, are only tested.
-- A flight that takes rebooked travelers has at most 19 aboard, and no ticket holder loses a seat to one.
-- Each rebooked traveler counts as `rebooked` on just one flight. An airline's `compensation` is €40 for each
-  traveler whose missed connection was its fault, rebooked or not, so each is paid for once.
-- Finding who missed a connection, the counts that a report shows, and adding the €40 to the carrier's
-  `fares` are only tested, against a plain model.
+- A traveler gets the first such flight that isn't full, and is stranded only if there's none.
+- Rebooking never takes a flight over 19 aboard, or takes a seat from a ticket holder.
+- Each rebooked traveler is counted on just one flight.
+- An airline's `compensation` is €40 for each traveler whose missed connection was its fault, rebooked or not.
+
+These start from who missed a connection, and how many ticket holders boarded each flight. Working those out is
+only tested. So are ties between flights, who gets the last seat, and adding the €40 to the carrier's `fares`.
 
 **Of every change to the saved game,** by any route or job. Each change is also checked as it runs.
 
 - The timetable needs no more stands than an airport has, in any minute of the week.
 - When a day is flown, every airline gets a report, in which each plane starts where its last report
   ended. Nothing else moves a plane or an airline's totals.
-- The stands that an airline owes for only grow until the day is flown, and only by those of its saved
-  weeks. That day's report charges for just those, and then none are carried over. A closed airline
-  leaves none. Which stands a week is counted as holding on that weekday, adding them up and their price
-  are only tested.
+- An airline that stays open can't lower what it owes for stands on the next day, and only its own accepted
+  weeks add to that. The day's report charges it once. Working out the minutes and their price is only tested.
 - Only its owner changes an airline, and a game has at most 40.
-- A new airline's name has no controls, and isn't the same as a rival's. Which characters are controls,
-  and which names count as the same, are only tested.
+- A new airline's name has no control characters, and isn't the same as a rival's. Which characters are
+  controls, and which names count as the same, are only tested.
 - Days go in order. A day's bulletin and reports never change, except that closing an airline removes
-  all of its reports and totals.
+  all of its reports and totals, and what it owed.
 
 **Of plans and trials:**
 
 - A trial says that a plan fits exactly when the stands would let it be published in the same game.
 - Each clash that's found is a longest run of minutes in which its airport lacks stands, and no such
-  minute is missed. Their order, that none is listed twice, and the stays shown with them are only tested.
-- Applying a plan gives each plane that it names its new week, and leaves every other plane's alone.
+  minute is missed. How a trial lists them, and the stays shown with them, are only tested.
+- A plan gives each plane that it names its new week, and leaves every other plane's alone.
   That a refused plan saves nothing, and that nobody sees or flies half of one, rest on the server
-  library's transactions, and are tested with crashes and races.
-- A trial saves nothing, draws nothing at random, and never asks for a day's wind or luck. The compiler
-  checks those. That two games with different seeds give the same reply is tested.
-- An estimate's tickets are sold by the same code as a real day's, so they keep the rules above for
-  connections and seats. The figures that it shows, and `next_day_stands`, are only tested.
+  library, and are tested with crashes and races.
+- A trial saves nothing, takes no fresh random numbers, and never asks for a day's wind or luck. The compiler
+  checks those. That two games with different seeds give the same reply is only tested.
 
-**Of the secret:** `/today` is built from the day, its time and the wind's force, and nothing else about
-the seed that decides the closures. Only src/season.stet can read the seed, and only the daily job can
-ask for a day's luck.
+**Of the seed,** which decides each day's luck: `/today` shows nothing of it but the wind's force. Only
+src/season.stet can read the seed, and only the job that flies a day can ask for that day's luck.
 
 **Where the proofs stop:**
 
 - They take flight times, the numbers of stands, and the 25, 20 and 19 above from the code. Tests pin
   those numbers, and sample the flight times.
+- They also take from the code when a published week holds a stand. It's proved that a parked plane always
+  holds one. That it holds one on its way there, and at no other time, is only tested. Refusals, clashes and a
+  trial's `fits` all depend on that.
 - The proofs of the stands, the nights and the 40 airlines start from a new game, and assume that the map
   stays the same. If a release took away a stand, a saved timetable might no longer fit. Other
   players' weeks would then be refused, and if too many planes were parked there, no more days would fly.
 - They trust the server library to store the rows, and to say who is signed in.
 - They're about days that finish. That last night's planes fit the stands at midnight is **checked at run
-  time**, as are a few of the dispatcher's steps. If one failed, that day wouldn't be flown or saved.
+  time**, as are a few steps in flying a day. If one failed, that day wouldn't be flown or saved.
 - The seed is 63 random bits, but its generator isn't cryptographic. Nothing shows that it can't be
   worked out from the forecasts and the days that have been flown.
 
-**Only tested:** that a day is played with its own weekday and the wind that was forecast; that no flight is
-on sale twice; reading a week or a plan from a request, and saving one that fits; that no other reply gives
-the seed away; that travelers get their best journey; that a calm day runs on time; that a flight takes its
-published minutes; how late each turnaround runs, and that it's never over an hour; who gets a free stand,
-and that ties go each way; delays, cancellations and their causes, missed connections and the rest of the
-money; that a game from before rebooking reads as it did; that the report that's saved is the one made from
-that day; the flights in a report, the bulletin and the standings; that republishing doesn't grow the game;
-and that a day is flown once through crashes. A game with 40 airlines and every stand busy takes about 60 ms
-and 80 KB of memory for each day. A trial in that game takes about 0.2 s, and 0.45 s with the slowest fares
-that were tried. Trials that are sent together share the machine's cores, so 40 at once took up to 4.5 s on
-four.
+**Also only tested:**
+
+- **Publishing:** reading a week or a plan from a request, saving one that fits, and that republishing doesn't
+  grow the game.
+- **Selling:** that no flight is on sale twice, and that travelers get their best journey.
+- **Flying:** that a day is played with the saved weeks, its own weekday and the wind that was forecast, and is
+  flown once through crashes. That a calm day runs on time, and a flight takes its published minutes. How
+  late each turnaround runs, and that it's never over an hour. Who gets a free stand, and the day's order of
+  planes. Delays, cancellations and their causes.
+- **Results:** that the report that's saved is the one made from that day. Its flights, loads and missed
+  connections, and the rest of its money, including `profit`. The bulletin and the standings. That a game from
+  before rebooking reads as it did.
+- **Trials:** the estimates, which sell tickets by the same code as a real day, and `next_day_stands`.
+- **The seed:** that no other reply gives it away.
