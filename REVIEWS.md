@@ -1,5 +1,66 @@
 # Reviews
 
+## 2027-01-09, a second look (3841e73)
+
+I looked where the review below didn't. I found one bug, which takes an old game and a small memory limit, and
+none in selling, flying or rebooking. The code hasn't changed since that review, so its bug is still open too.
+
+### Bug: in an old game, a player who leaves can leave their airline behind, with its stands
+
+**Input.** Four airlines, AA to AD, fly 144 flights a day at €45 between Athens and Mykonos or Santorini. After
+45,000 days, which is a month at README.md's `DAY_LENGTH=1m`, the server runs with `STET_MEMORY=512M`. Its log
+says that it's using 182 MB, and publishing works. AA's owner sends `DELETE /me`.
+
+**Right answer.** AA closes. NOTES.md says that leaving "closes the airline a moment after the reply", and
+"frees its code, its name and its stands". Memory is about a third full, and closing only removes data.
+
+**What it did.** It replied 204 and removed the member, but AA was still there three minutes later, and after a
+restart. It stayed in the standings and kept its stands, with no owner left to give them up. A new member got
+`code_taken` for its code and `name_taken` for its name. Only the log says that anything is wrong:
+"members.clean_up_removed is stuck … it ran out of memory". With one-second days, some of a rival's publishes
+also got 507 meanwhile.
+
+The same happens after 10,000 days with 128M, which is quicker to set up. AA did close after 45,000 days with
+640M or no limit set, and after 3,000 days of a two-airline game with 44M. So a game of 24-hour days is unlikely
+ever to meet this. To age the games, I used a copy of the program that doesn't wait between days. Everything else
+was done on the committed build.
+
+### For the owner to decide
+
+README.md or NOTES.md names each of these. I saw each happen, and each could hurt a player.
+
+1. **An abandoned airline can shut an island for good.** With one plane kept at Astypalaia and two at Naxos, a
+   rival's daily week for either got 409. That costs €2,520 a day, but an airline can lose any amount, and nobody
+   else can close it. A player who forgets their password leaves their stands held in the same way.
+2. **A release that takes away a stand stops the game.** I saved a game under a map with two stands at
+   Astypalaia, both in use overnight. The committed build opened it, and `/healthz` said `ok`, but no day flew. A
+   third airline's week for Kos got 409 for Astypalaia. Withdrawing one of the two planes didn't get the days
+   going again. Closing its airline did.
+3. **A game stops when it fills its memory.** The 45,000-day game above got 507 on every publish with 256M, and
+   within a minute its days stalled too. Players can't free any room, since closing an airline fails there as well.
+4. **After an outage, two days can fly one right after the other.** With 20-second days, I restarted the server a
+   second before the usual time, and days 1 and 2 flew a second apart. Nobody could act on day 2's forecast.
+5. **The first day of a new plan can cost much more than its trial said, and the amount is luck.** Two of my planes
+   traded their nights at Rhodes and Astypalaia. The trial had `flying` of €3,100. The day had €4,100 or €5,150,
+   depending on whether a plane was sent round by Athens in the night.
+6. **Some stranded travelers still watch a flight leave for their destination.** It was 363 of 7,740. The flight
+   left in time for them and had a seat, but was published no later than the one that they missed. That's the
+   ticket's own rule.
+
+### What I tried, on the built server
+
+- Three games of 40 airlines and 108 days, with random plans and one known seed. That let a model in Python follow
+  every traveler, which reports alone don't allow. It agreed on the loads from 681,000 tickets, on the times, delays
+  or cancellation of 62,000 flights, on the empty legs, and on the fares, flying costs and compensation. It also
+  agreed on every flight's count from 6,837 rebookings, of which 3,532 had a choice of flights. I wrote it after
+  reading the code, and it breaks ties as the program does.
+- 600 trials at once from one player, of which 273 got 503. A rival's trial still took under 2 s, their publish
+  0.05 s, and days flew on time.
+- 40,000 publishes with new idempotency keys and 35 KB replies. Memory stopped growing at half of its limit.
+- Repeated, misspelled and null JSON fields, a data folder reached through a link, and one replaced while in use.
+  With the last, publishing got 503, and nothing that had been accepted was lost.
+- I didn't try to work out the seed, or to change the machine's clock.
+
 ## 2027-01-09, after rebooking (5fabe0c)
 
 I found one small bug, and none in rebooking, the money or the saved data.
