@@ -1,13 +1,5 @@
 # Notes
 
-## Open questions
-- **Which seats may a rebooked traveler take?** The ticket says "the first flight that can take them", but
-  its list doesn't mention seats. For now a flight takes them only while fewer than 19 are aboard. A seat
-  that was sold to someone who didn't make the flight counts as empty, so `sold` and `rebooked` together
-  can be over 19.
-- **Who gets the last empty seat?** For now, whoever bought their ticket first, and not whoever landed
-  first. The others try the next flight, so those who missed one connection can be split up.
-
 ## Rules that must always hold
 1. My plane departs only from the airport where it last landed, after its full turnaround, however
    late that runs.
@@ -16,12 +8,12 @@
 4. No flight is sold more seats than its plane has, or carries more. Nobody with a ticket loses their seat
    to a rebooked traveler.
 5. No plane takes off or lands at an airport that the wind has closed.
-6. Nobody else can change my airline or its timetable.
+6. Only I can change my airline or its timetable, and only I or the referee can close it.
 7. Each day is flown once, and my results for it never change.
 8. Until a day is flown, all that a player is told of its luck is the wind's force. No reply has the seed.
 9. No new airline has a rival's name, even when two are founded at the same moment.
 10. If my airline kept a stand from its rivals for the day that's flown next, I pay for it, whatever I
-    publish afterwards.
+    publish afterwards. But stands are free from 20:00 to 06:00, so blocking one then costs nothing.
 11. If I've published nothing since the last day, I pay for just the stands of the weeks that are flown.
 12. Republishing any number of times doesn't make the game grow without bound.
 13. A trial changes nothing, costs nothing and tells me nothing of any day's luck. Games that differ only
@@ -30,9 +22,14 @@
 15. A plan is published whole or not at all. Nobody sees half of one, and no day flies half of one.
 16. A rebooked traveler has 20 minutes to change planes, and lands at their destination.
 17. Each €40 that's earned for a rebooked traveler is paid once, by the airline at fault.
+18. A closed airline leaves nothing behind, even through a crash. A new one with its code starts afresh,
+    and keeps all its own reports.
 
 ## Other rules
 - Anyone who can reach the server may join. A member runs one airline, and a game has at most 40.
+- The referee is set up when the server starts, and nobody becomes one by joining. Closing an airline does just
+  what its owner's leaving does, and is the referee's only power. They may also play, and close their own.
+- Anyone but the referee gets 403 for closing an airline, before any 404.
 - Leaving closes the airline a moment after the reply. That removes its reports and what it owed for
   stands, and frees its code, its name and its stands.
 - A bad name's 400 comes before any 409, and `name_taken` comes after the other 409s. An airline from an
@@ -66,6 +63,9 @@
 - A missed connection is the fault of the airline that canceled the onward flight, or else of the one that
   brought the traveler late. Someone whose first flight is canceled never sets out, isn't rebooked, and is
   paid nothing.
+- A rebooked traveler takes only a really empty seat, which includes a no-show's. So `sold` and `rebooked`
+  together can be over 19. The last seat goes to whoever bought first, so those who missed one connection
+  can be split up.
 - A rebooked traveler still counts as `missed` on their ticket's unused flights that flew. The airline that
   carries them sees the missed connection only if one of its two flights was its own.
 - Stands are charged as published, however the day goes. The minute in which a plane leaves is free,

@@ -145,6 +145,8 @@ A trial is free, and gives 200 even if stands clash:
 - **A stand on a later weekday costs nothing until that day is next.** So an airline can hold one for
   Friday, give it up before Wednesday is flown, and pay nothing. Until then it refuses every rival's week
   that needs that stand on Friday, including any daily one.
+- **Stands are free from 20:00 to 06:00,** so blocking one then costs nothing, though it refuses a rival's
+  overnight stay there.
 - **Closing an airline cancels its bill.** So a player with no profit to lose can block an island, leave
   just before the day flies, and join again. Nothing links the new member to the old one.
 
