@@ -15,7 +15,8 @@ It listens on `HOST` and `PORT` (127.0.0.1:8080), and saves the game in `DATA` (
 is the real time between two of the game's days, which is 24h unless you set it.
 
 **Keep it on the staff's own network.** Anyone who can reach the server may join, so one person could
-take all 40 airlines under different names. Nobody can close another's airline, or reset a password.
+take all 40 airlines under different names. Only the referee can close another's airline, and nobody can
+reset a password.
 
 The game has no last day, and a new one takes an empty data folder. Every report stays in memory, so a
 full game with one-minute days grows by over 100 MB every 24 hours.
@@ -23,6 +24,19 @@ full game with one-minute days grows by over 100 MB every 24 hours.
 With 40 airlines and every stand busy, each day takes about 60 ms and 80 KB of memory. A trial in that game
 takes about 0.2 s, and 0.45 s with the slowest fares that were tried. Trials that are sent together share the
 machine's cores, so 40 at once took up to 4.5 s on four.
+
+### The referee
+
+To set up a referee, in a new or a saved game, start the server with a name and a password for them:
+
+    REFEREE_NAME=referee REFEREE_PASSWORD='a long password' tmp/main
+
+They log in like any member, at `POST /login`. Their one power is `DELETE /airlines/:code`, which does just what
+the owner's leaving does. It removes the owner's account, and closes the airline a moment later.
+
+- **Choose a name that no member has.** Nobody who joined is ever made the referee. If the name is taken or the
+  password is too weak, a game that has members starts anyway, and its log says why nobody was added.
+- The referee is saved with the game, so later starts don't need the two settings.
 
 ## Playing
 
@@ -62,6 +76,7 @@ left out keeps its week.
 | `POST /join`, `POST /login`, `POST /logout`, `DELETE /me` | Your account. All but the first two need a token, as do the routes below |
 | `GET /airports` | Stands, flight times, popularity, and the wind that may close each airport |
 | `POST /airlines` | Founds your airline |
+| `DELETE /airlines/:code` | Closes an airline, and removes its owner's account. Anyone but the referee gets 403 |
 | `PUT /airlines/:code/planes/:plane` | Replaces the week of your plane 1, 2 or 3. `GET` reads anyone's |
 | `PUT /airlines/:code/planes` | Publishes a plan for several of your planes in one step. `GET` reads anyone's three weeks |
 | `POST /airlines/:code/trial` | Tries a plan, with its clashes and an estimate of each weekday, and changes nothing |

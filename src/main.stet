@@ -12,6 +12,8 @@
 // - A carrier earns 40 euros that the airline at fault didn't pay. See Trips.rebooks_fairly again,
 //   and the claims on report.missed_connections and Report.of.
 // - Someone changes another member's airline. `State.rules` proves that no route does.
+// - Someone but its owner or the referee closes an airline. It closes only as its owner's account
+//   is removed, and package.stet lets only the referee's route remove someone else's.
 // - A new airline has a rival's name, or one that garbles a terminal. See `State.rules` again.
 // - An airline keeps a stand from its rivals without paying. `State.rules` proves that it stays
 //   owed until its day, which charges for it.
@@ -35,6 +37,7 @@ import ./airline_routes
 import ./daily
 import ./map_routes
 import ./plan_routes
+import ./referee
 import ./result_routes
 import ./season { DayLength }
 import ./state { database }
@@ -43,6 +46,7 @@ import ./timetable_routes
 fn add_routes(edit router: http.Router<Text>) {
   accounts.add_routes(edit router)
   airline_routes.add_routes(edit router)
+  referee.add_routes(edit router)
   map_routes.add_routes(edit router)
   timetable_routes.add_routes(edit router)
   plan_routes.add_routes(edit router)
@@ -56,7 +60,8 @@ fn sign_in(request: http.SignInRequest) -> auth.SignIn<Text> {
 }
 
 // HOSTS lists the names that the server answers to, DATA is the folder for its data, and DAY_LENGTH
-// is the real time from one of the game's days to the next.
+// is the real time from one of the game's days to the next. REFEREE_NAME and REFEREE_PASSWORD set
+// up the referee.
 fn main() {
   system.private_file_modes()  // so that this machine's other users can't read what it saves
   host = settings.host("HOST") else "127.0.0.1"
@@ -64,11 +69,12 @@ fn main() {
   day_length = DayLength.of(settings.duration("DAY_LENGTH") else 24h)
     else fail settings.invalid("DAY_LENGTH", "it has to be at least 1s")
 
-  http_config = http.Config { max_body: 65_536 }
+  http_config = http.Config { max_body: 65_536, staff_role: referee.role }
 
   // Check the settings first, since opening the data may upgrade it, and that can't be undone.
   http_config.validate(host)
   with saved_state.Store = database.open() {
+    referee.set_up()
     daily.start_season(day_length)
     cores.each(config.core_count(port), _ => {
       http.serve(

@@ -1218,29 +1218,167 @@ test "the game pauses while the server is down, and days can be made shorter" wi
   })
 }
 
+// Starts on a game that an older build saved.
+fn with_saved_game(data: [(Str, [u8])], settings: [Str], scenario: fn()) {
+  files = data.map(((name, bytes)) => ("data/{name}", bytes))
+  scenarios.run(
+    main,
+    settings: settings,
+    files: files.map(((path, bytes)) => (path[..], bytes)),
+    scenario,
+  )
+}
+
+// Each of the four lines has a path, and what the older build sent for it.
+fn expect_old_replies(client: TestClient, replies: Str) {
+  expect replies.lines().size == 4
+  for saved in replies.lines() {
+    (path, body) = saved.cut(' ')
+    expect body == client.get(path).body[..]
+  }
+}
+
 // The last build without rebooking saved this game, in which a traveler was stranded on day 1
-// though a later flight had room. Each line of the replies has a path, and what that build sent for
-// it.
-const old_game = embed "../test/before_rebooking/data/"
-const old_replies: Str = embed "../test/before_rebooking/replies.txt"
+// though a later flight had room.
+const before_rebooking = embed "../test/before_rebooking/data/"
+const replies_before_rebooking: Str = embed "../test/before_rebooking/replies.txt"
 
 test "a game that was saved before rebooking reads as it did, and plays on" with scenarios {
-  files = old_game.map(((name, bytes)) => ("data/{name}", bytes))
-  scenarios.run(main, files: files.map(((path, bytes)) => (path[..], bytes)), () => {
+  with_saved_game(before_rebooking, [], () => {
     visitor = sign_up("visitor")
-    expect old_replies.lines().size == 4
-    for saved in old_replies.lines() {
-      (path, body) = saved.cut(' ')
-      expect body == visitor.get(path).body[..]
-    }
-
+    expect_old_replies(visitor, replies_before_rebooking)
     end_the_day()
     expect report_on(visitor, "BB", 2).planes[0].flights.size == 4
   })
 }
 
+const referee_settings: [Str] = ["REFEREE_NAME=ref", "REFEREE_PASSWORD=ref password"]
+
+fn with_referee(scenario: fn()) { scenarios.run(main, settings: referee_settings, scenario) }
+
+fn open_airlines(client: TestClient) -> List<Text> {
+  standings = client.get("/airlines")
+  List.filled_by(standings.int_at("airlines.size"), i => standings.text_at("airlines.{i}.code"))
+}
+
+// Expects that AA is nowhere to be seen, and that a newcomer who founds it again starts afresh.
+fn expect_no_trace_of_aa(client: TestClient) {
+  expect not open_airlines(client).has("AA")
+  expect not client.get("/timetable/sun").contains(`"AA"`)
+  expect not client.get("/airports/astypalaia/stands/mon").contains(`"AA"`)
+  expect client.get("/airlines/AA/days/1").status() == 404
+
+  newcomer = sign_up("newcomer")
+  expect found(newcomer, "AA").status() == 201
+  expect newcomer.get("/airlines")
+    .contains(`"code":"AA","name":"Air AA","is_yours":true,"profit":0,"last_week":0,"passengers":0`)
+  for number in 1..=newcomer.get("/today").int_at("day") {
+    expect newcomer.get("/airlines/AA/days/{number}").status() == 404
+  }
+}
+
+// The last build without a referee saved this game after two days, in which AA's week is
+// `parking()`. The replies are BB's reports and the bulletins.
+const before_referee = embed "../test/before_referee/data/"
+const replies_before_referee: Str = embed "../test/before_referee/replies.txt"
+
+test "the referee frees an island in a game that was saved before there was one" with scenarios {
+  with_saved_game(before_referee, referee_settings, () => {
+    cc = player("cc")
+    expect publish(cc, "CC", 1, day_trip("astypalaia")).status() == 409
+    expect log_in("ref").delete("/airlines/AA").status() == 204
+    wait(1s)
+    expect publish(cc, "CC", 1, day_trip("astypalaia")).status() == 200
+    expect_no_trace_of_aa(cc)
+    expect_old_replies(cc, replies_before_referee)
+  })
+}
+
+test "closing an airline removes its owner's account, and leaves its rival alone" with scenarios {
+  with_server(() => {
+    (aa, bb) = (player("aa"), player("bb"))
+    publish_each(aa, 1, [parking()])
+    end_the_day()
+    expect publish(bb, "BB", 1, day_trip("astypalaia")).status() == 409
+    before = report_on(bb, "BB", 1)
+
+    start(referee_settings.map(it => copy it))
+    expect log_in("ref").delete("/airlines/AA").status() == 204
+    expect aa.get("/today").status() == 401
+    expect anonymous().post("/login", "name=aa&password=aa+password", :form).status() == 401
+    wait(1s)
+    expect publish(bb, "BB", 1, day_trip("astypalaia")).status() == 200
+    expect report_on(bb, "BB", 1) == before
+    expect_no_trace_of_aa(bb)
+  })
+}
+
+test "only the referee can close an airline by its code, and has no other power" with scenarios {
+  with_referee(() => {
+    (aa, bb, ref) = (player("aa"), player("bb"), log_in("ref"))
+    before = publish_plan(aa, "AA", all_to("kos")).body
+    expect anonymous().delete("/airlines/AA").status() == 401
+    for member in [aa, bb] {
+      for code in ["AA", "ZZ"] { expect member.delete("/airlines/{code}").status() == 403 }
+    }
+
+    expect ref.delete("/airlines/ZZ").status() == 404
+    expect publish(ref, "AA", 1, []).status() == 403
+    expect publish_plan(ref, "AA", [(1, [])]).status() == 403
+    expect send_trial(ref, "AA", []).status() == 403
+    wait(1m)
+    expect aa.get("/airlines/AA/planes").body == before
+  })
+}
+
+test "nobody becomes the referee by joining, even under the name that's later set" with scenarios {
+  with_server(() => {
+    (first, aa) = (sign_up("ref"), player("aa"))
+    for member in [first, aa, sign_up("referee"), sign_up("admin")] {
+      expect member.delete("/airlines/AA").status() == 403
+    }
+
+    start(referee_settings.map(it => copy it))
+    expect first.delete("/airlines/AA").status() == 403
+    expect log_in("ref").delete("/airlines/AA").status() == 403
+    wait(1m)
+    expect open_airlines(aa) == ["AA"]
+  })
+}
+
+test "a referee who plays can close their own airline, which removes them too" with scenarios {
+  with_referee(() => {
+    (ref, bb) = (log_in("ref"), player("bb"))
+    expect found(ref, "AA").status() == 201
+    expect ref.delete("/airlines/AA").status() == 204
+    wait(1s)
+    expect ref.get("/today").status() == 401
+    expect_no_trace_of_aa(bb)
+  })
+}
+
+test "an airline closes once, if its owner publishes and leaves as the referee closes it"
+    with scenarios {
+  set_time_limit(5m)
+  with_referee(() => {
+    (aa, bb, ref) = (player("aa"), player("bb"), log_in("ref"))
+    statuses = simulate(only: [], () => tasks.map_index(3, turn => match turn {
+      0 => ref.delete("/airlines/AA").status()
+      1 => aa.delete("/me").status()
+      else => publish(aa, "AA", 1, parking()).status()
+    }))
+
+    expect (statuses[0], statuses[1]) is (204, 204) | (204, 401) | (404, 204)
+    expect statuses[2] is 200 | 401
+    wait(1s)
+    expect_no_trace_of_aa(bb)
+  })
+}
+
 // A day passes during each set-up, while its sessions are still new enough to close an account.
-fn with_short_days(scenario: fn()) { scenarios.run(main, settings: ["DAY_LENGTH=1m"], scenario) }
+fn with_short_days(scenario: fn()) {
+  scenarios.run(main, settings: referee_settings + ["DAY_LENGTH=1m"], scenario)
+}
 
 // A day's tour of every airport.
 fn grand_tour(weekday: Weekday) -> List<Text> {
@@ -1274,7 +1412,12 @@ fn set_up_customer(name: Str) -> Customer {
   wait(1m)
 
   // The spare isn't among the `leavers`, who may still use what's shared, as every read is.
-  Customer { people: [owner], refused: [(spare, "/* except /join /login /healthz")] }
+  Customer {
+    people: [owner],
+    refused: [(spare, "/* except /join /login /healthz")],
+    staff: [log_in("ref")],
+    staff_only: ["DELETE /airlines/:code"],
+  }
 }
 
 test "no route lets a player change a rival's airline" with scenarios {
@@ -1283,9 +1426,12 @@ test "no route lets a player change a rival's airline" with scenarios {
 }
 
 // POST /airlines only works with a free code, for a member who has no airline. So this also has an
-// airline that has closed, whose request the search can copy, and a newcomer to send it.
+// airline that has closed, whose request the search can copy, and a newcomer to send it. The
+// referee closes another.
 fn set_up_with_newcomer(name: Str) -> Customer {
   expect player("z{name}").delete("/me").status() == 204
+  _ = player("y{name}")
+  expect log_in("ref").delete("/airlines/{code_of("y{name}")}").status() == 204
   customer = set_up_customer(name)
   Customer { ..customer, people: customer.people + [sign_up("new{name}")] }
 }

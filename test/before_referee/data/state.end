@@ -1,0 +1,2 @@
+
+826477130 8953 14 2 5270
