@@ -37,6 +37,8 @@ the owner's leaving does. It removes the owner's account, and closes the airline
 - **Choose a name that no member has.** Nobody who joined is ever made the referee. If the name is taken or the
   password is too weak, a game that has members starts anyway, and its log says why nobody was added.
 - The referee is saved with the game, so later starts don't need the two settings.
+- **Each name is used once,** so starting with the same one doesn't change the password, or bring back a referee
+  who left or was replaced. For those, start with a new name. The earlier referee becomes an ordinary member.
 
 ## Playing
 

@@ -1346,6 +1346,20 @@ test "nobody becomes the referee by joining, even under the name that's later se
   })
 }
 
+test "the referee stays through restarts, until a new name replaces them" with scenarios {
+  with_referee(() => {
+    first = log_in("ref")
+    expect found(first, "AA").status() == 201
+    start([])
+    expect first.delete("/airlines/ZZ").status() == 404
+
+    start(["REFEREE_NAME=second", "REFEREE_PASSWORD=second password"])
+    expect first.delete("/airlines/AA").status() == 403
+    expect log_in("second").delete("/airlines/AA").status() == 204
+    expect first.get("/today").status() == 401
+  })
+}
+
 test "a referee who plays can close their own airline, which removes them too" with scenarios {
   with_referee(() => {
     (ref, bb) = (log_in("ref"), player("bb"))

@@ -8,9 +8,21 @@ import ./state { database }
 // Everyone who joins has role 0.
 pub const role = 1
 
-// Adds the referee that the settings name, unless that name has been used before.
+// Adds the referee that the settings name, unless that name has been used before. An earlier one
+// becomes an ordinary member, or nobody could take the power from a password that got out.
 pub fn set_up() {
-  members.add_admin_from_env("REFEREE_NAME", "REFEREE_PASSWORD", database, role)
+  members.add_admin_from_env_with(
+    "REFEREE_NAME",
+    "REFEREE_PASSWORD",
+    database,
+    role,
+    (draft, new) => {
+      for earlier in draft.tx.members.list().items
+          .filter(it => it.role == role and it.id != new.id) {
+        members.set_role(edit draft.tx, earlier.id, 0, members.allowed_by_app(), database)
+      }
+    },
+  )
 }
 
 pub fn add_routes(edit router: http.Router<Text>) {
