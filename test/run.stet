@@ -7,14 +7,10 @@ import settings
 import tasks
 import unix
 import web
+import ./built_server { Line, Week, join, line, publish, start }
 
-data Login is Json { name: Text, password: Text }
-data Joined is Json { token: Text }
-data Brand is Json { code: Text, name: Text }
 data Airport { name: Text, stands: Int, minutes_to: Map<Text, Int> }
 data Airports is Json { airports: List<Airport> }
-data Line { departs: Text, from: Text, to: Text, fare: Int }
-data Week is Json { flights: List<Line> }
 data PlaneWeek { plane: Int, flights: List<Line> }
 data Plan is Json { planes: List<PlaneWeek> }
 data Clash { airport: Text }
@@ -28,35 +24,7 @@ data PlaneLog { flights: List<FlightLog> }
 data Missed { at_fault: Text, rebooked: Int = 0 }
 data Report is Json { accounts: Accounts, planes: List<PlaneLog>, missed_connections: List<Missed> }
 
-// Starts the server, and waits until it says that it's ready.
-fn start(day_length: Str) -> exec.Child {
-  program = settings.program("PROGRAM") else panic("PROGRAM isn't set")
-  options = exec.Start {
-    output: :pipe,
-    error: :inherit,
-    env: [exec.Variable { name: "DAY_LENGTH", value: day_length }],
-    overrides: exec.any_environment(),
-  }
-
-  :started(server) = exec.start(program, options) else panic("the server didn't start")
-  if Exec.stream(server, :output)?.next() is none { panic("the server didn't start") }
-  server
-}
-
 fn code_of(number: Int) -> Text { "{Char(u8(65 + number / 26))}{Char(u8(65 + number % 26))}" }
-
-fn join(url: Url, code: Str) -> web.Client {
-  var api = web.Client { site: web.site(url) }
-  login = Login { name: "player{code}", password: "a long password" }
-  token = api.post_json<Joined>("/join", json.encode(login)).token
-  api.auth = web.bearer_from_secret(copy token, url)
-  _ = api.post_json<Brand>("/airlines", json.encode(Brand { code, name: "Air {code}" }))
-  api
-}
-
-fn line(minute: Int, from: Str, to: Str) -> Line {
-  Line { departs: "{(minute / 60).zero_pad(2)}:{(minute % 60).zero_pad(2)}", from, to, fare: 1 }
-}
 
 // Two planes from Athens take turns on each stand, and each takes it a minute after the other left.
 fn shuttles(airports: [Airport]) -> List<Week> {
@@ -76,11 +44,6 @@ fn shuttles(airports: [Airport]) -> List<Week> {
   }
 
   weeks
-}
-
-fn publish(api: web.Client, code: Str, plane: Int, week: Week) {
-  put = web.Request { method: "PUT", body: :json(json.encode(week)) }
-  _ = api.request("/airlines/{code}/planes/{plane}", put)
 }
 
 // The most that an airline can owe for: as many of its planes as fit stay all day on each island
@@ -130,7 +93,7 @@ fn check_rebooking(api: web.Client, day: Int) -> Int {
 
 fn main() {
   url = settings.url("URL") else panic("URL isn't set")
-  var server = start("24h")
+  var server = start("DAY_LENGTH", "24h")
   players = List.filled_by(40, number => join(url, code_of(number)))
   api = players[0]
   airports = api.get_json<Airports>("/airports").airports
@@ -154,7 +117,7 @@ fn main() {
 
   // The timetables are really on the disk, and a week of them can be flown.
   _ = exec.stop(server, :kill, 0s)
-  server = start("1s")
+  server = start("DAY_LENGTH", "1s")
   deadline = Clock.monotonic() + 60s
   while api.get_json<Today>("/today").day <= 7 {
     if Clock.monotonic() > deadline { panic("a week wasn't flown in a minute") }
