@@ -20,6 +20,9 @@ pub const max_airlines = 40
 pub const planes_per_airline = 3
 pub type PlaneNumber = Int where 1 <= it <= planes_per_airline
 
+// A change holds each report that it removes in memory, so none may remove more than a day writes.
+const max_reports_removed = max_airlines
+
 // An airline's two-letter code, such as "MK".
 pub type Code = Text
   where it.size == 2 and it.bytes.all(letter => letter is 'A'..='Z'), "must be two capital letters"
@@ -306,6 +309,10 @@ pub State is saved_state.Stored {
     kept_is_final =
       tx.keeps_rule("a report is written as its day is flown, and never changes", is_final)
     proved require kept_is_final
+
+    is_small = before.reports.size() - reports.size() <= max_reports_removed
+    kept_is_small = tx.keeps_rule("a change removes few reports, however old the game", is_small)
+    proved require kept_is_small
 
     is_news = bulletins.all_changes(before.bulletins, (day, was, _) => was is none and flown == day)
     kept_is_news =

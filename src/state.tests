@@ -223,3 +223,15 @@ test "a removed member's airline is closed, and nobody else's is" {
   expect state.reports.all().keys() == [("BO", 1)]
   expect is_allowed(after_one_day(), "ann", after => after.remove_member(edit tx, "ann"))
 }
+
+fn after_days(days: Int) -> State {
+  var state = after_one_day()
+  for day in 2..=days { fly(edit state, day, report_of(:kos, :kos)) }
+  state
+}
+
+test "no change grows with the game's age" {
+  var tx = saved_state.fake_tx("ann", Moment.epoch())
+  before = after_days(each(1, 40, 41, 500))
+  expect broken_rule(before, "ann", state => state.remove_member(edit tx, "ann")) is none
+}
