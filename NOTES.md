@@ -31,7 +31,8 @@
   what its owner's leaving does, and is the referee's only power. They may also play, and close their own.
 - Anyone but the referee gets 403 for closing an airline, before any 404.
 - Leaving closes the airline a moment after the reply. That removes its reports and what it owed for
-  stands, and frees its code, its name and its stands.
+  stands, and frees its code, its name and its stands. Whenever there's memory enough to publish a week, it takes
+  under ten seconds, however old the game. The reports are out of sight at once, and their memory is freed after.
 - A bad name's 400 comes before any 409, and `name_taken` comes after the other 409s. An airline from an
   older game keeps its name, even one that would now be refused, and it's shown as it was written.
 - Every player can read every airline's timetable and reports.

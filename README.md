@@ -204,8 +204,11 @@ only tested. So are ties between flights, who gets the last seat, and adding the
 - Only its owner changes an airline, and a game has at most 40.
 - A new airline's name has no control characters, and isn't the same as a rival's. Which characters are
   controls, and which names count as the same, are only tested.
-- Days go in order. A day's bulletin and reports never change, except that closing an airline removes
-  all of its reports and totals, and what it owed.
+- Days go in order. A day's bulletin and reports never change, except that closing an airline removes its
+  totals and what it owed, and hides all of its reports until they're erased. No other report is hidden or
+  erased, not even those of a new airline with that code.
+- No change erases more than 40 reports, however old the game. That closing takes under ten seconds, that the
+  erasing finishes, and that no reply shows a hidden report, are only tested.
 
 **Of plans and trials:**
 

@@ -14,6 +14,8 @@
 // - Someone changes another member's airline. `State.rules` proves that no route does.
 // - Someone but its owner or the referee closes an airline. It closes only as its owner's account
 //   is removed, and package.stet lets only the referee's route remove someone else's.
+// - A closed airline leaves something behind, or is too old to close. `State.rules` proves that
+//   its reports are hidden at once, and that no change removes more than a few. See closing.stet.
 // - A new airline has a rival's name, or one that garbles a terminal. See `State.rules` again.
 // - An airline keeps a stand from its rivals without paying. `State.rules` proves that it stays
 //   owed until its day, which charges for it.

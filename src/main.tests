@@ -1389,6 +1389,31 @@ test "an airline closes once, if its owner publishes and leaves as the referee c
   })
 }
 
+test "whatever fails, a closed airline leaves nothing behind" with scenarios {
+  set_time_limit(5m)
+  with_referee(() => {
+    (aa, bb, ref) = (player("aa"), player("bb"), log_in("ref"))
+    publish_each(aa, 1, [parking()])
+    end_the_day()
+    publish_each(aa, 1, [parking()])
+    reply = simulate(() => {
+      closed = ref.delete("/airlines/AA")
+      wait(1s)
+      closed
+    })
+
+    wait(2m)
+    if reply.end is not :status(204) and aa.get("/today").status() == 200 {
+      expect open_airlines(bb).has("AA") and aa.get("/airlines/AA/days/1").status() == 200
+      return
+    }
+
+    for name in ["airlines", "books", "reports"] { expect scenarios.stored_rows(name).size == 1 }
+    for name in ["earlier_stands", "erasures"] { expect scenarios.stored_rows(name).is_empty() }
+    expect_no_trace_of_aa(bb)
+  })
+}
+
 // A day passes during each set-up, while its sessions are still new enough to close an account.
 fn with_short_days(scenario: fn()) {
   scenarios.run(main, settings: referee_settings + ["DAY_LENGTH=1m"], scenario)

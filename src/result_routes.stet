@@ -38,7 +38,7 @@ fn show_today(_: SignedIn<Text>, request: Request) -> Today {
 }
 
 fn show_report(_: SignedIn<Text>, request: Request, code: Str, day: Day) -> Report {
-  database.read(request, state => error.found(state.reports.get((code, day))))
+  database.read(request, state => error.found(state.report(code, day)))
 }
 
 fn show_bulletin(_: SignedIn<Text>, request: Request, day: Day) -> Bulletin {
@@ -58,8 +58,7 @@ data Standing {
 data Standings is Json { airlines: List<Standing> }
 
 fn profit_last_week(state: State, code: Str) -> Int {
-  week = state.reports.all().under(code).reversed().limit(7)
-  week.values().sum(report => report.accounts.profit)
+  state.latest_reports(code, 7).sum(report => report.accounts.profit)
 }
 
 fn show_standings(caller: SignedIn<Text>, request: Request) -> Standings {

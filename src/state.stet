@@ -1,5 +1,5 @@
 // The stored data, and the rules that every change to it follows.
-part records
+part closing, records
 
 import server/saved_state { Tx }
 import server/store
@@ -19,9 +19,6 @@ import ./calendar
 pub const max_airlines = 40
 pub const planes_per_airline = 3
 pub type PlaneNumber = Int where 1 <= it <= planes_per_airline
-
-// A change holds each report that it removes in memory, so none may remove more than a day writes.
-const max_reports_removed = max_airlines
 
 // An airline's two-letter code, such as "MK".
 pub type Code = Text
@@ -75,7 +72,9 @@ pub type State {
   pub books: store.Table<Text, Books> = store.Table(),
   // What the weeks that were replaced since the last day held, on the next day to be flown.
   pub earlier_stands: store.Table<Text, HeldStands> = store.Table(),
-  pub reports: store.Table<(Text, Int), Report> = store.Table(),
+  // Some may be a closed airline's, so other modules go through `report` and `latest_reports`.
+  reports: store.Table<(Text, Int), Report> = store.Table(),
+  pub erasures: store.Table<Text, Erasure, store.InMemory, ErasureIndexes> = store.Table(),
   pub bulletins: store.Table<Int, Bulletin> = store.Table(),
   pub seasons: store.Table<Int, Season, store.InMemory, SeasonIndexes> = store.Table(),
 }
@@ -202,7 +201,10 @@ pub spec fn State.fits_stands(self) -> Bool {
 
 // What's true of a new game, and is proved to stay true after every change.
 spec fn State.is_valid(self) -> Bool {
-  @airlines.size() <= max_airlines and @fits_stands() and @has_whole_books()
+  @airlines.size() <= max_airlines
+    and @fits_stands()
+    and @has_whole_books()
+    and @shows_own_reports()
 }
 
 pub proof fn new_game_is_valid() { claim State {}.is_valid() }
@@ -246,23 +248,12 @@ pub fn State.with_weeks(self, code: Str, plan: Plan) -> State {
   game
 }
 
-// Closes a removed member's airline. The library calls it as that member.
-pub fn State.remove_member(edit self, edit tx: Tx, _member_id: Str) {
-  // A new table won't compile until it's listed here.
-  State { airlines: _, books: _, earlier_stands: _, reports: _, bulletins: _, seasons: _ } = self
-  (code, _) = @airlines.find(it => it.owner, tx.user_id) else return
-  @airlines.remove(code)
-  @books.remove(code)
-  @earlier_stands.remove(code)
-  _ = @reports.remove_range(:under(code))
-}
-
 pub State is saved_state.Stored {
   keeps_members = true
 
   fn rules(before: State, after: State, edit tx: Tx) {
     // A new table won't compile until it's listed here.
-    State { airlines, books, earlier_stands, reports, bulletins, seasons } = after
+    State { airlines, books, earlier_stands, reports, erasures, bulletins, seasons } = after
 
     only_owner = airlines.all_old_rows(before.airlines, airline => airline.owner == tx.user_id)
       and airlines.all_new_values(before.airlines, airline => airline.owner, id => id == tx.user_id)
@@ -302,7 +293,7 @@ pub State is saved_state.Stored {
     today = before.seasons.get(season_key)?.day
     flown = if seasons.get(season_key)?.day != today { today } else { none }
     is_final = reports.all_changes(before.reports, ((code, day), was, now) => {
-      if now is none { return not airlines.has(code) }
+      if now is none { return day < before.first_day(code) }
       was is none and flown == day and airlines.has(code)
     })
 
@@ -347,12 +338,28 @@ pub State is saved_state.Stored {
     proved require kept_is_settled
 
     leaves_nothing = airlines.all_changes(before.airlines, (code, _, now) => {
-      now is not none or (not books.has(code) and reports.count_under(code) == 0)
+      shows_none = reports.count_under(code) == 0 or today == after.first_day(code)
+      now is not none or (not books.has(code) and shows_none)
     })
 
     kept_leaves_nothing =
       tx.keeps_rule("a closed airline leaves no books or reports", leaves_nothing)
     proved require kept_leaves_nothing
+
+    erases_fairly = erasures.all_changes(before.erasures, (code, _, now) => {
+      if now is none {
+        return not after.has_report_before(code, before.first_day(code))
+      }
+
+      after.first_day(code) == before.first_day(code)
+        or (not airlines.has(code) and today == after.first_day(code))
+    })
+
+    kept_erases_fairly = tx.keeps_rule(
+      "only a closed airline's reports are hidden, until they're erased",
+      erases_fairly,
+    )
+    proved require kept_erases_fairly
 
     // The other three rules are proved too, for any game that started out new.
     if not tx.skips_proof {

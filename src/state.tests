@@ -209,19 +209,47 @@ test "a day charges for the stands that are owed" {
     == "a day charges for the stands that are owed"
 }
 
+fn close_an(edit state: State) {
+  var tx = saved_state.fake_tx("ann", Moment.epoch())
+  state.remove_member(edit tx, "ann")
+}
+
+fn erase_some(edit state: State) {
+  var tx = saved_state.fake_tx("", Moment.epoch())
+  state.erase_some_reports(edit tx, "AN")
+}
+
 test "a closed airline leaves nothing for the next one that takes its code" {
-  expect breaks("closed airline", "ann", state => {
-    state.airlines.remove("AN")
-    if each(true, false) { state.books.remove("AN") } else { state.reports.remove(("AN", 1)) }
+  expect breaks("closed airline leaves", "ann", state => {
+    close_an(edit state)
+    match each(1, 2, 3) {
+      1 => state.books.put("AN", after_one_day().books_of("AN"))
+      2 => state.erasures.remove("AN")
+      else => state.erasures.put("AN", Erasure { first_day: each(1, 3), due: Moment.epoch() })
+    }
   })
 }
 
+test "only a closed airline's reports are hidden, until they're erased" {
+  hiding = Erasure { first_day: 2, due: Moment.epoch() }
+  expect breaks("are hidden", "ann", state => state.erasures.put("AN", hiding))
+
+  var closed = after_one_day()
+  close_an(edit closed)
+  expect broken_rule(closed, "", state => match each(1, 2) {
+    1 => state.erasures.remove("AN")
+    else => state.erasures.put("AN", Erasure { ..hiding, first_day: each(1, 3) })
+  }) == "only a closed airline's reports are hidden, until they're erased"
+}
+
 test "a removed member's airline is closed, and nobody else's is" {
-  var state = after_one_day(), tx = saved_state.fake_tx("ann", Moment.epoch())
-  state.remove_member(edit tx, "ann")
+  var state = after_one_day()
+  close_an(edit state)
   expect state.airlines.all().keys() == ["BO"] and state.books.all().keys() == ["BO"]
-  expect state.reports.all().keys() == [("BO", 1)]
-  expect is_allowed(after_one_day(), "ann", after => after.remove_member(edit tx, "ann"))
+  expect state.report("AN", 1) is none and state.report("BO", 1) is not none
+  erase_some(edit state)
+  expect state.reports.all().keys() == [("BO", 1)] and state.erasures.size() == 0
+  expect is_allowed(after_one_day(), "ann", close_an)
 }
 
 fn after_days(days: Int) -> State {
@@ -231,7 +259,50 @@ fn after_days(days: Int) -> State {
 }
 
 test "no change grows with the game's age" {
-  var tx = saved_state.fake_tx("ann", Moment.epoch())
-  before = after_days(each(1, 40, 41, 500))
-  expect broken_rule(before, "ann", state => state.remove_member(edit tx, "ann")) is none
+  days = each(1, 40, 41, 500)
+  var state = after_days(days)
+  expect broken_rule(state, "ann", close_an) is none
+  close_an(edit state)
+  if days > 40 {
+    expect broken_rule(state, "", after => _ = after.reports.remove_range(:under("AN")))
+      == "a change removes few reports, however old the game"
+  }
+
+  while state.erasures.has("AN") {
+    expect broken_rule(state, "", erase_some) is none
+    erase_some(edit state)
+  }
+
+  expect state.reports.count_under("AN") == 0 and state.reports.count_under("BO") == days
+}
+
+type Step = fly_a_day | erase | start_over
+
+// AN has a hundred days of reports, which take three changes to erase, when it first starts over.
+test "a new airline has just its own reports, while earlier ones are erased" (steps: List<Step>) {
+  var state = after_days(100), own = List<Report>()
+  for step in [Step.start_over] + steps {
+    today = state.season().day
+    match step {
+      :fly_a_day => {
+        var report = report_of(:kos, :kos)
+        report.accounts.profit = today
+        fly(edit state, today, report)
+        own.push(report)
+      }
+      :erase => if state.erasures.has("AN") { erase_some(edit state) }
+      :start_over => {
+        close_an(edit state)
+        add_airline(edit state, "AN", "ann")
+        own.clear()
+      }
+    }
+
+    expect List.filled_by(today, i => state.report("AN", i + 1)).filter_map(it => it) == own
+    expect state.latest_reports("AN", 7) == own.last_items(7).reversed()
+  }
+
+  while state.erasures.has("AN") { erase_some(edit state) }
+  expect state.reports.all().under("AN").values() == own
+  expect state.reports.count_under("BO") == state.season().day - 1
 }
