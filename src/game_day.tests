@@ -48,3 +48,22 @@ test "a day has its own weekday's travelers" {
   expect Weekday.all.map(weekday => play([], weekday, 3, edit rng).sales.by_ferry.size)
     == [2_800, 2_400, 2_400, 2_800, 3_400, 3_400, 3_400]
 }
+
+// When a day's one traveler leaves for Naxos, from two planes that go at these minutes.
+fn departure_taken(wants_to_leave: Int, departures: [Int; 2]) -> Int {
+  aircraft = departures.map(departs => Aircraft {
+    airline: "{departs}",
+    number: 1,
+    rotation: tour(:athens, [(departs, :naxos), (1200, :athens)]),
+  })
+
+  traveler = Traveler { from: :athens, to: :naxos, wants_to_leave, time_value: 60 }
+  day = play_out(aircraft, :mon, [traveler], Weather { closures: [] }, [0; 4])
+  day.schedule.services[day.sales.tickets[0].legs[0]].flight.departs
+}
+
+test "a traveler takes the flight that's a minute nearer their time, or else the earlier" {
+  (wants_to_leave, taken, other) =
+    each((541, 541, 540), (541, 540, 542), (720, 541, 540), (480, 540, 541))
+  expect departure_taken(wants_to_leave, each([taken, other], [other, taken])) == taken
+}

@@ -709,6 +709,28 @@ test "a trial wins no traveler by copying a rival's week" with scenarios {
   })
 }
 
+// The seats that an airline's trial sells on its first flight of each weekday.
+fn first_flight_sales(client: TestClient, code: Str, weeks: [(Int, List<Text>)]) -> List<Int> {
+  trial_of(client, code, weeks).days.map(it => it.flights[0].sold)
+}
+
+fn naxos_at(departs: Str) -> List<Text> {
+  [line(departs, "athens", "naxos", 90), line("12:00", "naxos", "athens", 1_000)]
+}
+
+test "leaving a minute before a rival wins only those who want to leave by then" with scenarios {
+  with_server(() => {
+    (aa, bb) = (player("aa"), player("bb"))
+    expect publish(bb, "BB", 1, naxos_at("06:01")).status() == 200
+    expect first_flight_sales(bb, "BB", []) == [12, 6, 7, 10, 18, 12, 14]
+    expect first_flight_sales(aa, "AA", [(1, naxos_at("06:00"))]) == [0, 0, 0, 0, 1, 0, 1]
+    expect first_flight_sales(aa, "AA", [(1, naxos_at("06:01"))]) == [0, 0, 0, 0, 0, 0, 0]
+
+    expect publish(bb, "BB", 1, naxos_at("06:00")).status() == 200
+    expect first_flight_sales(aa, "AA", [(1, naxos_at("06:01"))]) == [12, 6, 7, 10, 17, 12, 13]
+  })
+}
+
 test "republishing keeps one count for each island and minute, until the day flies" with scenarios {
   set_time_limit(120s)
   with_server(() => {
