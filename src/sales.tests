@@ -1,4 +1,5 @@
 import random
+import ./airports { flight_minutes }
 import ./samples { random_timetable }
 import ./schedule { Schedule }
 
@@ -37,48 +38,72 @@ test "once a flight is full, travelers take the next best" {
   expect sales.by_ferry.size == 2
 }
 
-// A plain model, which prices a whole journey at once, and tries every journey.
-fn model_cost(journey: [Flight], traveler: Traveler) -> Int {
+// A plain model, which prices a whole journey at once, and tries every journey. Its costs are in
+// cents, which a float holds exactly, halves and all.
+fn model_cost(journey: [Flight], traveler: Traveler) -> F64 {
   (first, last) = (journey[0], journey[journey.size - 1])
-  off_time = (first.departs - traveler.wants_to_leave).abs() / 2
-  minutes = last.lands() - first.departs + off_time + 20 * (journey.size - 1)
-  journey.sum(it => it.fare * 100) + minutes * traveler.time_value
+  off_time = F64((first.departs - traveler.wants_to_leave).abs()) * 0.5
+  minutes = F64(last.lands() - first.departs + 20 * (journey.size - 1)) + off_time
+  F64(journey.sum(it => it.fare * 100)) + minutes * F64(traveler.time_value)
 }
 
-fn model_lowest_cost(open: [Flight], so_far: List<Flight>, traveler: Traveler) -> Int {
-  var lowest = traveler.cost_of_ferry()
-  for next in open {
+fn model_ferry_cost(traveler: Traveler) -> F64 {
+  by_air = flight_minutes(traveler.from, traveler.to)
+  second_boats = Int(traveler.from != :athens and traveler.to != :athens)
+  minutes = 90 + 5 * by_air + 300 * second_boats
+  F64(2_000 + 60 * by_air + 4_000 * second_boats + minutes * traveler.time_value)
+}
+
+// Every journey with seats that starts with `so_far`, and beats the ferry.
+fn model_journeys(
+  flights: [Flight],
+  sold: [Int],
+  so_far: List<Size>,
+  traveler: Traveler,
+) -> List<List<Size>> {
+  var journeys = List<List<Size>>()
+  for leg, next in flights {
     can_board = match so_far.last() {
-      some(last) => next.from == last.to and next.departs >= last.lands() + 20
+      some(last) => next.from == flights[last].to and next.departs >= flights[last].lands() + 20
       none => next.from == traveler.from
     }
 
-    if not can_board { continue }
-    journey = so_far + [next]
-    cost = model_cost(journey, traveler)
-    if cost >= lowest { continue }
-    lowest = if next.to == traveler.to {
-      cost
+    if not can_board or sold[leg] == 19 { continue }
+    legs = so_far + [leg]
+    if model_cost(legs.map(it => flights[it]), traveler) >= model_ferry_cost(traveler) { continue }
+    if next.to == traveler.to {
+      journeys.push(legs)
     } else {
-      min(lowest, model_lowest_cost(open, journey, traveler))
+      journeys.append(model_journeys(flights, sold, legs, traveler))
     }
   }
 
-  lowest
+  journeys
+}
+
+// The lowest is best. A flight's position stands for the order of planes.
+fn model_rank(flights: [Flight], legs: [Size], traveler: Traveler) -> (F64, Int, Int) {
+  last = legs[legs.size - 1]
+  (model_cost(legs.map(leg => flights[leg]), traveler), flights[last].departs, last)
 }
 
 test "each traveler gets the best journey that has seats" (seed: Int) {
+  set_time_limit(120s)
   var rng = random.new(seed)
-  flights = Schedule.of(random_timetable(edit rng, 15), :mon).services
+  var flights = Schedule.of(random_timetable(edit rng, 15), :mon).services
     .map(it => Flight { ..it.flight, fare: it.flight.fare / 4 })
+
+  // Rivals copy some of them, to the minute or nearly.
+  for original in flights.filter(it => it.departs <= 1198 and rng.below(3) == 0) {
+    flights.push(Flight { ..original, departs: original.departs + rng.below(3) })
+  }
+
+  flights.sort_by(it => it.departs)
   sold = flights.map(_ => rng.between(15, 19))
-  open =
-    List.filled_by(flights.size, leg => leg).filter(leg => sold[leg] < 19).map(leg => flights[leg])
   for traveler in travelers.draw(edit rng, :tue).first_items(30) {
-    lowest = model_lowest_cost(open, [], traveler)
-    match best_journey(flights, sold, traveler) {
-      some(legs) => expect model_cost(legs.map(leg => flights[leg]), traveler) == lowest
-      none => expect lowest == traveler.cost_of_ferry()
-    }
+    ranks =
+      model_journeys(flights, sold, [], traveler).map(legs => model_rank(flights, legs, traveler))
+    expect best_journey(flights, sold, traveler).map(legs => model_rank(flights, legs, traveler))
+      == ranks.min_by(rank => rank)
   }
 }

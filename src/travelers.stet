@@ -20,6 +20,14 @@ pub fn Traveler.cost_to_start(self, flight: Flight) -> Int {
   flight.fare * 100 + minutes * @time_value
 }
 
+// Of two flights that differ only in when they leave, the one that's nearer the chosen time is better,
+// if only by a minute.
+pub proof fn every_minute_counts(traveler: Traveler, one: Flight, other: Flight) {
+  require one.from == other.from, one.to == other.to, one.fare == other.fare
+  claim (traveler.cost_to_start(one) < traveler.cost_to_start(other))
+    == ((one.departs - traveler.wants_to_leave).abs() < (other.departs - traveler.wants_to_leave).abs())
+}
+
 pub fn Traveler.cost_to_continue(self, inbound: Flight, onward: Flight) -> Int {
   onward.fare * 100 + (onward.lands() - inbound.lands() + bother_of_connecting) * @time_value
 }
