@@ -57,8 +57,12 @@
 - A canceled flight is blamed on whatever held it up longest. A tie goes to the wind, then the stand,
   then the turnaround.
 - Ties between planes, for a stand, a sale or a rebooking, go by an order that's drawn anew each day.
+  For a sale, it settles only flights of the same minute.
 - Travelers book one at a time, for one day, and know nothing of the wind or of delays. Each weighs
-  the fares against the journey's length, its connections, and how far it is from their chosen hour.
+  the fares against the journey's length, its connections, and how far it is from their chosen time.
+  Each minute from that time counts as exactly half a minute of traveling, in trials and on the day.
+- Between journeys that are exactly as good, a traveler takes the one whose last flight is published to
+  leave first.
 - Staying on the same plane counts as a connection. Nobody holds a plane for a late traveler, and
   the flights of their ticket that they don't use earn nothing, even if they're rebooked.
 - A missed connection is the fault of the airline that canceled the onward flight, or else of the one that
@@ -76,6 +80,6 @@
   A plan's body may take 256 KiB, which is room for three weeks of the 64 KiB that one may take.
 - A trial lists a clash's stays as the stands page does: by their start, and then by code and number. A stay
   is shown whole for that weekday, and isn't cut to the clash.
-- In a trial, travelers who tie take a rival's plane before mine. Connections that tie on both departures
-  go in that order of planes too, by the onward flight and then the inbound.
+- In a trial, the order of planes has every rival's before mine. Connections that tie on both departures
+  are listed in that order too, by the onward flight and then the inbound.
 - An estimate charges every plane for its stand, even where two of mine want the same one.

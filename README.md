@@ -97,7 +97,10 @@ left out keeps its week.
   minutes after the plane lands. A fare is 1 to 1,000 euros.
 - **A stand** is held from the minute that a plane leaves for it, through the minute that it leaves
   again. A week that finds every stand held gets 409, with the airport and the time.
-- **Travelers** need 20 minutes to change planes, and take the ferry if no journey is worth its price.
+- **Travelers** need 20 minutes to change planes, and take the ferry if no journey is worth its price. Each
+  minute before or after their chosen time counts as exactly half a minute of traveling. Between journeys that are
+  still exactly as good, they take the one whose last flight is published to leave first. The order of planes,
+  which is drawn each day, settles only flights of the same minute.
 - **A flight waits** for its plane, its turnaround, the wind and a stand, and is canceled after two
   hours. Its `delay` has the minutes for each, and `carried` is what the plane brought from earlier flights.
 - **You earn** the fares of those who board. You pay €100 a landing, €10 a minute in the air, €1 a
@@ -154,7 +157,8 @@ A trial is free, and gives 200 even if stands clash:
 - Empty flights, such as the one that takes a plane to where its new week begins.
 - Stands that you've given up and still owe for. Only `next_day_stands` has those.
 - The real day's travelers. Each weekday has one sample crowd, which is the same in every trial and game.
-- Ties that you'd win. In a trial they all go to your rivals, and on the day they're drawn.
+- Ties that you'd win, between flights of the same minute. In a trial they all go to your rivals, and on the day
+  they're drawn.
 - Whatever your rivals publish later.
 
 ### Limits of the stand charge
@@ -178,6 +182,8 @@ A trial is free, and gives 200 even if stands clash:
   off or lands during one of the day's closures.
 - A day sells that weekday's published flights and no others. Each ticket goes from its traveler's
   origin to their destination, with 20 minutes for every connection, and no flight is sold more than 19 seats.
+- Of two first flights that differ only in when they leave, a traveler rates the one nearer their chosen time
+  higher, if only by a minute.
 - A flight that counts as flown was made by its own plane, on its route, and not early.
 - A day's report ends each plane where it last landed.
 - A week is refused for a stand only if an airport would lack one.
@@ -244,7 +250,8 @@ src/season.stet can read the seed, and only the job that flies a day can ask for
 
 - **Publishing:** reading a week or a plan from a request, saving one that fits, and that republishing doesn't
   grow the game.
-- **Selling:** that no flight is on sale twice, and that travelers get their best journey.
+- **Selling:** that no flight is on sale twice, and that travelers get their best journey, with exact half
+  minutes and ties as above.
 - **Flying:** that a day is played with the saved weeks, its own weekday and the wind that was forecast, and is
   flown once through crashes. That a calm day runs on time, and a flight takes its published minutes. How
   late each turnaround runs, and that it's never over an hour. Who gets a free stand, and the day's order of

@@ -74,6 +74,7 @@ spec fn is_on_sale(flights: [Flight], sold: [Int], origin: Airport, legs: [Size]
 
 // Returns the journey that costs this traveler least, if it beats the ferry. One pass over the
 // flights is enough, since the best way onto a flight only depends on those that left before it.
+// Of journeys that are exactly as good, it keeps the one whose last flight comes first.
 fn best_journey(flights: [Flight], sold: [Int], traveler: Traveler) -> List<Size>? {
   require sold.size == flights.size
   claim if result is some(legs) {

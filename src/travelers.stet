@@ -12,33 +12,38 @@ pub data Traveler { from: Airport, to: Airport, wants_to_leave: Minute, time_val
 // Each connection feels like this many more minutes.
 const bother_of_connecting = 20
 
-// The costs below are in cents, and add what a traveler pays to what their time is worth.
+// The costs below add what a traveler pays to what their time is worth. They're in half cents, so
+// that half a minute is never rounded.
+pub type HalfCents = Int
 
 // A minute before or after they wanted to leave counts as half a minute of traveling.
-pub fn Traveler.cost_to_start(self, flight: Flight) -> Int {
-  minutes = (flight.departs - @wants_to_leave).abs() / 2 + flight.lands() - flight.departs
-  flight.fare * 100 + minutes * @time_value
+pub fn Traveler.cost_to_start(self, flight: Flight) -> HalfCents {
+  off_time = (flight.departs - @wants_to_leave).abs()
+  2 * (flight.fare * 100 + (flight.lands() - flight.departs) * @time_value) + off_time * @time_value
 }
 
-// Of two flights that differ only in when they leave, the one that's nearer the chosen time is better,
-// if only by a minute.
+// Of two flights that differ only in when they leave, the one that's nearer the chosen time is
+// better, if only by a minute.
 pub proof fn every_minute_counts(traveler: Traveler, one: Flight, other: Flight) {
   require one.from == other.from, one.to == other.to, one.fare == other.fare
   claim (traveler.cost_to_start(one) < traveler.cost_to_start(other))
-    == ((one.departs - traveler.wants_to_leave).abs() < (other.departs - traveler.wants_to_leave).abs())
+    == ((one.departs - traveler.wants_to_leave).abs()
+      < (other.departs - traveler.wants_to_leave).abs())
 }
 
-pub fn Traveler.cost_to_continue(self, inbound: Flight, onward: Flight) -> Int {
-  onward.fare * 100 + (onward.lands() - inbound.lands() + bother_of_connecting) * @time_value
+pub fn Traveler.cost_to_continue(self, inbound: Flight, onward: Flight) -> HalfCents {
+  minutes = onward.lands() - inbound.lands() + bother_of_connecting
+  2 * (onward.fare * 100 + minutes * @time_value)
 }
 
 // The ferry is cheap and slow, and takes everyone who finds nothing better. Its lines fan out from
 // Athens, so going from one island to another takes a second boat and a long wait. That's what
 // makes two flights worth their two fares.
-pub fn Traveler.cost_of_ferry(self) -> Int {
+pub fn Traveler.cost_of_ferry(self) -> HalfCents {
   by_air = flight_minutes(@from, @to)
   one_boat = 2_000 + 60 * by_air + (90 + 5 * by_air) * @time_value
-  if @from == :athens or @to == :athens { one_boat } else { one_boat + 4_000 + 300 * @time_value }
+  second_boat = if @from == :athens or @to == :athens { 0 } else { 4_000 + 300 * @time_value }
+  2 * (one_boat + second_boat)
 }
 
 table count_on(weekday: Weekday) -> Size {
