@@ -1240,6 +1240,27 @@ test "the game pauses while the server is down, and days can be made shorter" wi
   })
 }
 
+fn next_flight(client: TestClient) -> (Int, Moment) {
+  today = client.get("/today")
+  (today.int_at("day"), json.decode<Moment>(today.json_at("flies_at")))
+}
+
+test "after an outage, the next day flies at the first usual hour that's half a day away"
+    with scenarios {
+  with_server(() => {
+    ann = sign_up("ann")
+    (_, due) = next_flight(ann)
+    (outage, days_later) = each((5s, 1), (12h - 1m, 1), (12h + 1m, 2), (23h, 2), (80h, 4))
+    kill()
+    move_clock(day + outage)
+    for _ in 0..2 {
+      start([])
+      wait(5s)
+      expect next_flight(ann) == (2, due + day * days_later)
+    }
+  })
+}
+
 // Starts on a game that an older build saved.
 fn with_saved_game(data: [(Str, [u8])], settings: [Str], scenario: fn()) {
   files = data.map(((name, bytes)) => ("data/{name}", bytes))

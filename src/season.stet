@@ -45,10 +45,11 @@ pub fn Season.next(self, now: Moment) -> Season {
 
 expect [1, 7, 8].map(day => weekday_of(day)) == [:mon, :sun, :mon]
 
-test "the next day keeps the usual hour, however late this one was flown" {
+test "the next day keeps the usual hour, at least half a day after this one was flown" {
   noon = Moment.epoch() + 12h
   season = Season { seed: 0, flies_at: noon, day_length: 24h }
-  expect season.next(noon + each(0s, 5s, 23h)) == Season { ..season, day: 2, flies_at: noon + 24h }
+  expect season.next(noon + each(0s, 5s, 12h)) == Season { ..season, day: 2, flies_at: noon + 24h }
+  expect season.next(noon + each(12h + 1ms, 12h + 1m, 23h)).flies_at == noon + 48h
   expect season.next(noon + each(72h, 80h)) == Season { ..season, day: 2, flies_at: noon + 96h }
 }
 
