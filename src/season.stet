@@ -43,6 +43,12 @@ pub fn Season.next(self, now: Moment) -> Season {
   Season { ..self, day: @day + 1, flies_at: @flies_at + overdue + @day_length }
 }
 
+// A restart doesn't move the next day, as long as days stay the same length.
+pub proof fn restart_keeps_the_time(season: Season, flown_at: Moment, restarted_at: Moment) {
+  require season.flies_at <= flown_at <= restarted_at
+  claim season.next(flown_at).resumed(restarted_at, season.day_length) == season.next(flown_at)
+}
+
 expect [1, 7, 8].map(day => weekday_of(day)) == [:mon, :sun, :mon]
 
 test "the next day keeps the usual hour, at least half a day after this one was flown" {

@@ -290,6 +290,15 @@ pub State is saved_state.Stored {
     kept_in_order = tx.keeps_rule("days are flown in order", in_order)
     proved require kept_in_order
 
+    gives_notice = seasons.all_changes(before.seasons, (_, was, now) => {
+      season = now else return true
+      is_as_it_was = was?.day == season.day and was?.flies_at == season.flies_at
+      is_as_it_was or season.flies_at >= tx.now + season.day_length / 2
+    })
+
+    kept_gives_notice = tx.keeps_rule("a day's time is set at least half a day ahead", gives_notice)
+    proved require kept_gives_notice
+
     today = before.seasons.get(season_key)?.day
     flown = if seasons.get(season_key)?.day != today { today } else { none }
     is_final = reports.all_changes(before.reports, ((code, day), was, now) => {

@@ -126,6 +126,15 @@ test "days are flown in order" {
   expect breaks("in order", "", state => state.seasons.remove(season_key))
 }
 
+test "a day's time is set at least half a day ahead" {
+  var before = State {}
+  set_day(edit before, 1)
+  due_in = each(12h, 12h - 1ms, -1h)
+  season = Season(0, Moment.epoch() + due_in - 24h, 24h)
+  expect broken_rule(before, "", state => state.seasons.put(season_key, season))
+    == if due_in == 12h { none } else { "a day's time is set at least half a day ahead" }
+}
+
 test "a report is written as its day is flown, and never changes" {
   report = report_of(:kos, :rhodes)
   expect breaks("a report is", "", state => state.reports.put(("AN", each(1, 2)), report))
