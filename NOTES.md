@@ -24,6 +24,7 @@
 17. Each €40 that's earned for a rebooked traveler is paid once, by the airline at fault.
 18. A closed airline leaves nothing behind, even through a crash. A new one with its code starts afresh,
     and keeps all its own reports.
+19. While `DAY_LENGTH` stays the same, no two days fly less than half of it apart.
 
 ## Other rules
 - Anyone who can reach the server may join. A member runs one airline, and a game has at most 40.
@@ -37,7 +38,8 @@
   older game keeps its name, even one that would now be refused, and it's shown as it was written.
 - Every player can read every airline's timetable and reports.
 - Day 1 is a Monday, and is flown one `DAY_LENGTH` after the server first starts. Days that pass
-  while it's down aren't made up: the one that's overdue is flown, and the next keeps the usual hour.
+  while it's down aren't made up: the one that's overdue is flown at once, and the next at the first usual
+  hour that's at least half a `DAY_LENGTH` later. With a shorter `DAY_LENGTH`, a start cuts the wait to one new day.
 - The game has no last day, and keeps its reports.
 - The first to publish keeps a contested stand, with no cap on a stay.
 - A new week applies from the next day to be flown. A plane without flights waits in Athens.

@@ -12,7 +12,8 @@ to your loads, missed connections and delays.
     DAY_LENGTH=1m tmp/main
 
 It listens on `HOST` and `PORT` (127.0.0.1:8080), and saves the game in `DATA` (data/). `DAY_LENGTH`
-is the real time between two of the game's days, which is 24h unless you set it.
+is the real time between two of the game's days, which is 24h unless you set it. After an outage, the overdue
+day flies at once, and the next at the first usual hour that's at least half a `DAY_LENGTH` later.
 
 **Keep it on the staff's own network.** Anyone who can reach the server may join, so one person could
 take all 40 airlines under different names. Only the referee can close another's airline, and nobody can
@@ -213,6 +214,8 @@ only tested. So are ties between flights, who gets the last seat, and adding the
 - Days go in order. A day's bulletin and reports never change, except that closing an airline removes its
   totals and what it owed, and hides all of its reports until they're erased. No other report is hidden or
   erased, not even those of a new airline with that code.
+- The next day's time is always set at least half a `DAY_LENGTH` ahead, and a restart with the same length
+  doesn't move it. That it's the first usual hour, and that a day waits for it, are only tested.
 - No change erases more than 40 reports, however old the game. That closing takes under ten seconds, that the
   erasing finishes, and that no reply shows a hidden report, are only tested.
 

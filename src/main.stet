@@ -20,6 +20,7 @@
 // - An airline keeps a stand from its rivals without paying. `State.rules` proves that it stays
 //   owed until its day, which charges for it.
 // - A day is flown twice, or its results change. `State.rules` proves that too.
+// - Two days fly less than half a day apart. See `State.rules`, and restart_keeps_the_time.
 // - A player learns the closures in advance. Season's seed is private. See today_hides_the_seed.
 // - A trial changes the game, or gives away a day's luck. Its route is a `read`, which can't save.
 //   See the claims on plan_routes.try_plan too.

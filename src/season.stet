@@ -21,9 +21,12 @@ pub fn Season.new(seed: Int, now: Moment, day_length: DayLength) -> Season {
   Season { seed, flies_at: now + day_length, day_length }
 }
 
-// If days have been made shorter, so is the one that's under way.
+// If days have been made shorter, so is the one that's under way. Otherwise the wait is cut only if
+// it's longer than `next` ever makes it, which means that the clock has been set back.
 pub fn Season.resumed(self, now: Moment, day_length: DayLength) -> Season {
-  Season { ..self, flies_at: min(@flies_at, now + day_length), day_length }
+  longest_wait = if day_length < @day_length { day_length } else { day_length + day_length / 2 }
+  flies_at = if @flies_at > now + longest_wait { now + day_length } else { @flies_at }
+  Season { ..self, flies_at, day_length }
 }
 
 pub fn weekday_of(day: Day) -> Weekday { Weekday.all[(day - 1) % 7] }
@@ -37,10 +40,12 @@ pub fn Season.wind(self) -> Beaufort {
 // This gives away the whole day, so package.stet lets only the daily job call it.
 pub fn Season.luck(self) -> Rng { random.stream(@seed, 3 * @day + 2) }
 
-// Days that passed while the server was down aren't made up, since nobody could plan for them.
+// Days that passed while the server was down aren't made up, since nobody could plan for them. The
+// next keeps the usual hour, and leaves at least half a day to act on its forecast.
 pub fn Season.next(self, now: Moment) -> Season {
-  overdue = max(now - @flies_at, 0s).round_down(@day_length)
-  Season { ..self, day: @day + 1, flies_at: @flies_at + overdue + @day_length }
+  earliest = now + @day_length / 2
+  wait = max(earliest - @flies_at, @day_length).round_up(@day_length)
+  Season { ..self, day: @day + 1, flies_at: @flies_at + wait }
 }
 
 // A restart doesn't move the next day, as long as days stay the same length.
@@ -57,6 +62,14 @@ test "the next day keeps the usual hour, at least half a day after this one was 
   expect season.next(noon + each(0s, 5s, 12h)) == Season { ..season, day: 2, flies_at: noon + 24h }
   expect season.next(noon + each(12h + 1ms, 12h + 1m, 23h)).flies_at == noon + 48h
   expect season.next(noon + each(72h, 80h)) == Season { ..season, day: 2, flies_at: noon + 96h }
+}
+
+test "a wait of over a day is cut only if days are made shorter, or the clock is set back" {
+  now = Moment.epoch()
+  season = Season { seed: 0, flies_at: now + 35h, day_length: 24h }
+  expect season.resumed(now, each(24h, 25h, 48h)).flies_at == now + 35h
+  expect season.resumed(now, 23h + 59m).flies_at == now + 23h + 59m
+  expect season.resumed(now - 100h, 24h).flies_at == now - 76h
 }
 
 test "a season has every force of wind, and no two days or seasons have the same luck" {
