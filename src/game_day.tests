@@ -1,5 +1,9 @@
-import ./samples { random_timetable, tour }
+import ./airports { Airport }
+import ./report { Report }
+import ./samples { plain_report, random_timetable, tour }
 import ./rotation { Rotation }
+
+import ./report
 
 // The game is dull if nearly everyone flies direct, as they did when every ferry was direct too.
 test "in an ordinary game, many travelers connect, and a few are stranded" {
@@ -66,4 +70,33 @@ test "a traveler takes the flight that's a minute nearer their time, or else the
   (wants_to_leave, taken, other) =
     each((541, 541, 540), (541, 540, 542), (720, 541, 540), (480, 540, 541))
   expect departure_taken(wants_to_leave, each([taken, other], [other, taken])) == taken
+}
+
+// AA's report of a calm day. Each plane was parked at the first island, and its week now has a
+// night at the second.
+fn day_after_trading(nights: [(Airport, Airport)]) -> Report {
+  aircraft = List.filled_by(nights.size, index => Aircraft {
+    airline: "AA",
+    number: index + 1,
+    rotation: tour(nights[index].1, [(420, :athens), (1080, nights[index].1)]),
+    parked_at: nights[index].0,
+  })
+
+  on_time = List.filled(2 * nights.size, Overrun(0))
+  plain_report(play_out(aircraft, :mon, [], Weather { closures: [] }, on_time), "AA")
+}
+
+test "two planes that trade Rhodes and Astypalaia both go straight, in either order" {
+  (one, other) = each((Airport.rhodes, Airport.astypalaia), (Airport.astypalaia, Airport.rhodes))
+  flown = day_after_trading([(one, other), (other, one)])
+  expect flown.planes.flat_map(log => log.empty_legs.map(leg => (leg.from, leg.to)))
+    == [(one, other), (other, one)]
+  expect flown.accounts.flying == 4_100
+}
+
+test "of two planes that trade full islands, just one goes by Athens" {
+  (one, other) = each((Airport.naxos, Airport.astypalaia), (Airport.astypalaia, Airport.naxos))
+  flown = day_after_trading([(one, other), (other, one), (:naxos, :naxos)])
+  expect flown.planes.map(log => log.empty_legs.map(leg => leg.to)) == [[:athens, other], [one], []]
+  expect flown.accounts.flying == 4_850
 }
