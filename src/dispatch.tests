@@ -134,6 +134,79 @@ test "planes on each other's full islands change places overnight, by way of Ath
     == [(0, :athens), (1, :naxos), (0, :astypalaia)]
 }
 
+// Places for seven planes, in Athens or on the eight stands of four small islands.
+fn crowded_places(edit rng: Rng) -> List<Airport> {
+  var places: List<Airport> = [
+    :athens,
+    :astypalaia,
+    :naxos,
+    :naxos,
+    :milos,
+    :milos,
+    :kos,
+    :kos,
+    :kos,
+  ]
+  rng.shuffle(edit places)
+  places.truncate(7)
+  places
+}
+
+// A plain model, which tries every order of leaving, and both ways for each plane.
+fn fewest_by_athens(starts: List<Airport>, dawn: [Airport]) -> Int {
+  var seen = Set.of([starts]), to_try: List<List<Airport>> = [starts], fewest = starts.size
+  while to_try.pop() is some(at) {
+    waiting = List
+      .filled_by(at.size, plane => plane)
+      .filter(plane => at[plane] != dawn[plane] and at[plane] != :athens)
+    if waiting.is_empty() {
+      by_athens =
+        List.filled_by(at.size, plane => at[plane] != dawn[plane] and at[plane] != starts[plane])
+      fewest = min(fewest, by_athens.count(it => it))
+    }
+
+    for plane in waiting {
+      for to in [dawn[plane], Airport.athens] {
+        var next = copy at
+        next[plane] = to
+        if next.count(it => it == to) <= to.stands and not seen.has(next) {
+          seen.add(next)
+          to_try.push(next)
+        }
+      }
+    }
+  }
+
+  fewest
+}
+
+test "in the night, no more planes go by Athens than have to" (seed: Int) {
+  set_time_limit(120s)
+  var rng = random.new(seed)
+  for _ in 0..5 {
+    (starts, dawn) = (crowded_places(edit rng), crowded_places(edit rng))
+    fleet = Fleet.at_midnight(starts, Weather { closures: [] }) else panic("the planes fit")
+    night = fly(fleet, Schedule { dawn, services: [] }, [])
+    expect night.fleet.planes.map(plane => plane.airport()) == dawn
+    moves = List.filled_by(starts.size, plane => Int(starts[plane] != dawn[plane])).sum()
+    expect night.empty_legs.size == moves + fewest_by_athens(starts, dawn)
+  }
+}
+
+// If the plane from Milos took Naxos's free stand first, the other two would be left waiting for
+// each other. Once they've traded, it's free again.
+test "a free stand goes first to a plane that's holding up a trade" {
+  var moves: List<(Airport, Airport)> = [
+    (:milos, :naxos),
+    (:astypalaia, :naxos),
+    (:naxos, :astypalaia),
+  ]
+  moves.swap(0, each(0..3))
+  moves.swap(1, each(1..3))
+  weeks = moves.map(((_, island)) => tour(island, [(360, :athens), (600, island)]))
+  expect fly_monday(weeks, [0; 6], starts: moves.map(it => it.0)).empty_legs.size == 3
+}
+
 test "on a calm day, any timetable that fits runs on time, wherever its planes were" (seed: Int) {
   var rng = random.new(seed)
   (yesterday, rotations) = (random_timetable(edit rng, 12), random_timetable(edit rng, 12))

@@ -3,8 +3,6 @@ import ./report { Report }
 import ./samples { plain_report, random_timetable, tour }
 import ./rotation { Rotation }
 
-import ./report
-
 // The game is dull if nearly everyone flies direct, as they did when every ferry was direct too.
 test "in an ordinary game, many travelers connect, and a few are stranded" {
   var rng = random.new(7), aircraft = List<Aircraft>()
