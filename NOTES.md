@@ -45,9 +45,11 @@
 - A new week applies from the next day to be flown. A plane without flights waits in Athens.
 - Athens never closes, and has a stand for every plane, at no charge. Closures fall between 07:00 and 21:00.
   The forecast gives the wind's force, but not what it will close.
-- A plane that isn't where its day begins flies there empty in the night, by way of Athens if the
-  stand isn't free yet. After a cancellation, it flies empty to the next flight that it can still
-  make, and those before that are canceled as `plane_elsewhere`. Empty flights cost as much as others.
+- A plane that isn't where its day begins flies there empty in the night. It goes straight if its stand is
+  free, or is freed by another that goes straight, of any airline. Planes leave in an order that lets the most
+  do so. Of any that are then still waiting for each other's stands, the first in the day's order goes by Athens.
+- After a cancellation, a plane flies empty to the next flight that it can still make, and those before that
+  are canceled as `plane_elsewhere`. Empty flights cost as much as others.
 - A plane takes its flights in order, and doesn't know when a closure will end. So a flight that could
   leave waits, as `carried`, until those before it are canceled, and a plane may fly empty to a flight
   that's then canceled.

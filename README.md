@@ -258,7 +258,7 @@ src/season.stet can read the seed, and only the job that flies a day can ask for
 - **Flying:** that a day is played with the saved weeks, its own weekday and the wind that was forecast, and is
   flown once through crashes. That a calm day runs on time, and a flight takes its published minutes. How
   late each turnaround runs, and that it's never over an hour. Who gets a free stand, and the day's order of
-  planes. Delays, cancellations and their causes.
+  planes. That no plane goes by Athens in the night unless it has to. Delays, cancellations and their causes.
 - **Results:** that the report that's saved is the one made from that day. Its flights, loads and missed
   connections, and the rest of its money, including `profit`. The bulletin and the standings. That a game from
   before rebooking reads as it did.

@@ -1,14 +1,14 @@
 // Flies one day's schedule, a minute at a time, and records why each flight was late or canceled.
 import random { Rng }
 import ./airports { Airport, flight_minutes }
-import ./fleet { Fleet, Hop, Obstacle, Overrun, first_take_off, last_take_off }
+import ./fleet { Fleet, Hop, Obstacle, Overrun, last_take_off }
 import ./rotation { first_departure, turnaround }
 import ./schedule { Schedule, Service }
 
 // A flight that can't leave within this many minutes of its published time is canceled.
 pub const max_delay = 120
 
-// By now, any plane that left at `first_take_off` has landed and turned around.
+// By now, any plane that left at `fleet.first_take_off` has landed and turned around.
 const second_night_wave = 3 * 60
 
 // The minutes that a flight left late, by cause. `carried` is what its plane brought with it.
@@ -109,18 +109,47 @@ type Dispatcher {
     if @outcomes[index] is some(outcome) { is_true_outcome(outcome, service, @fleet) }
   }
 
-// Planes could be waiting for each other's stands, so those that can't go straight to their place
-// stop in Athens. That leaves a stand for each in the second wave, since the timetable fits.
+// Planes go straight for as long as any can. Those that are left are waiting for each other's
+// stands, so one stops in Athens. It has a stand in the second wave, since the timetable fits.
 fn Dispatcher.position_overnight(edit self, dawn: [Airport]) {
-  for wave in [first_take_off, second_night_wave] {
-    @fleet.advance_to(wave)
-    for plane, wanted in dawn {
-      at = @fleet.planes[plane].airport()
-      if at == wanted { continue }
-      to = if @fleet.obstacle(plane, wanted) is none { wanted } else { Airport.athens }
-      if to != at { @fly_empty(plane, to) }
+  loop {
+    waiting = @moves_to(dawn).filter(move => @fleet.planes[move.plane].hops.is_empty())
+    ready = waiting.filter(move => @fleet.obstacle(move.plane, move.to) is none)
+
+    // A ring gives back the stand that it's lent, but might be stuck if another plane took that.
+    if (ready.first_where(move => move.is_in_ring(waiting)) else ready.first()) is some(move) {
+      @fly_empty(move.plane, move.to)
+    } else {
+      stuck = waiting.first_where(move => move.from != :athens) else break
+      @fly_empty(stuck.plane, :athens)
     }
   }
+
+  @fleet.advance_to(second_night_wave)
+  for Move { plane, to, .. } in @moves_to(dawn) {
+    if @fleet.obstacle(plane, to) is none { @fly_empty(plane, to) }
+  }
+}
+
+// A plane that isn't where its day begins.
+data Move { plane: Size, from: Airport, to: Airport }
+
+fn Dispatcher.moves_to(self, dawn: [Airport]) -> List<Move> {
+  all = List.filled_by(dawn.size, plane => {
+    Move { plane, from: @fleet.planes[plane].airport(), to: dawn[plane] }
+  })
+
+  all.filter(move => move.from != move.to)
+}
+
+// Whether a chain of these moves leads from where this one ends back to where it starts.
+fn Move.is_in_ring(self, moves: [Move]) -> Bool {
+  var reached = Set.of([@to])
+  while moves.first_where(it => reached.has(it.from) and not reached.has(it.to)) is some(next) {
+    reached.add(next.to)
+  }
+
+  reached.has(@from)
 }
 
 // How late the turnaround at `airport` runs, for a plane whose next service is `next`.
