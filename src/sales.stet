@@ -122,6 +122,7 @@ fn best_way_onto(
 
   var best: Size? = none, lowest = to_beat
   for at, arrival in arrivals {
+    // The best arrival so far leaves time to change planes.
     invariant if best is some(found) {
       found < arrivals.size and connects(flights[arrivals[found].last_leg()], flight)
     }
