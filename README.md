@@ -208,14 +208,16 @@ only tested. So are ties between flights, who gets the last seat, and adding the
   ended. Nothing else moves a plane or an airline's totals.
 - An airline that stays open can't lower what it owes for stands on the next day, and only its own accepted
   weeks add to that. The day's report charges it once. Working out the minutes and their price is only tested.
-- Only its owner changes an airline, and a game has at most 40.
+- An airline is changed or closed only in its owner's name, and a game has at most 40. The referee closes one by
+  removing its owner's account. That nobody else can do so, and who becomes the referee, are only tested.
 - A new airline's name has no control characters, and isn't the same as a rival's. Which characters are
   controls, and which names count as the same, are only tested.
 - Days go in order. A day's bulletin and reports never change, except that closing an airline removes its
   totals and what it owed, and hides all of its reports until they're erased. No other report is hidden or
   erased, not even those of a new airline with that code.
-- The next day's time is always set at least half a `DAY_LENGTH` ahead, and a restart with the same length
-  doesn't move it. That it's the first usual hour, and that a day waits for it, are only tested.
+- The next day's time is always set at least half a `DAY_LENGTH` ahead. A restart with the same length works out
+  the same time, unless the clock was set back. That it's the first usual hour, and that a day waits for it, are
+  only tested.
 - No change erases more than 40 reports, however old the game. That closing takes under ten seconds, that the
   erasing finishes, and that no reply shows a hidden report, are only tested.
 
@@ -240,9 +242,9 @@ src/season.stet can read the seed, and only the job that flies a day can ask for
 - They also take from the code when a published week holds a stand. It's proved that a parked plane always
   holds one. That it holds one on its way there, and at no other time, is only tested. Refusals, clashes and a
   trial's `fits` all depend on that.
-- The proofs of the stands, the nights and the 40 airlines start from a new game, and assume that the map
-  stays the same. If a release took away a stand, a saved timetable might no longer fit. Other
-  players' weeks would then be refused, and if too many planes were parked there, no more days would fly.
+- The proofs of the stands, the nights, whose reports are hidden and the 40 airlines start from a new game, and
+  assume that the map stays the same. If a release took away a stand, a saved timetable might no longer fit.
+  Other players' weeks would then be refused, and if too many planes were parked there, no more days would fly.
 - They trust the server library to store the rows, and to say who is signed in.
 - They're about days that finish. That last night's planes fit the stands at midnight is **checked at run
   time**, as are a few steps in flying a day. If one failed, that day wouldn't be flown or saved.

@@ -116,7 +116,8 @@ fn Dispatcher.position_overnight(edit self, dawn: [Airport]) {
     waiting = @moves_to(dawn).filter(move => @fleet.planes[move.plane].hops.is_empty())
     ready = waiting.filter(move => @fleet.obstacle(move.plane, move.to) is none)
 
-    // A ring gives back the stand that it's lent, but might be stuck if another plane took that.
+    // Planes that trade places in a ring go first. They need a free stand to start, and leave one
+    // free, so they'd be stuck if another plane took it for the night.
     if (ready.first_where(move => move.is_in_ring(waiting)) else ready.first()) is some(move) {
       @fly_empty(move.plane, move.to)
     } else {

@@ -17,9 +17,9 @@ pub fn set_up() {
     database,
     role,
     (draft, new) => {
-      for earlier in draft.tx.members.list().items
-          .filter(it => it.role == role and it.id != new.id) {
-        members.set_role(edit draft.tx, earlier.id, 0, members.allowed_by_app(), database)
+      for member in draft.tx.members.list().items {
+        if member.role != role or member.id == new.id { continue }
+        members.set_role(edit draft.tx, member.id, 0, members.allowed_by_app(), database)
       }
     },
   )

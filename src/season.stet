@@ -54,6 +54,17 @@ pub proof fn restart_keeps_the_time(season: Season, flown_at: Moment, restarted_
   claim season.next(flown_at).resumed(restarted_at, season.day_length) == season.next(flown_at)
 }
 
+// Nor does it move a new season's first day.
+pub proof fn restart_keeps_the_first_time(
+  seed: Int,
+  began: Moment,
+  restarted_at: Moment,
+  length: DayLength,
+) {
+  require began <= restarted_at
+  claim Season(seed, began, length).resumed(restarted_at, length) == Season(seed, began, length)
+}
+
 expect [1, 7, 8].map(day => weekday_of(day)) == [:mon, :sun, :mon]
 
 test "the next day keeps the usual hour, at least half a day after this one was flown" {
