@@ -110,7 +110,7 @@ test "a name that would garble a terminal is refused, and a Greek one isn't" wit
 test "every route refuses a guest, and a session that has logged out" with scenarios {
   with_server(() => {
     (ann, spare) = (player("ann"), log_in("ann"))
-    expect publish(spare, "AN", 1, day_trip("naxos")).status() == 200
+    expect publish(spare, "AN", 1, round_trip("naxos")).status() == 200
     end_the_day()
     expect spare.post("/logout", "").status() == 204
 
@@ -169,31 +169,41 @@ test "the map has each airport's stands and flight times" with scenarios {
   })
 }
 
-// One line of a timetable, which is flown every day.
-fn line(departs: Str, from: Str, to: Str, fare: Int = 50) -> Text {
-  json.object().put("departs", departs).put("from", from).put("to", to).put("fare", fare).finish()
+// One line of a timetable. If it's given no `days`, it leaves that field out, and flies every day.
+fn line(departs: Str, from: Str, to: Str, fare: Int = 50, days: [Str] = []) -> Text {
+  fields = if days.is_empty() { json.object() } else { json.object().put("days", days) }
+  fields.put("departs", departs).put("from", from).put("to", to).put("fare", fare).finish()
 }
 
 fn publish(client: TestClient, code: Str, plane: Int, lines: [Text]) -> Reply {
   client.put("/airlines/{code}/planes/{plane}", `{"flights":[` + lines.join(",") + "]}")
 }
 
-fn day_trip(island: Str) -> List<Text> {
-  [line("08:00", "athens", island), line("10:00", island, "athens")]
+// From Athens to an island, and back. Both ways cost `fare`, unless there's a `fare_back`.
+fn round_trip(
+  island: Str,
+  out: Str = "08:00",
+  back: Str = "10:00",
+  fare: Int = 50,
+  fare_back: Int? = none,
+  days: [Str] = [],
+) -> List<Text> {
+  [line(out, "athens", island, fare, days), line(back, island, "athens", fare_back else fare, days)]
 }
 
 test "a published week reads back in a form that can be published again" with scenarios {
   with_server(() => {
     (ann, bo) = (player("ann"), player("bo"))
     weekend: List<Text> = [
-      `{"days":["sun"],"departs":"06:00","from":"kos","to":"athens","fare":90}`,
-      `{"days":["sat"],"departs":"20:00","from":"athens","to":"kos","fare":80}`,
+      line("06:00", "kos", "athens", fare: 90, days: ["sun"]),
+      line("20:00", "athens", "kos", fare: 80, days: ["sat"]),
     ]
-    expect publish(ann, "AN", 2, weekend + day_trip("naxos")).status() == 200
+    expect publish(ann, "AN", 2, weekend + round_trip("naxos")).status() == 200
 
     week = bo.get("/airlines/AN/planes/2")
     expect week.int_at("flights.size") == 4 and week.int_at("flights.1.days.size") == 7
-    expect week.json_at("flights.0") == weekend[0]
+    expect week.json_at("flights.0")
+      == `{"days":["sun"],"departs":"06:00","from":"kos","to":"athens","fare":90}`
     expect ann.put("/airlines/AN/planes/2", week.body).body == week.body
     expect bo.get("/airlines/AN/planes/1").int_at("flights.size") == 0
   })
@@ -202,7 +212,7 @@ test "a published week reads back in a form that can be published again" with sc
 test "a week that can't be flown is refused, and the old one stays" with scenarios {
   with_server(() => {
     ann = player("ann")
-    before = publish(ann, "AN", 1, day_trip("naxos")).body
+    before = publish(ann, "AN", 1, round_trip("naxos")).body
     out = line("08:00", "athens", "naxos")
 
     expect publish(ann, "AN", 1, [out, line("09:04", "naxos", "athens")]).text_at("message")
@@ -226,16 +236,16 @@ test "a stand belongs to whoever published first, until they give it up" with sc
   with_server(() => {
     (ann, bo) = (player("ann"), player("bo"))
     for _ in 0..2 {
-      expect publish(ann, "AN", 1, day_trip("astypalaia")).status() == 200
+      expect publish(ann, "AN", 1, round_trip("astypalaia")).status() == 200
     }
 
-    expect publish(ann, "AN", 2, day_trip("astypalaia")).status() == 409
-    expect publish(bo, "BO", 1, day_trip("astypalaia")).text_at("message")
+    expect publish(ann, "AN", 2, round_trip("astypalaia")).status() == 409
+    expect publish(bo, "BO", 1, round_trip("astypalaia")).text_at("message")
       == "Every stand at astypalaia is held on mon at 08:00."
     expect bo.get("/airlines/BO/planes/1").int_at("flights.size") == 0
 
     expect publish(ann, "AN", 1, []).status() == 200
-    expect publish(bo, "BO", 1, day_trip("astypalaia")).status() == 200
+    expect publish(bo, "BO", 1, round_trip("astypalaia")).status() == 200
   })
 }
 
@@ -244,7 +254,7 @@ test "when three players race for two stands, two get one" with scenarios {
     names = ["ann", "bo", "cy"]
     players = names.map(name => player(name))
     statuses = simulate(only: [], () => tasks.map_index(3, i => {
-      publish(players[i], code_of(names[i]), 1, day_trip("naxos")).status()
+      publish(players[i], code_of(names[i]), 1, round_trip("naxos")).status()
     }))
 
     expect statuses.sorted() == [200, 200, 409]
@@ -254,7 +264,7 @@ test "when three players race for two stands, two get one" with scenarios {
 test "players see their rivals' flights, and who holds each island's stands" with scenarios {
   with_server(() => {
     (ann, bo) = (player("ann"), player("bo"))
-    _ = publish(ann, "AN", 3, day_trip("naxos"))
+    _ = publish(ann, "AN", 3, round_trip("naxos"))
     _ = publish(bo, "BO", 1, [line("09:00", "naxos", "paros"), line("12:00", "paros", "naxos")])
 
     timetable = bo.get("/timetable/wed")
@@ -272,10 +282,7 @@ test "players see their rivals' flights, and who holds each island's stands" wit
 test "a flight on one weekday is shown, and holds a stand, on that day alone" with scenarios {
   with_server(() => {
     ann = player("ann")
-    friday: List<Text> = [
-      `{"days":["fri"],"departs":"08:00","from":"athens","to":"astypalaia","fare":1000}`,
-      `{"days":["fri"],"departs":"10:00","from":"astypalaia","to":"athens","fare":1}`,
-    ]
+    friday = round_trip("astypalaia", fare: 1_000, fare_back: 1, days: ["fri"])
     expect publish(ann, "AN", 1, friday).json_at("flights.0") == friday[0]
     for weekday in Weekday.all {
       visits = Int(weekday == :fri)
@@ -283,7 +290,7 @@ test "a flight on one weekday is shown, and holds a stand, on that day alone" wi
       expect ann.get("/airports/astypalaia/stands/{weekday}").int_at("held.size") == visits
     }
 
-    expect publish(ann, "AN", 2, day_trip("astypalaia")).text_at("message")
+    expect publish(ann, "AN", 2, round_trip("astypalaia")).text_at("message")
       == "Every stand at astypalaia is held on fri at 08:00."
   })
 }
@@ -301,8 +308,8 @@ test "each day flies that weekday's timetable, from where the planes last landed
   with_server(() => {
     ann = player("ann")
     _ = publish(ann, "AN", 1, [
-      `{"days":["tue"],"departs":"06:00","from":"athens","to":"rhodes","fare":60}`,
-      `{"days":["mon"],"departs":"06:00","from":"rhodes","to":"athens","fare":60}`,
+      line("06:00", "athens", "rhodes", fare: 60, days: ["tue"]),
+      line("06:00", "rhodes", "athens", fare: 60, days: ["mon"]),
     ])
     expect ann.get("/today").text_at("weekday") == "mon"
     expect ann.get("/today").is_time_near("flies_at", day)
@@ -323,11 +330,8 @@ test "each day flies that weekday's timetable, from where the planes last landed
 test "the bulletin and the standings agree with the reports" with scenarios {
   with_server(() => {
     (ann, bo) = (player("ann"), player("bo"))
-    _ = publish(ann, "AN", 1, [
-      line("08:00", "athens", "kos", 999),
-      line("10:00", "kos", "athens", 999),
-    ])
-    _ = publish(bo, "BO", 1, day_trip("santorini"))
+    _ = publish(ann, "AN", 1, round_trip("kos", fare: 999))
+    _ = publish(bo, "BO", 1, round_trip("santorini"))
     forecast = ann.get("/today").int_at("wind_beaufort")
     expect ann.get("/days/1").status() == 404
     for _ in 0..8 { end_the_day() }
@@ -351,8 +355,8 @@ test "the bulletin and the standings agree with the reports" with scenarios {
 // A week that keeps a plane on Astypalaia's only stand, except for two hours on Sunday.
 fn parking() -> List<Text> {
   [
-    `{"days":["sun"],"departs":"08:00","from":"astypalaia","to":"athens","fare":50}`,
-    `{"days":["sun"],"departs":"10:00","from":"athens","to":"astypalaia","fare":50}`,
+    line("08:00", "astypalaia", "athens", days: ["sun"]),
+    line("10:00", "athens", "astypalaia", days: ["sun"]),
   ]
 }
 
@@ -389,7 +393,7 @@ test "a stand from before the last day is paid for too, but is free for a rival"
     publish_each(aa, 1, [parking()])
     expect next_fees(aa, ["AA"]) == [840]
     publish_each(aa, 1, [[]])
-    expect publish(bb, "BB", 1, day_trip("astypalaia")).status() == 200
+    expect publish(bb, "BB", 1, round_trip("astypalaia")).status() == 200
     expect next_fees(aa, ["AA", "BB"]) == [840, 120]
     expect next_fees(aa, ["AA", "BB"]) == [0, 120]
   })
@@ -399,9 +403,9 @@ test "new fares cost nothing, and new times cost only the minutes that they add"
   with_server(() => {
     aa = player("aa")
     publish_each(aa, 1, [
-      day_trip("naxos"),
-      [line("08:00", "athens", "naxos", fare: 70), line("10:00", "naxos", "athens", fare: 80)],
-      [line("09:00", "athens", "naxos"), line("11:00", "naxos", "athens")],
+      round_trip("naxos"),
+      round_trip("naxos", fare: 70, fare_back: 80),
+      round_trip("naxos", "09:00", "11:00"),
     ])
 
     expect next_fees(aa, ["AA"]) == [180]
@@ -413,7 +417,7 @@ test "new fares cost nothing, and new times cost only the minutes that they add"
 test "a trip that's moved to another island pays for both" with scenarios {
   with_server(() => {
     aa = player("aa")
-    publish_each(aa, 1, [day_trip("naxos"), day_trip("paros")])
+    publish_each(aa, 1, [round_trip("naxos"), round_trip("paros")])
     expect next_fees(aa, ["AA"]) == [240]
     expect next_fees(aa, ["AA"]) == [120]
   })
@@ -422,10 +426,10 @@ test "a trip that's moved to another island pays for both" with scenarios {
 test "a trip that's given to another plane costs more only if both had it at once" with scenarios {
   with_server(() => {
     (aa, both_at_once) = (player("aa"), each(false, true))
-    publish_each(aa, 1, [day_trip("naxos")])
-    if both_at_once { publish_each(aa, 2, [day_trip("naxos")]) }
+    publish_each(aa, 1, [round_trip("naxos")])
+    if both_at_once { publish_each(aa, 2, [round_trip("naxos")]) }
     publish_each(aa, 1, [[]])
-    if not both_at_once { publish_each(aa, 2, [day_trip("naxos")]) }
+    if not both_at_once { publish_each(aa, 2, [round_trip("naxos")]) }
     expect next_fees(aa, ["AA"]) == if both_at_once { [240] } else { [120] }
   })
 }
@@ -435,11 +439,7 @@ test "a refused week costs nothing, and nor does a stand on another weekday" wit
     (aa, bb) = (player("aa"), player("bb"))
     expect publish(bb, "BB", 1, parking()).status() == 200
     expect publish(aa, "AA", 1, parking()).status() == 409
-    tuesday: List<Text> = [
-      `{"days":["tue"],"departs":"08:00","from":"athens","to":"naxos","fare":50}`,
-      `{"days":["tue"],"departs":"10:00","from":"naxos","to":"athens","fare":50}`,
-    ]
-    publish_each(aa, 1, [tuesday, []])
+    publish_each(aa, 1, [round_trip("naxos", days: ["tue"]), []])
     for _ in 0..2 { expect next_fees(aa, ["AA"]) == [0] }
   })
 }
@@ -453,11 +453,6 @@ fn plan_of(weeks: [(Int, List<Text>)]) -> Text {
 
 fn publish_plan(client: TestClient, code: Str, weeks: [(Int, List<Text>)]) -> Reply {
   client.put("/airlines/{code}/planes", plan_of(weeks))
-}
-
-// 08:00 from Athens to an island and 10:00 back, every day, at 1 euro.
-fn cheap_trip(island: Str) -> List<Text> {
-  [line("08:00", "athens", island, fare: 1), line("10:00", island, "athens", fare: 1)]
 }
 
 fn send_trial(client: TestClient, code: Str, weeks: [(Int, List<Text>)]) -> Reply {
@@ -476,18 +471,18 @@ fn clash_times(trial: Trial) -> List<Text> {
 
 test "two planes trade their stands in one plan, which anyone can read" with scenarios {
   with_server(() => {
-    (aa, bb) = (player("aa"), player("bb"))
+    (aa, bb, naxos) = (player("aa"), player("bb"), round_trip("naxos", fare: 1))
     parked = publish(aa, "AA", 1, parking()).json_at("flights")
-    to_naxos = publish(aa, "AA", 2, cheap_trip("naxos")).json_at("flights")
+    to_naxos = publish(aa, "AA", 2, naxos).json_at("flights")
     expect publish_plan(aa, "AA", [(2, parking())]).text_at("error") == "no_stand"
 
     expect clash_times(trial_of(aa, "AA", [(2, parking())]))
       == Weekday.all[..6].map(weekday => "{weekday} 00:00 23:59")
         + ["sun 00:00 08:00", "sun 10:00 23:59"]
-    swap_trial = trial_of(aa, "AA", [(2, parking()), (1, cheap_trip("naxos"))])
+    swap_trial = trial_of(aa, "AA", [(2, parking()), (1, naxos)])
     expect swap_trial.fits and swap_trial.next_day_stands == 960
 
-    swapped = publish_plan(aa, "AA", [(2, parking()), (1, cheap_trip("naxos"))])
+    swapped = publish_plan(aa, "AA", [(2, parking()), (1, naxos)])
     expect swapped.status() == 200
     expect swapped.body
       == `{"planes":[{"plane":1,"flights":`
@@ -509,26 +504,26 @@ test "two planes trade their stands in one plan, which anyone can read" with sce
 test "a plan that gives a trip to another plane pays for one stand" with scenarios {
   with_server(() => {
     aa = player("aa")
-    publish_each(aa, 1, [cheap_trip("naxos")])
-    moved = trial_of(aa, "AA", [(1, cheap_trip("paros"))])
+    publish_each(aa, 1, [round_trip("naxos", fare: 1)])
+    moved = trial_of(aa, "AA", [(1, round_trip("paros", fare: 1))])
     expect moved.days.all(it => it.accounts.stands == 120) and moved.next_day_stands == 240
     as_it_is = trial_of(aa, "AA", [])
     expect as_it_is.days.all(it => it.flights.map(flight => flight.to) == [:naxos, :athens])
     expect as_it_is.next_day_stands == 120
 
-    expect publish_plan(aa, "AA", [(2, cheap_trip("naxos")), (1, [])]).status() == 200
+    expect publish_plan(aa, "AA", [(2, round_trip("naxos", fare: 1)), (1, [])]).status() == 200
     expect next_fees(aa, ["AA"]) == [120]
   })
 }
 
 test "a refused plan publishes none of its weeks, and costs nothing" with scenarios {
   with_server(() => {
-    (aa, bb, naxos) = (player("aa"), player("bb"), cheap_trip("naxos"))
+    (aa, bb, naxos) = (player("aa"), player("bb"), round_trip("naxos", fare: 1))
     expect publish(bb, "BB", 1, parking()).status() == 200
     clash = publish_plan(aa, "AA", [(1, naxos), (2, parking())])
     expect clash.status() == 409 and clash.text_at("error") == "no_stand"
 
-    rushed: List<Text> = [line("08:00", "athens", "paros"), line("08:59", "paros", "athens")]
+    rushed = round_trip("paros", back: "08:59")
     for (method, route) in [("PUT", "planes"), ("POST", "trial")] {
       path = "/airlines/AA/{route}"
       refusal = aa.call(method, path, plan_of([(1, naxos), (2, rushed)]))
@@ -594,7 +589,7 @@ test "a bad week in a plan gets a week's own refusal, with its plane's number" w
 
 test "a plan has room for three of the largest weeks" with scenarios {
   with_server(() => {
-    (aa, padded) = (player("aa"), cheap_trip("kos"))
+    (aa, padded) = (player("aa"), round_trip("kos", fare: 1))
     largest = [
       " ".repeat(65_536 - `{"flights":[,]}`.size - padded.sum(it => it.size)) + padded[0],
       padded[1],
@@ -609,7 +604,7 @@ test "a plan has room for three of the largest weeks" with scenarios {
 test "a trial estimates each weekday, and changes nothing" with scenarios {
   with_server(() => {
     aa = player("aa")
-    reply = send_trial(aa, "AA", [(1, cheap_trip("naxos"))])
+    reply = send_trial(aa, "AA", [(1, round_trip("naxos", fare: 1))])
     expect reply.json_at("fits") == "true" and reply.json_at("clashes") == "[]"
     expect reply.int_at("next_day_stands") == 120 and reply.int_at("profit") == -7574
     expect reply.int_at("days.size") == 7
@@ -623,7 +618,7 @@ test "a trial estimates each weekday, and changes nothing" with scenarios {
           + `"connections":[],"accounts":{"fares":38,"flying":1000,"stands":120,"profit":-1082}}`
     }
 
-    dear = trial_of(aa, "AA", [(1, day_trip("naxos").map(it => it.replace(":50", ":1000")))])
+    dear = trial_of(aa, "AA", [(1, round_trip("naxos", fare: 1_000))])
     expect dear.days.all(it => it.flights.all(flight => flight.sold == 0)) and dear.profit == -7840
 
     expect aa.get("/timetable/mon").int_at("flights.size") == 0
@@ -632,18 +627,13 @@ test "a trial estimates each weekday, and changes nothing" with scenarios {
   })
 }
 
-// A daily trip from Athens to an island, at 1 euro.
-fn trip_at(out: Str, island: Str, back: Str) -> List<Text> {
-  [line(out, "athens", island, fare: 1), line(back, island, "athens", fare: 1)]
-}
-
 test "a trial shows every clash, and who holds the stands then" with scenarios {
   with_server(() => {
     (aa, bb) = (player("aa"), player("bb"))
-    two_days = cheap_trip("astypalaia").map(it => `{"days":["mon","tue"],` + it[1..])
+    two_days = round_trip("astypalaia", fare: 1, days: ["mon", "tue"])
     expect publish(bb, "BB", 1, two_days).status() == 200
 
-    overlapping = [(1, trip_at("09:00", "astypalaia", "11:00"))]
+    overlapping = [(1, round_trip("astypalaia", "09:00", "11:00", fare: 1))]
     reply = send_trial(aa, "AA", overlapping)
     expect reply.json_at("fits") == "false" and reply.int_at("days.size") == 7
     expect reply.int_at("clashes.size") == 2
@@ -657,18 +647,18 @@ test "a trial shows every clash, and who holds the stands then" with scenarios {
     }
 
     expect publish_plan(aa, "AA", overlapping).text_at("error") == "no_stand"
-    touching = trial_of(aa, "AA", [(1, trip_at("10:00", "astypalaia", "12:00"))])
+    touching = trial_of(aa, "AA", [(1, round_trip("astypalaia", "10:00", "12:00", fare: 1))])
     expect clash_times(touching) == ["mon 10:00 10:00", "tue 10:00 10:00"]
     expect touching.clashes.all(clash => clash.held.size == 2)
 
     // Stays that begin together go by code, and one that's clear of the clash isn't listed.
     together = trial_of(aa, "AA", [
-      (3, cheap_trip("astypalaia")),
-      (1, trip_at("10:01", "astypalaia", "12:00")),
+      (3, round_trip("astypalaia", fare: 1)),
+      (1, round_trip("astypalaia", "10:01", "12:00", fare: 1)),
     ])
     expect together.clashes[0].held.map(it => "{it.airline} {it.plane}") == ["AA 3", "BB 1"]
 
-    just_after = [(1, trip_at("10:01", "astypalaia", "12:00"))]
+    just_after = [(1, round_trip("astypalaia", "10:01", "12:00", fare: 1))]
     expect trial_of(aa, "AA", just_after).fits
     expect publish_plan(aa, "AA", just_after).status() == 200
   })
@@ -682,7 +672,7 @@ fn onward_from_paros(departs: Str) -> List<(Int, List<Text>)> {
 test "a trial shows a connection from a rival, if it has 20 minutes" with scenarios {
   with_server(() => {
     (aa, bb) = (player("aa"), player("bb"))
-    expect publish(bb, "BB", 1, trip_at("08:00", "paros", "12:00")).status() == 200
+    expect publish(bb, "BB", 1, round_trip("paros", "08:00", "12:00", fare: 1)).status() == 200
     reply = send_trial(aa, "AA", onward_from_paros("08:55"))
     travelers = reply.int_at("days.0.connections.0.travelers")
     expect travelers >= 1
@@ -701,7 +691,7 @@ test "a trial shows a connection from a rival, if it has 20 minutes" with scenar
 test "a trial wins no traveler by copying a rival's week" with scenarios {
   with_server(() => {
     (aa, bb) = (player("aa"), player("bb"))
-    week: List<Text> = [line("08:00", "athens", "syros", 90), line("10:00", "syros", "athens", 90)]
+    week = round_trip("syros", fare: 90)
     expect publish(bb, "BB", 1, week).status() == 200
     expect trial_of(aa, "AA", [(1, week)]).days
       .all(it => it.flights.map(flight => flight.sold) == [0, 0])
@@ -714,20 +704,18 @@ fn first_flight_sales(client: TestClient, code: Str, weeks: [(Int, List<Text>)])
   trial_of(client, code, weeks).days.map(it => it.flights[0].sold)
 }
 
-fn naxos_at(departs: Str) -> List<Text> {
-  [line(departs, "athens", "naxos", 90), line("12:00", "naxos", "athens", 1_000)]
-}
-
 test "leaving a minute before a rival wins only those who want to leave by then" with scenarios {
   with_server(() => {
     (aa, bb) = (player("aa"), player("bb"))
-    expect publish(bb, "BB", 1, naxos_at("06:01")).status() == 200
+    at_six = round_trip("naxos", "06:00", "12:00", fare: 90, fare_back: 1_000)
+    a_minute_later = round_trip("naxos", "06:01", "12:00", fare: 90, fare_back: 1_000)
+    expect publish(bb, "BB", 1, a_minute_later).status() == 200
     expect first_flight_sales(bb, "BB", []) == [12, 6, 7, 10, 18, 12, 14]
-    expect first_flight_sales(aa, "AA", [(1, naxos_at("06:00"))]) == [0, 0, 0, 0, 1, 0, 1]
-    expect first_flight_sales(aa, "AA", [(1, naxos_at("06:01"))]) == [0, 0, 0, 0, 0, 0, 0]
+    expect first_flight_sales(aa, "AA", [(1, at_six)]) == [0, 0, 0, 0, 1, 0, 1]
+    expect first_flight_sales(aa, "AA", [(1, a_minute_later)]) == [0, 0, 0, 0, 0, 0, 0]
 
-    expect publish(bb, "BB", 1, naxos_at("06:00")).status() == 200
-    expect first_flight_sales(aa, "AA", [(1, naxos_at("06:01"))]) == [12, 6, 7, 10, 17, 12, 13]
+    expect publish(bb, "BB", 1, at_six).status() == 200
+    expect first_flight_sales(aa, "AA", [(1, a_minute_later)]) == [12, 6, 7, 10, 17, 12, 13]
   })
 }
 
@@ -736,10 +724,9 @@ test "republishing keeps one count for each island and minute, until the day fli
   with_server(() => {
     aa = player("aa")
     saved_sizes = [6 * 60, 7 * 60].map(hour => {
-      publish_each(aa, 1, List.filled_by(60, minute => [
-        line("{clock(hour + minute)}", "athens", "naxos"),
-        line("{clock(hour + minute + 120)}", "naxos", "athens"),
-      ]))
+      publish_each(aa, 1, List.filled_by(60, minute => {
+        round_trip("naxos", "{clock(hour + minute)}", "{clock(hour + minute + 120)}")
+      }))
 
       scenarios.stored_rows("earlier_stands").map(row => row.value.size)
     })
@@ -758,10 +745,9 @@ test "the wind that's forecast closes airports, and holds up their flights" with
   set_time_limit(120s)
   with_server(() => {
     ann = player("ann")
-    _ = publish(ann, "AN", 1, [0, 1, 2, 3].flat_map(trip => [
-      line("{(8 + 3 * trip).zero_pad(2)}:00", "athens", "mykonos"),
-      line("{(9 + 3 * trip).zero_pad(2)}:30", "mykonos", "athens"),
-    ]))
+    _ = publish(ann, "AN", 1, [8, 11, 14, 17].flat_map(hour => {
+      round_trip("mykonos", "{clock(60 * hour)}", "{clock(60 * hour + 90)}")
+    }))
 
     var calm_days = 0, held_up = 0
     for number in 1..=21 {
@@ -798,10 +784,7 @@ test "each day is played with its own weekday, wind and luck, across restarts" w
   set_time_limit(120s)
   with_server(() => {
     ann = player("ann")
-    _ = publish(ann, "AN", 2, [
-      `{"days":["mon"],"departs":"08:00","from":"athens","to":"naxos","fare":50}`,
-      `{"days":["mon"],"departs":"10:00","from":"naxos","to":"athens","fare":50}`,
-    ])
+    _ = publish(ann, "AN", 2, round_trip("naxos", days: ["mon"]))
 
     weeks = [
       Rotation.grounded(),
@@ -835,9 +818,9 @@ fn everything_seen_by(client: TestClient) -> List<Reply> {
     .flat_map(((_, pattern)) => scenarios.fill_in_path(pattern, ["AN", "1", "2", "mon", "naxos"]))
   writes = [
     found(client, "XY"),
-    publish(client, "AN", 1, day_trip("astypalaia")),
-    publish(client, "AN", 2, day_trip("astypalaia")),
-    send_trial(client, "AN", [(2, day_trip("astypalaia"))]),
+    publish(client, "AN", 1, round_trip("astypalaia")),
+    publish(client, "AN", 2, round_trip("astypalaia")),
+    send_trial(client, "AN", [(2, round_trip("astypalaia"))]),
     publish_plan(client, "AN", []),
   ]
 
@@ -890,7 +873,7 @@ test "a trial is the same whatever the seed or the forecast, and after a restart
     List.filled_by(100, seed => seed).group_by(seed => Season(seed, Moment.epoch(), day).wind())
   scenarios.run(main_with_seed, () => {
     (aa, bb, plan) = (player("aa"), player("bb"), onward_from_paros("08:55"))
-    expect publish(bb, "BB", 1, trip_at("08:00", "paros", "12:00")).status() == 200
+    expect publish(bb, "BB", 1, round_trip("paros", "08:00", "12:00", fare: 1)).status() == 200
     first = send_trial(aa, "AA", plan)
     expect send_trial(aa, "AA", plan).body == first.body
     for seed in [seeds[3][0], seeds[8][0]] {
@@ -908,7 +891,7 @@ test "whatever fails, a day is flown once" with scenarios {
   set_time_limit(5m)
   with_server(() => {
     ann = player("ann")
-    _ = publish(ann, "AN", 1, day_trip("naxos"))
+    _ = publish(ann, "AN", 1, round_trip("naxos"))
     simulate(() => end_the_day())
     wait(2m)
     expect ann.get("/today").int_at("day") == 2
@@ -921,12 +904,12 @@ test "a week that's published as the day flies is flown whole, on that day or th
   set_time_limit(5m)
   with_server(() => {
     (ann, bo) = (player("ann"), player("bo"))
-    _ = publish(ann, "AN", 1, day_trip("naxos"))
-    _ = publish(bo, "BO", 1, day_trip("naxos"))
+    _ = publish(ann, "AN", 1, round_trip("naxos"))
+    _ = publish(bo, "BO", 1, round_trip("naxos"))
     simulate(only: [], () => {
       _ = tasks.map_index(3, turn => match turn {
         0 => move_clock(day)
-        1 => expect publish(ann, "AN", 1, day_trip("kos")).status() == 200
+        1 => expect publish(ann, "AN", 1, round_trip("kos")).status() == 200
         else => expect bo.call("DELETE", "/me", `{"password":"bo password"}`).status() == 204
       })
     })
@@ -946,7 +929,7 @@ test "a week that's published as the day flies is flown whole, on that day or th
 
 // A plan in which each of the three planes makes a day trip to this island.
 fn all_to(island: Str) -> List<(Int, List<Text>)> {
-  [1, 2, 3].map(plane => (plane, day_trip(island)))
+  [1, 2, 3].map(plane => (plane, round_trip(island)))
 }
 
 test "whatever fails, a plan is saved whole or not at all" with scenarios {
@@ -1029,7 +1012,7 @@ fn Visit.holds_stand(self, minute: Int) -> Bool {
 }
 
 fn Visit.lines(self, island: Island) -> List<Text> {
-  [line("{clock(@out)}", "athens", island.name), line("{clock(@back)}", island.name, "athens")]
+  round_trip(island.name, "{clock(@out)}", "{clock(@back)}")
 }
 
 fn model_fits(planes: [ModelPlane]) -> Bool {
@@ -1214,7 +1197,7 @@ test "the server agrees with the model when plans trade stands, and are refused"
 test "a trial's next day is the next to be flown, whatever its weekday" with scenarios {
   with_server(() => {
     aa = player("aa")
-    tuesday = [(1, cheap_trip("naxos").map(it => `{"days":["tue"],` + it[1..]))]
+    tuesday = [(1, round_trip("naxos", fare: 1, days: ["tue"]))]
     for fee in [0, 120, 0] {
       trial = trial_of(aa, "AA", tuesday)
       expect trial.next_day_stands == fee
@@ -1328,10 +1311,10 @@ const replies_before_referee: Str = embed "../test/before_referee/replies.txt"
 test "the referee frees an island in a game that was saved before there was one" with scenarios {
   with_saved_game(before_referee, referee_settings, () => {
     cc = player("cc")
-    expect publish(cc, "CC", 1, day_trip("astypalaia")).status() == 409
+    expect publish(cc, "CC", 1, round_trip("astypalaia")).status() == 409
     expect log_in("ref").delete("/airlines/AA").status() == 204
     wait(1s)
-    expect publish(cc, "CC", 1, day_trip("astypalaia")).status() == 200
+    expect publish(cc, "CC", 1, round_trip("astypalaia")).status() == 200
     expect_no_trace_of_aa(cc)
     expect_old_replies(cc, replies_before_referee)
   })
@@ -1342,7 +1325,7 @@ test "closing an airline removes its owner's account, and leaves its rival alone
     (aa, bb) = (player("aa"), player("bb"))
     publish_each(aa, 1, [parking()])
     end_the_day()
-    expect publish(bb, "BB", 1, day_trip("astypalaia")).status() == 409
+    expect publish(bb, "BB", 1, round_trip("astypalaia")).status() == 409
     before = report_on(bb, "BB", 1)
 
     start(referee_settings.map(it => copy it))
@@ -1350,7 +1333,7 @@ test "closing an airline removes its owner's account, and leaves its rival alone
     expect aa.get("/today").status() == 401
     expect anonymous().post("/login", "name=aa&password=aa+password", :form).status() == 401
     wait(1s)
-    expect publish(bb, "BB", 1, day_trip("astypalaia")).status() == 200
+    expect publish(bb, "BB", 1, round_trip("astypalaia")).status() == 200
     expect report_on(bb, "BB", 1) == before
     expect_no_trace_of_aa(bb)
   })
@@ -1457,8 +1440,9 @@ test "whatever fails, a closed airline leaves nothing behind" with scenarios {
   })
 }
 
-// A day passes during each set-up, while its sessions are still new enough to close an account.
-fn with_short_days(scenario: fn()) {
+// With one-minute days, one passes during each set-up, while its sessions are still new enough to
+// close an account.
+fn with_referee_and_short_days(scenario: fn()) {
   scenarios.run(main, settings: referee_settings + ["DAY_LENGTH=1m"], scenario)
 }
 
@@ -1470,13 +1454,7 @@ fn grand_tour(weekday: Weekday) -> List<Text> {
   ]
 
   List.filled_by(stops.size - 1, i => {
-    json.object()
-      .put("days", [weekday])
-      .put("departs", "{clock(360 + 80 * i)}")
-      .put("from", stops[i])
-      .put("to", stops[i + 1])
-      .put("fare", 50)
-      .finish()
+    line("{clock(360 + 80 * i)}", stops[i], stops[i + 1], days: [weekday.name])
   })
 }
 
@@ -1487,7 +1465,7 @@ fn set_up_customer(name: Str) -> Customer {
 
   turn = access_test.names.find_where(it => it == name) else panic("that's one of the names")
   expect found(owner, code_of(name)).status() == 201
-  expect publish(owner, code_of(name), 1, day_trip("rhodes")).status() == 200
+  expect publish(owner, code_of(name), 1, round_trip("rhodes")).status() == 200
   expect publish(owner, code_of(name), 2, grand_tour(Weekday.all[turn])).status() == 200
   expect send_trial(owner, code_of(name), [(2, grand_tour(Weekday.all[turn]))]).status() == 200
   expect publish_plan(owner, code_of(name), [(2, grand_tour(Weekday.all[turn]))]).status() == 200
@@ -1504,7 +1482,7 @@ fn set_up_customer(name: Str) -> Customer {
 
 test "no route lets a player change a rival's airline" with scenarios {
   set_time_limit(5m)
-  access_test.run(with_short_days, set_up_customer, [:shared("GET /*")])
+  access_test.run(with_referee_and_short_days, set_up_customer, [:shared("GET /*")])
 }
 
 // POST /airlines only works with a free code, for a member who has no airline. So this also has an
@@ -1519,5 +1497,5 @@ fn set_up_with_newcomer(name: Str) -> Customer {
 }
 
 test "no sequence of requests breaks a rule" (seed: request_search.Seed) with scenarios {
-  request_search.run(with_short_days, seed, set_up_with_newcomer)
+  request_search.run(with_referee_and_short_days, seed, set_up_with_newcomer)
 }
