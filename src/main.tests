@@ -3,7 +3,6 @@ import json
 import tasks
 import server/access_test { Customer }
 import server/request_search
-import server/rules
 import server/scenarios {
   Reply, TestClient, anonymous, as_user, day, kill, move_clock, start, wait,
 }
@@ -18,32 +17,14 @@ import ./rotation { Rotation }
 import ./season { Season, weekday_of }
 import ./state { PlaneNumber, season_key }
 import ./trial { Trial }
-
-fn with_server(scenario: fn()) { scenarios.run(main, scenario) }
-
-fn sign_up(name: Str) -> TestClient {
-  as_user(name).with_login(anonymous().post("/join", "name={name}&password={name}+password", :form))
+import ./scenes/helpers/players {
+  bulletin_on, code_of, found, found_as, log_in, next_fees, player, publish, publish_each,
+  publish_plan, report_on, send_trial, sign_up, trial_of,
 }
-
-fn log_in(name: Str) -> TestClient {
-  as_user(name)
-    .with_login(anonymous().post("/login", "name={name}&password={name}+password", :form))
+import ./scenes/helpers/server {
+  end_the_day, referee_settings, saved_seed, with_choice_of_seed, with_referee, with_server,
 }
-
-fn found_as(client: TestClient, code: Str, name: Str) -> Reply {
-  client.post("/airlines", json.object().put("code", code).put("name", name).finish())
-}
-
-fn found(client: TestClient, code: Str) -> Reply { found_as(client, code, "Air {code}") }
-
-// Signs a member up, with an airline whose code is the first two letters of their name.
-fn player(name: Str) -> TestClient {
-  client = sign_up(name)
-  expect found(client, code_of(name)).status() == 201
-  client
-}
-
-fn code_of(name: Str) -> Text { name.first_bytes(2).upper_ascii() }
+import ./scenes/helpers/weeks { all_to, line, parking, plan_of, round_trip }
 
 test "a member runs one airline, which outlasts a crash" with scenarios {
   with_server(() => {
@@ -169,28 +150,6 @@ test "the map has each airport's stands and flight times" with scenarios {
   })
 }
 
-// One line of a timetable. If it's given no `days`, it leaves that field out, and flies every day.
-fn line(departs: Str, from: Str, to: Str, fare: Int = 50, days: [Str] = []) -> Text {
-  fields = if days.is_empty() { json.object() } else { json.object().put("days", days) }
-  fields.put("departs", departs).put("from", from).put("to", to).put("fare", fare).finish()
-}
-
-fn publish(client: TestClient, code: Str, plane: Int, lines: [Text]) -> Reply {
-  client.put("/airlines/{code}/planes/{plane}", `{"flights":[` + lines.join(",") + "]}")
-}
-
-// From Athens to an island, and back. Both ways cost `fare`, unless there's a `fare_back`.
-fn round_trip(
-  island: Str,
-  out: Str = "08:00",
-  back: Str = "10:00",
-  fare: Int = 50,
-  fare_back: Int? = none,
-  days: [Str] = [],
-) -> List<Text> {
-  [line(out, "athens", island, fare, days), line(back, island, "athens", fare_back else fare, days)]
-}
-
 test "a published week reads back in a form that can be published again" with scenarios {
   with_server(() => {
     (ann, bo) = (player("ann"), player("bo"))
@@ -295,15 +254,6 @@ test "a flight on one weekday is shown, and holds a stand, on that day alone" wi
   })
 }
 
-fn end_the_day() {
-  move_clock(day)
-  wait(5s)
-}
-
-fn report_on(client: TestClient, code: Str, number: Int) -> Report {
-  json.decode<Report>(client.get("/airlines/{code}/days/{number}").body)
-}
-
 test "each day flies that weekday's timetable, from where the planes last landed" with scenarios {
   with_server(() => {
     ann = player("ann")
@@ -350,26 +300,6 @@ test "the bulletin and the standings agree with the reports" with scenarios {
     expect standings.json_at("airlines.1.is_yours") == "true"
     expect standings.int_at("airlines.1.passengers") == 0
   })
-}
-
-// A week that keeps a plane on Astypalaia's only stand, except for two hours on Sunday.
-fn parking() -> List<Text> {
-  [
-    line("08:00", "astypalaia", "athens", days: ["sun"]),
-    line("10:00", "athens", "astypalaia", days: ["sun"]),
-  ]
-}
-
-// Publishes these weeks in turn for one of AA's planes.
-fn publish_each(aa: TestClient, plane: Int, weeks: [List<Text>]) {
-  for week in weeks { expect publish(aa, "AA", plane, week).status() == 200 }
-}
-
-// Flies the next day, and returns what each of these airlines paid for its stands.
-fn next_fees(client: TestClient, codes: [Str]) -> List<Int> {
-  number = client.get("/today").int_at("day")
-  end_the_day()
-  codes.map(code => report_on(client, code, number).accounts.stands)
 }
 
 test "a stand that's given up is paid for on the next day, even after a crash" with scenarios {
@@ -442,27 +372,6 @@ test "a refused week costs nothing, and nor does a stand on another weekday" wit
     publish_each(aa, 1, [round_trip("naxos", days: ["tue"]), []])
     for _ in 0..2 { expect next_fees(aa, ["AA"]) == [0] }
   })
-}
-
-// A plan's JSON, from the number and the lines of each plane that it names.
-fn plan_of(weeks: [(Int, List<Text>)]) -> Text {
-  planes =
-    weeks.map(((plane, lines)) => `{"plane":` + "{plane}" + `,"flights":[` + lines.join(",") + "]}")
-  `{"planes":[` + planes.join(",") + "]}"
-}
-
-fn publish_plan(client: TestClient, code: Str, weeks: [(Int, List<Text>)]) -> Reply {
-  client.put("/airlines/{code}/planes", plan_of(weeks))
-}
-
-fn send_trial(client: TestClient, code: Str, weeks: [(Int, List<Text>)]) -> Reply {
-  client.post("/airlines/{code}/trial", plan_of(weeks))
-}
-
-fn trial_of(client: TestClient, code: Str, weeks: [(Int, List<Text>)]) -> Trial {
-  reply = send_trial(client, code, weeks)
-  expect reply.status() == 200
-  json.decode<Trial>(reply.body)
 }
 
 fn clash_times(trial: Trial) -> List<Text> {
@@ -737,10 +646,6 @@ test "republishing keeps one count for each island and minute, until the day fli
   })
 }
 
-fn bulletin_on(client: TestClient, number: Int) -> Bulletin {
-  json.decode<Bulletin>(client.get("/days/{number}").body)
-}
-
 test "the wind that's forecast closes airports, and holds up their flights" with scenarios {
   set_time_limit(120s)
   with_server(() => {
@@ -773,11 +678,6 @@ test "the wind that's forecast closes airports, and holds up their flights" with
 
     expect calm_days > 0 and held_up > 0
   })
-}
-
-// No route shows the seed, so this reads it from the server's disk.
-fn saved_seed() -> Int {
-  json.parse(scenarios.stored_rows("seasons")[0].value).at("seed").int()
 }
 
 test "each day is played with its own weekday, wind and luck, across restarts" with scenarios {
@@ -837,26 +737,11 @@ test "no reply has the seed, before or after a day is flown" with scenarios {
   })
 }
 
-// The real server, except that if SEED is set, it first gives that to the season's first day.
-fn main_with_seed() -> u8 {
-  replace_seed() catch _ { return 1 }
-  main()
-}
-
-fn replace_seed() {
-  seed = settings.int("SEED", min: 0) else return
-  with saved_state.Store = database.open() {
-    database.change(rules.no_caller(), (state, _) => {
-      state.seasons.put(season_key, Season(seed, state.season().flies_at - day, day))
-    })
-  }
-}
-
 test "no reply tells two seeds apart, unless their forecasts differ" with scenarios {
   set_time_limit(120s)
   seeds =
     List.filled_by(100, seed => seed).group_by(seed => Season(seed, Moment.epoch(), day).wind())
-  scenarios.run(main_with_seed, () => {
+  with_choice_of_seed(() => {
     ann = player("ann")
     seen = [seeds[8][0], seeds[8][1], seeds[3][0]].map(seed => {
       start(["SEED={seed}"])
@@ -871,7 +756,7 @@ test "a trial is the same whatever the seed or the forecast, and after a restart
   set_time_limit(120s)
   seeds =
     List.filled_by(100, seed => seed).group_by(seed => Season(seed, Moment.epoch(), day).wind())
-  scenarios.run(main_with_seed, () => {
+  with_choice_of_seed(() => {
     (aa, bb, plan) = (player("aa"), player("bb"), onward_from_paros("08:55"))
     expect publish(bb, "BB", 1, round_trip("paros", "08:00", "12:00", fare: 1)).status() == 200
     first = send_trial(aa, "AA", plan)
@@ -925,11 +810,6 @@ test "a week that's published as the day flies is flown whole, on that day or th
     expect fees == if routes[0][0] == :kos { [240, 120] } else { [120, 240] }
     expect ann.get("/airlines/BO/days/1").status() == 404
   })
-}
-
-// A plan in which each of the three planes makes a day trip to this island.
-fn all_to(island: Str) -> List<(Int, List<Text>)> {
-  [1, 2, 3].map(plane => (plane, round_trip(island)))
 }
 
 test "whatever fails, a plan is saved whole or not at all" with scenarios {
@@ -1277,10 +1157,6 @@ test "a game that was saved before rebooking reads as it did, and plays on" with
     expect report_on(visitor, "BB", 2).planes[0].flights.size == 4
   })
 }
-
-const referee_settings: [Str] = ["REFEREE_NAME=ref", "REFEREE_PASSWORD=ref password"]
-
-fn with_referee(scenario: fn()) { scenarios.run(main, settings: referee_settings, scenario) }
 
 fn open_airlines(client: TestClient) -> List<Text> {
   standings = client.get("/airlines")
