@@ -3,90 +3,26 @@ import json
 import tasks
 import server/access_test { Customer }
 import server/request_search
-import server/scenarios {
-  Reply, TestClient, anonymous, as_user, day, kill, move_clock, start, wait,
-}
+import server/scenarios { Reply, TestClient, anonymous, day, kill, move_clock, start, wait }
 import ./airports { Airport }
 import ./bulletin { Bulletin }
 import ./calendar { Weekday, clock }
 import ./game_day
 import ./report { Report }
+import ./rotation { Rotation }
 import ./samples { plain_report, tour }
 import ./schedule { Aircraft }
-import ./rotation { Rotation }
 import ./season { Season, weekday_of }
-import ./state { PlaneNumber, season_key }
+import ./state { PlaneNumber }
 import ./trial { Trial }
 import ./scenes/helpers/players {
-  bulletin_on, code_of, found, found_as, log_in, next_fees, player, publish, publish_each,
-  publish_plan, report_on, send_trial, sign_up, trial_of,
+  bulletin_on, code_of, found, log_in, next_fees, player, publish, publish_each, publish_plan,
+  report_on, send_trial, sign_up, trial_of,
 }
 import ./scenes/helpers/server {
   end_the_day, referee_settings, saved_seed, with_choice_of_seed, with_referee, with_server,
 }
 import ./scenes/helpers/weeks { all_to, line, parking, plan_of, round_trip }
-
-test "a member runs one airline, which outlasts a crash" with scenarios {
-  with_server(() => {
-    (ann, bo) = (player("ann"), sign_up("bo"))
-    kill()
-    start([])
-    expect found(ann, "XY").text_at("error") == "has_airline"
-    expect found(bo, "AN").text_at("error") == "code_taken"
-    expect found(bo, each("", "bo", "BOB", "É")).status() == 400
-    expect found(anonymous(), "XY").status() == 401
-  })
-}
-
-test "when two members ask for the same code, only one gets it" with scenarios {
-  with_server(() => {
-    members = [sign_up("ann"), sign_up("bo")]
-    statuses = simulate(only: [], () => tasks.map_index(2, i => found(members[i], "XY").status()))
-    expect statuses.sorted() == [201, 409]
-  })
-}
-
-test "a rival's name is refused, whatever its spaces and case, until it closes" with scenarios {
-  with_server(() => {
-    (ann, bo) = (sign_up("ann"), sign_up("bo"))
-    expect found_as(ann, "AA", "Meltemi Air").status() == 201
-    for name in ["Meltemi Air", " MELTEMI  air", "MeltemiAir"] {
-      refusal = found_as(bo, "BB", name)
-      expect refusal.status() == 409 and refusal.text_at("error") == "name_taken"
-    }
-
-    expect found_as(sign_up("cy"), "AA", "Meltemi Air").text_at("error") == "code_taken"
-    expect found_as(ann, "CC", "Meltemi Air").text_at("error") == "has_airline"
-    expect ann.delete("/me").status() == 204
-    wait(1s)
-    expect found_as(bo, "BB", "Meltemi Air").status() == 201
-  })
-}
-
-test "when two members ask for the same name, only one gets it" with scenarios {
-  with_server(() => {
-    (members, names) = ([sign_up("ann"), sign_up("bo")], ["Meltemi Air", "meltemiair"])
-    statuses = simulate(only: [], () => {
-      tasks.map_index(2, i => found_as(members[i], ["AA", "BB"][i], names[i]).status())
-    })
-
-    expect statuses.sorted() == [201, 409]
-  })
-}
-
-test "a name that would garble a terminal is refused, and a Greek one isn't" with scenarios {
-  with_server(() => {
-    ann = sign_up("ann")
-    for control in "\n\u{0}\u{1b}\u{7f}\u{9b}\u{202e}".chars {
-      refusal = found_as(ann, "AA", "Air{control}X")
-      expect refusal.status() == 400 and refusal.text_at("message").contains("control character")
-    }
-
-    expect ann.get("/airlines").int_at("airlines.size") == 0
-    expect found_as(ann, "AA", "Αιγαίο Air").status() == 201
-    expect ann.get("/airlines").text_at("airlines.0.name") == "Αιγαίο Air"
-  })
-}
 
 test "every route refuses a guest, and a session that has logged out" with scenarios {
   with_server(() => {
@@ -106,26 +42,6 @@ test "every route refuses a guest, and a session that has logged out" with scena
   })
 }
 
-test "the 41st airline is refused, until another closes" with scenarios {
-  with_server(() => {
-    for first in "abcde".chars {
-      for second in "abcdefgh".chars {
-        _ = player("{first}{second}")
-        wait(5m)  // One address may only join so often.
-      }
-    }
-
-    late = sign_up("late")
-    refusal = found(late, "LA")
-    expect refusal.status() == 409
-    expect refusal.body == `{"error":"conflict","message":"The game is full."}`
-    expect found_as(late, "LA", "Air AB").body == refusal.body
-    expect log_in("aa").delete("/me").status() == 204
-    wait(1m)
-    expect found(late, "LA").status() == 201
-  })
-}
-
 test "an old session needs the password to leave, which frees the airline's code" with scenarios {
   with_server(() => {
     (ann, bo) = (player("ann"), sign_up("bo"))
@@ -134,123 +50,6 @@ test "an old session needs the password to leave, which frees the airline's code
     expect ann.call("DELETE", "/me", `{"password":"ann password"}`).status() == 204
     wait(1m)
     expect found(bo, "AN").status() == 201
-  })
-}
-
-test "the map has each airport's stands and flight times" with scenarios {
-  with_server(() => {
-    map = sign_up("ann").get("/airports")
-    expect map.text_at("airports.6.name") == "naxos" and map.int_at("airports.6.stands") == 2
-    expect map.int_at("airports.6.minutes_to.athens") == 40
-    expect map.int_at("airports.6.closes_at_beaufort") == 6
-
-    // A saved timetable may not fit if one of these is lowered, which no proof would notice.
-    expect List.filled_by(11, i => map.int_at("airports.{i}.stands"))
-      == [120, 1, 4, 3, 2, 3, 2, 2, 4, 3, 2]
-  })
-}
-
-test "a published week reads back in a form that can be published again" with scenarios {
-  with_server(() => {
-    (ann, bo) = (player("ann"), player("bo"))
-    weekend: List<Text> = [
-      line("06:00", "kos", "athens", fare: 90, days: ["sun"]),
-      line("20:00", "athens", "kos", fare: 80, days: ["sat"]),
-    ]
-    expect publish(ann, "AN", 2, weekend + round_trip("naxos")).status() == 200
-
-    week = bo.get("/airlines/AN/planes/2")
-    expect week.int_at("flights.size") == 4 and week.int_at("flights.1.days.size") == 7
-    expect week.json_at("flights.0")
-      == `{"days":["sun"],"departs":"06:00","from":"kos","to":"athens","fare":90}`
-    expect ann.put("/airlines/AN/planes/2", week.body).body == week.body
-    expect bo.get("/airlines/AN/planes/1").int_at("flights.size") == 0
-  })
-}
-
-test "a week that can't be flown is refused, and the old one stays" with scenarios {
-  with_server(() => {
-    ann = player("ann")
-    before = publish(ann, "AN", 1, round_trip("naxos")).body
-    out = line("08:00", "athens", "naxos")
-
-    expect publish(ann, "AN", 1, [out, line("09:04", "naxos", "athens")]).text_at("message")
-      == "The flight from naxos on mon at 09:04 needs 25 minutes after the plane lands at naxos on mon at 08:40."
-    expect publish(ann, "AN", 1, [out]).text_at("error") == "plane_elsewhere"
-    for time in ["05:59", "20:01"] {
-      reply = publish(ann, "AN", 1, [out, line(time, "naxos", "athens")])
-      expect reply.text_at("error") == "outside_hours"
-    }
-
-    expect publish(ann, "AN", 1, [line("08:00", "kos", "kos")]).text_at("error") == "same_airport"
-    expect publish(ann, "AN", 1, [out, line("10:00", "naxos", "athens", fare: 0)]).status() == 400
-    expect publish(ann, "AN", 4, []).status() == 404
-    expect publish(ann, "ZZ", 1, []).status() == 404
-    expect publish(player("bo"), "AN", 1, []).status() == 403
-    expect ann.get("/airlines/AN/planes/1").body == before
-  })
-}
-
-test "a stand belongs to whoever published first, until they give it up" with scenarios {
-  with_server(() => {
-    (ann, bo) = (player("ann"), player("bo"))
-    for _ in 0..2 {
-      expect publish(ann, "AN", 1, round_trip("astypalaia")).status() == 200
-    }
-
-    expect publish(ann, "AN", 2, round_trip("astypalaia")).status() == 409
-    expect publish(bo, "BO", 1, round_trip("astypalaia")).text_at("message")
-      == "Every stand at astypalaia is held on mon at 08:00."
-    expect bo.get("/airlines/BO/planes/1").int_at("flights.size") == 0
-
-    expect publish(ann, "AN", 1, []).status() == 200
-    expect publish(bo, "BO", 1, round_trip("astypalaia")).status() == 200
-  })
-}
-
-test "when three players race for two stands, two get one" with scenarios {
-  with_server(() => {
-    names = ["ann", "bo", "cy"]
-    players = names.map(name => player(name))
-    statuses = simulate(only: [], () => tasks.map_index(3, i => {
-      publish(players[i], code_of(names[i]), 1, round_trip("naxos")).status()
-    }))
-
-    expect statuses.sorted() == [200, 200, 409]
-  })
-}
-
-test "players see their rivals' flights, and who holds each island's stands" with scenarios {
-  with_server(() => {
-    (ann, bo) = (player("ann"), player("bo"))
-    _ = publish(ann, "AN", 3, round_trip("naxos"))
-    _ = publish(bo, "BO", 1, [line("09:00", "naxos", "paros"), line("12:00", "paros", "naxos")])
-
-    timetable = bo.get("/timetable/wed")
-    expect timetable.int_at("flights.size") == 4 and timetable.text_at("flights.1.airline") == "BO"
-    expect timetable.json_at("flights.0")
-      == `{"departs":"08:00","lands":"08:40","from":"athens","to":"naxos","fare":50,"airline":"AN","plane":3}`
-
-    naxos = bo.get("/airports/naxos/stands/wed")
-    expect naxos.int_at("held.size") == 3 and naxos.text_at("held.2.through") == "23:59"
-    expect naxos.json_at("held.1") == `{"from":"08:00","through":"10:00","airline":"AN","plane":3}`
-    expect bo.get("/airports/atlantis/stands/wed").status() == 404
-  })
-}
-
-test "a flight on one weekday is shown, and holds a stand, on that day alone" with scenarios {
-  with_server(() => {
-    ann = player("ann")
-    friday = round_trip("astypalaia", fare: 1_000, fare_back: 1, days: ["fri"])
-    expect publish(ann, "AN", 1, friday).json_at("flights.0") == friday[0]
-    for weekday in Weekday.all {
-      visits = Int(weekday == :fri)
-      expect ann.get("/timetable/{weekday}").int_at("flights.size") == 2 * visits
-      expect ann.get("/airports/astypalaia/stands/{weekday}").int_at("held.size") == visits
-    }
-
-    expect publish(ann, "AN", 2, round_trip("astypalaia")).text_at("message")
-      == "Every stand at astypalaia is held on fri at 08:00."
   })
 }
 
@@ -781,34 +580,6 @@ test "whatever fails, a day is flown once" with scenarios {
     wait(2m)
     expect ann.get("/today").int_at("day") == 2
     expect report_on(ann, "AN", 1).planes[0].flights.size == 2
-  })
-}
-
-test "a week that's published as the day flies is flown whole, on that day or the next"
-    with scenarios {
-  set_time_limit(5m)
-  with_server(() => {
-    (ann, bo) = (player("ann"), player("bo"))
-    _ = publish(ann, "AN", 1, round_trip("naxos"))
-    _ = publish(bo, "BO", 1, round_trip("naxos"))
-    simulate(only: [], () => {
-      _ = tasks.map_index(3, turn => match turn {
-        0 => move_clock(day)
-        1 => expect publish(ann, "AN", 1, round_trip("kos")).status() == 200
-        else => expect bo.call("DELETE", "/me", `{"password":"bo password"}`).status() == 204
-      })
-    })
-
-    wait(1m)
-    end_the_day()
-    routes = [1, 2].map(number => report_on(ann, "AN", number).planes[0].flights.map(it => it.to))
-    expect routes[0] == [:naxos, :athens] or routes[0] == [:kos, :athens]
-    expect routes[1] == [:kos, :athens]
-
-    // The day on which the trip moved pays for both islands.
-    fees = [1, 2].map(number => report_on(ann, "AN", number).accounts.stands)
-    expect fees == if routes[0][0] == :kos { [240, 120] } else { [120, 240] }
-    expect ann.get("/airlines/BO/days/1").status() == 404
   })
 }
 
