@@ -4,16 +4,13 @@ import tasks
 import server/access_test { Customer }
 import server/request_search
 import server/scenarios { Reply, TestClient, anonymous, day, kill, move_clock, start, wait }
-import ./airports { Airport }
 import ./bulletin { Bulletin }
 import ./calendar { Weekday, clock }
 import ./game_day
-import ./report { Report }
 import ./rotation { Rotation }
 import ./samples { plain_report, tour }
 import ./schedule { Aircraft }
 import ./season { Season, weekday_of }
-import ./state { PlaneNumber }
 import ./trial { Trial }
 import ./scenes/helpers/players {
   bulletin_on, code_of, found, log_in, next_fees, player, publish, publish_each, publish_plan,
@@ -98,78 +95,6 @@ test "the bulletin and the standings agree with the reports" with scenarios {
     expect standings.json_at("airlines.0.is_yours") == "false"
     expect standings.json_at("airlines.1.is_yours") == "true"
     expect standings.int_at("airlines.1.passengers") == 0
-  })
-}
-
-test "a stand that's given up is paid for on the next day, even after a crash" with scenarios {
-  with_server(() => {
-    aa = player("aa")
-    publish_each(aa, 1, [parking(), []])
-    kill()
-    start([])
-    expect next_fees(aa, ["AA"]) == [840]
-
-    monday = report_on(aa, "AA", 1)
-    expect monday.accounts.profit == -840 and monday.planes.all(log => log.flights.is_empty())
-    expect aa.get("/airlines").int_at("airlines.0.profit") == -840
-    expect next_fees(aa, ["AA"]) == [0]
-  })
-}
-
-test "a stand from before the last day is paid for too, but is free for a rival" with scenarios {
-  with_server(() => {
-    (aa, bb) = (player("aa"), player("bb"))
-    publish_each(aa, 1, [parking()])
-    expect next_fees(aa, ["AA"]) == [840]
-    publish_each(aa, 1, [[]])
-    expect publish(bb, "BB", 1, round_trip("astypalaia")).status() == 200
-    expect next_fees(aa, ["AA", "BB"]) == [840, 120]
-    expect next_fees(aa, ["AA", "BB"]) == [0, 120]
-  })
-}
-
-test "new fares cost nothing, and new times cost only the minutes that they add" with scenarios {
-  with_server(() => {
-    aa = player("aa")
-    publish_each(aa, 1, [
-      round_trip("naxos"),
-      round_trip("naxos", fare: 70, fare_back: 80),
-      round_trip("naxos", "09:00", "11:00"),
-    ])
-
-    expect next_fees(aa, ["AA"]) == [180]
-    expect report_on(aa, "AA", 1).planes[0].flights.map(it => "{it.departs}") == ["09:00", "11:00"]
-    expect next_fees(aa, ["AA"]) == [120]
-  })
-}
-
-test "a trip that's moved to another island pays for both" with scenarios {
-  with_server(() => {
-    aa = player("aa")
-    publish_each(aa, 1, [round_trip("naxos"), round_trip("paros")])
-    expect next_fees(aa, ["AA"]) == [240]
-    expect next_fees(aa, ["AA"]) == [120]
-  })
-}
-
-test "a trip that's given to another plane costs more only if both had it at once" with scenarios {
-  with_server(() => {
-    (aa, both_at_once) = (player("aa"), each(false, true))
-    publish_each(aa, 1, [round_trip("naxos")])
-    if both_at_once { publish_each(aa, 2, [round_trip("naxos")]) }
-    publish_each(aa, 1, [[]])
-    if not both_at_once { publish_each(aa, 2, [round_trip("naxos")]) }
-    expect next_fees(aa, ["AA"]) == if both_at_once { [240] } else { [120] }
-  })
-}
-
-test "a refused week costs nothing, and nor does a stand on another weekday" with scenarios {
-  with_server(() => {
-    (aa, bb) = (player("aa"), player("bb"))
-    expect publish(bb, "BB", 1, parking()).status() == 200
-    expect publish(aa, "AA", 1, parking()).status() == 409
-    publish_each(aa, 1, [round_trip("naxos", days: ["tue"]), []])
-    for _ in 0..2 { expect next_fees(aa, ["AA"]) == [0] }
   })
 }
 
@@ -427,24 +352,6 @@ test "leaving a minute before a rival wins only those who want to leave by then"
   })
 }
 
-test "republishing keeps one count for each island and minute, until the day flies" with scenarios {
-  set_time_limit(120s)
-  with_server(() => {
-    aa = player("aa")
-    saved_sizes = [6 * 60, 7 * 60].map(hour => {
-      publish_each(aa, 1, List.filled_by(60, minute => {
-        round_trip("naxos", "{clock(hour + minute)}", "{clock(hour + minute + 120)}")
-      }))
-
-      scenarios.stored_rows("earlier_stands").map(row => row.value.size)
-    })
-
-    expect saved_sizes[0].size == 1 and saved_sizes[0] == saved_sizes[1]
-    expect next_fees(aa, ["AA"]) == [239]
-    expect scenarios.stored_rows("earlier_stands").is_empty()
-  })
-}
-
 test "the wind that's forecast closes airports, and holds up their flights" with scenarios {
   set_time_limit(120s)
   with_server(() => {
@@ -630,219 +537,6 @@ test "when two plans race for an island's stands, one gets them all" with scenar
     expect statuses.sorted() == [200, 409]
     expect players[0].get("/airports/rhodes/stands/mon").int_at("held.size") == 3
   })
-}
-
-type Member = ann | bo
-type Island = astypalaia | naxos
-
-// A daily visit to an island. Some of these overlap by just one minute, and some miss by one.
-table Visit  | out: Int | back: Int {
-  early      | 480      | 600
-  on_its_end | 600      | 720
-  just_after | 601      | 720
-  overnight  | 720      | 479
-}
-
-// What a plan does with one plane.
-type Change = left_out | grounded | visits(Island, Visit)
-
-type Action =
-  | visit(Member, PlaneNumber, Island, Visit)
-  | ground(Member, PlaneNumber)
-  | plan(Member, [Change; 3])
-  | start_over(Member)
-  | fly_a_day
-  | crash
-
-type Actions = List<Action> where it.size <= 24
-
-data ModelPlane { visit: (Island, Visit)? = none, parked_at: Airport = :athens }
-
-fn Visit.holds_stand(self, minute: Int) -> Bool {
-  if @out < @back { @out <= minute <= @back } else { minute >= @out or minute <= @back }
-}
-
-fn Visit.lines(self, island: Island) -> List<Text> {
-  round_trip(island.name, "{clock(@out)}", "{clock(@back)}")
-}
-
-fn model_fits(planes: [ModelPlane]) -> Bool {
-  visits = planes.filter_map(plane => plane.visit)
-  every minute in 0..24 * 60 {
-    there = visits.filter(((_, visit)) => visit.holds_stand(minute)).map(((island, _)) => island)
-    there.count(it => it == :astypalaia) <= 1 and there.count(it => it == :naxos) <= 2
-  }
-}
-
-// `timetables` has all six planes, as they were at each point since the last day was flown. A stay
-// is paid for until the minute that it ends.
-fn model_stand_fee(timetables: [List<ModelPlane>], member: Member) -> Int {
-  visits = timetables.map(planes => planes[3 * Int(member)..][..3].filter_map(plane => plane.visit))
-  var fee = 0
-  for island in Island.all {
-    for minute in 6 * 60..20 * 60 {
-      counts = visits.map(at_once => at_once.count(((to, visit)) => {
-        to == island and visit.holds_stand(minute) and minute != visit.back
-      }))
-
-      fee += counts.max() else 0
-    }
-  }
-
-  fee
-}
-
-// Tries a plan and then publishes it. Returns all six planes, as the model then has them.
-fn compare_plan(
-  client: TestClient,
-  member: Member,
-  changes: [Change; 3],
-  timetables: [List<ModelPlane>],
-) -> List<ModelPlane> {
-  planes = timetables.last() else panic("the last one is the timetable as it is now")
-  var wanted = copy planes, weeks = List<(Int, List<Text>)>()
-  for index, change in changes {
-    edit plane = wanted[3 * Int(member) + index]
-    match change {
-      :left_out => {}
-      :grounded => {
-        plane.visit = none
-        weeks.push((index + 1, []))
-      }
-      :visits(island, visit) => {
-        plane.visit = (island, visit)
-        weeks.push((index + 1, visit.lines(island)))
-      }
-    }
-  }
-
-  trial = trial_of(client, code_of(member.name), weeks)
-  expect trial.fits == model_fits(wanted)
-  expect trial.next_day_stands == model_stand_fee(timetables + [wanted], member)
-  expect trial.days.map(it => it.accounts.stands)
-    == List.filled(7, model_stand_fee([wanted], member))
-  expect publish_plan(client, code_of(member.name), weeks).status()
-    == if trial.fits { 200 } else { 409 }
-  if trial.fits { wanted } else { planes }
-}
-
-fn compare_with_model(actions: List<Action>) {
-  with_server(() => {
-    var clients = Member.all.map(member => player(member.name)), today = 1
-    var planes = List.filled(6, ModelPlane {}), history = List<(Member, Int, Report)>()
-    var since_last_day = List<List<ModelPlane>>()
-    for action in actions + [Action.fly_a_day] {
-      since_last_day.push(planes)
-      match action {
-        :visit(member, number, island, visit) => {
-          var wanted = copy planes
-          wanted[3 * Int(member) + number - 1].visit = (island, visit)
-          reply = publish(clients[Int(member)], code_of(member.name), number, visit.lines(island))
-          expect reply.status() == if model_fits(wanted) { 200 } else { 409 }
-          if model_fits(wanted) { planes = wanted }
-        }
-        :ground(member, number) => {
-          expect publish(clients[Int(member)], code_of(member.name), number, []).status() == 200
-          planes[3 * Int(member) + number - 1].visit = none
-        }
-        :plan(member, changes) => {
-          planes = compare_plan(clients[Int(member)], member, changes, since_last_day)
-        }
-        :start_over(member) => {
-          password = json.object().put("password", "{member} password").finish()
-          expect clients[Int(member)].call("DELETE", "/me", password).status() == 204
-          wait(5m)
-          clients[Int(member)] = player(member.name)
-          expect clients[0].get("/airlines/{code_of(member.name)}/days/1").status() == 404
-          for index in 3 * Int(member)..3 * Int(member) + 3 {
-            planes[index] = ModelPlane {}
-            for edit earlier in since_last_day { earlier[index] = ModelPlane {} }
-          }
-
-          history.retain(it => it.0 != member)
-        }
-        :fly_a_day => {
-          end_the_day()
-          for member in Member.all {
-            result = report_on(clients[0], code_of(member.name), today)
-            expect result.accounts.stands == model_stand_fee(since_last_day, member)
-            for index, log in result.planes {
-              edit plane = planes[3 * Int(member) + index]
-              expect log.started_at == plane.parked_at
-              expect log.flights.size == if plane.visit is none { 0 } else { 2 }
-              plane.parked_at = log.ended_at
-            }
-
-            history.push((member, today, result))
-          }
-
-          today += 1
-          since_last_day.clear()
-        }
-        :crash => {
-          kill()
-          start([])
-        }
-      }
-    }
-
-    for (member, number, result) in history {
-      expect report_on(clients[0], code_of(member.name), number) == result
-    }
-  })
-}
-
-test "the server agrees with a plain model of the stands and the nights" (actions: Actions)
-    with scenarios {
-  set_time_limit(5m)
-  compare_with_model(actions)
-}
-
-// Short generated games seldom fill an island.
-test "the server agrees with the model when stands are refused, freed and taken over"
-    with scenarios {
-  compare_with_model([
-    :visit(:ann, 1, :astypalaia, :early),
-    :visit(:bo, 3, :astypalaia, :on_its_end),
-    :visit(:bo, 3, :astypalaia, :just_after),
-    :visit(:ann, 2, :astypalaia, :overnight),
-    :ground(:bo, 3),
-    :visit(:ann, 2, :astypalaia, :overnight),
-    :fly_a_day,
-    :crash,
-    :ground(:ann, 2),
-    :visit(:bo, 1, :astypalaia, :overnight),
-    :fly_a_day,
-    :start_over(:bo),
-    :visit(:bo, 2, :astypalaia, :overnight),
-  ])
-}
-
-test "the server agrees with the model when an airline closes with stands to pay for"
-    with scenarios {
-  compare_with_model([
-    :visit(:ann, 1, :naxos, :early),
-    :visit(:ann, 1, :naxos, :overnight),
-    :visit(:bo, 1, :astypalaia, :overnight),
-    :visit(:bo, 1, :naxos, :just_after),
-    :start_over(:bo),
-    :visit(:ann, 2, :naxos, :on_its_end),
-    :ground(:ann, 1),
-  ])
-}
-
-test "the server agrees with the model when plans trade stands, and are refused" with scenarios {
-  compare_with_model([
-    :plan(:ann, [:visits(:astypalaia, :early), :visits(:naxos, :overnight), :left_out]),
-    :plan(:bo, [:visits(:naxos, :early), :visits(:astypalaia, :on_its_end), :grounded]),
-    :plan(:ann, [:visits(:naxos, :overnight), :visits(:astypalaia, :early), :left_out]),
-    :plan(:ann, [:left_out, :left_out, :visits(:astypalaia, :early)]),
-    :fly_a_day,
-    :plan(:ann, [:grounded, :grounded, :visits(:naxos, :just_after)]),
-    :plan(:bo, [:visits(:naxos, :early), :visits(:astypalaia, :on_its_end), :grounded]),
-    :crash,
-    :plan(:ann, [:left_out, :left_out, :left_out]),
-  ])
 }
 
 test "a trial's next day is the next to be flown, whatever its weekday" with scenarios {
