@@ -11,15 +11,14 @@ import ./rotation { Rotation }
 import ./samples { plain_report, tour }
 import ./schedule { Aircraft }
 import ./season { Season, weekday_of }
-import ./trial { Trial }
 import ./scenes/helpers/players {
-  bulletin_on, code_of, found, log_in, next_fees, player, publish, publish_each, publish_plan,
-  report_on, send_trial, sign_up, trial_of,
+  bulletin_on, code_of, found, log_in, player, publish, publish_each, publish_plan, report_on,
+  send_trial, sign_up,
 }
 import ./scenes/helpers/server {
   end_the_day, referee_settings, saved_seed, with_choice_of_seed, with_referee, with_server,
 }
-import ./scenes/helpers/weeks { all_to, line, parking, plan_of, round_trip }
+import ./scenes/helpers/weeks { all_to, line, onward_from_paros, parking, round_trip }
 
 test "every route refuses a guest, and a session that has logged out" with scenarios {
   with_server(() => {
@@ -95,260 +94,6 @@ test "the bulletin and the standings agree with the reports" with scenarios {
     expect standings.json_at("airlines.0.is_yours") == "false"
     expect standings.json_at("airlines.1.is_yours") == "true"
     expect standings.int_at("airlines.1.passengers") == 0
-  })
-}
-
-fn clash_times(trial: Trial) -> List<Text> {
-  trial.clashes.map(clash => "{clash.weekday} {clash.from} {clash.through}")
-}
-
-test "two planes trade their stands in one plan, which anyone can read" with scenarios {
-  with_server(() => {
-    (aa, bb, naxos) = (player("aa"), player("bb"), round_trip("naxos", fare: 1))
-    parked = publish(aa, "AA", 1, parking()).json_at("flights")
-    to_naxos = publish(aa, "AA", 2, naxos).json_at("flights")
-    expect publish_plan(aa, "AA", [(2, parking())]).text_at("error") == "no_stand"
-
-    expect clash_times(trial_of(aa, "AA", [(2, parking())]))
-      == Weekday.all[..6].map(weekday => "{weekday} 00:00 23:59")
-        + ["sun 00:00 08:00", "sun 10:00 23:59"]
-    swap_trial = trial_of(aa, "AA", [(2, parking()), (1, naxos)])
-    expect swap_trial.fits and swap_trial.next_day_stands == 960
-
-    swapped = publish_plan(aa, "AA", [(2, parking()), (1, naxos)])
-    expect swapped.status() == 200
-    expect swapped.body
-      == `{"planes":[{"plane":1,"flights":`
-        + to_naxos
-        + `},{"plane":2,"flights":`
-        + parked
-        + `},{"plane":3,"flights":[]}]}`
-    expect bb.get("/airlines/AA/planes").body == swapped.body
-    expect bb.get("/airlines/ZZ/planes").status() == 404
-
-    // It can be published again, and a plane that's left out keeps its week.
-    expect aa.put("/airlines/AA/planes", swapped.body).body == swapped.body
-    expect publish_plan(aa, "AA", [(3, [])]).body == swapped.body
-    expect publish_plan(aa, "AA", []).body == swapped.body
-    expect next_fees(aa, ["AA"]) == [960]
-  })
-}
-
-test "a plan that gives a trip to another plane pays for one stand" with scenarios {
-  with_server(() => {
-    aa = player("aa")
-    publish_each(aa, 1, [round_trip("naxos", fare: 1)])
-    moved = trial_of(aa, "AA", [(1, round_trip("paros", fare: 1))])
-    expect moved.days.all(it => it.accounts.stands == 120) and moved.next_day_stands == 240
-    as_it_is = trial_of(aa, "AA", [])
-    expect as_it_is.days.all(it => it.flights.map(flight => flight.to) == [:naxos, :athens])
-    expect as_it_is.next_day_stands == 120
-
-    expect publish_plan(aa, "AA", [(2, round_trip("naxos", fare: 1)), (1, [])]).status() == 200
-    expect next_fees(aa, ["AA"]) == [120]
-  })
-}
-
-test "a refused plan publishes none of its weeks, and costs nothing" with scenarios {
-  with_server(() => {
-    (aa, bb, naxos) = (player("aa"), player("bb"), round_trip("naxos", fare: 1))
-    expect publish(bb, "BB", 1, parking()).status() == 200
-    clash = publish_plan(aa, "AA", [(1, naxos), (2, parking())])
-    expect clash.status() == 409 and clash.text_at("error") == "no_stand"
-
-    rushed = round_trip("paros", back: "08:59")
-    for (method, route) in [("PUT", "planes"), ("POST", "trial")] {
-      path = "/airlines/AA/{route}"
-      refusal = aa.call(method, path, plan_of([(1, naxos), (2, rushed)]))
-      expect refusal.status() == 400 and refusal.text_at("error") == "short_turnaround"
-      expect refusal.text_at("message").contains("plane 2")
-      for plane in [0, 1, 4] {
-        expect aa.call(method, path, plan_of([(1, naxos), (plane, [])])).status() == 400
-      }
-
-      expect bb.call(method, path, plan_of([(1, naxos)])).status() == 403
-      expect aa.call(method, "/airlines/ZZ/{route}", plan_of([(1, naxos)])).status() == 404
-    }
-
-    expect aa.get("/airlines/AA/planes").body == plan_of([(1, []), (2, []), (3, [])])
-    expect next_fees(aa, ["AA"]) == [0]
-  })
-}
-
-test "a bad week in a plan gets a week's own refusal, with its plane's number" with scenarios {
-  with_server(() => {
-    (aa, out) = (player("aa"), line("08:00", "athens", "paros"))
-    unflyable: List<List<Text>> = [
-      [out, line("08:59", "paros", "athens")],
-      [out],
-      [out, line("20:01", "paros", "athens")],
-      [line("08:00", "kos", "kos")],
-    ]
-
-    for week in unflyable {
-      (alone, in_plan) = (publish(aa, "AA", 2, week), publish_plan(aa, "AA", [(3, []), (2, week)]))
-      expect in_plan.status() == 400 and in_plan.text_at("error") == alone.text_at("error")
-      expect in_plan.text_at("message") == "For plane 2: " + alone.text_at("message")
-    }
-
-    unreadable: List<Text> = [
-      line("10:00", "paros", "athens", fare: 0),
-      line("10:00", "paros", "atlantis"),
-      line("10", "paros", "athens"),
-      out.replace("departs", "leaves"),
-      out.replace(`"fare"`, `"days":[],"fare"`),
-      out.replace(`"fare"`, `"gate":1,"fare"`),
-      out.replace(`"fare"`, `"fare":1,"fare"`),
-      `{"fare":0,"gate":1}`,
-      `{"gate":1,"fare":0}`,
-      `{}`,
-      "null",
-    ]
-
-    for bad in unreadable {
-      alone = publish(aa, "AA", 3, [out, bad])
-      in_plan = publish_plan(aa, "AA", [(2, []), (3, [out, bad])])
-      expect in_plan.status() == 400 and in_plan.text_at("error") == alone.text_at("error")
-      expect in_plan.text_at("field") == "planes[1]." + alone.text_at("field")
-      expect in_plan.text_at("message") == "planes[1]." + alone.text_at("message") + ", for plane 3"
-    }
-
-    expect aa.put("/airlines/AA/planes", `{"planes":[{"plane":2}]}`).text_at("message")
-      == "planes[0].flights: is needed, for plane 2"
-    expect aa.put("/airlines/AA/planes", each(`{}`, `{"planes":[`, `{"flights":[]}`)).status()
-      == 400
-  })
-}
-
-test "a plan has room for three of the largest weeks" with scenarios {
-  with_server(() => {
-    (aa, padded) = (player("aa"), round_trip("kos", fare: 1))
-    largest = [
-      " ".repeat(65_536 - `{"flights":[,]}`.size - padded.sum(it => it.size)) + padded[0],
-      padded[1],
-    ]
-    expect publish(aa, "AA", 1, largest).status() == 200
-    expect publish(aa, "AA", 1, [" " + largest[0], largest[1]]).status() == 413
-    expect publish_plan(aa, "AA", [1, 2, 3].map(plane => (plane, List<Text>() + largest))).status()
-      == 200
-  })
-}
-
-test "a trial estimates each weekday, and changes nothing" with scenarios {
-  with_server(() => {
-    aa = player("aa")
-    reply = send_trial(aa, "AA", [(1, round_trip("naxos", fare: 1))])
-    expect reply.json_at("fits") == "true" and reply.json_at("clashes") == "[]"
-    expect reply.int_at("next_day_stands") == 120 and reply.int_at("profit") == -7574
-    expect reply.int_at("days.size") == 7
-    for index, weekday in Weekday.all {
-      expect reply.json_at("days.{index}")
-        == `{"weekday":"`
-          + weekday.name
-          + `","flights":[`
-          + `{"plane":1,"departs":"08:00","from":"athens","to":"naxos","fare":1,"sold":19},`
-          + `{"plane":1,"departs":"10:00","from":"naxos","to":"athens","fare":1,"sold":19}],`
-          + `"connections":[],"accounts":{"fares":38,"flying":1000,"stands":120,"profit":-1082}}`
-    }
-
-    dear = trial_of(aa, "AA", [(1, round_trip("naxos", fare: 1_000))])
-    expect dear.days.all(it => it.flights.all(flight => flight.sold == 0)) and dear.profit == -7840
-
-    expect aa.get("/timetable/mon").int_at("flights.size") == 0
-    end_the_day()
-    expect report_on(aa, "AA", 1).accounts.profit == 0
-  })
-}
-
-test "a trial shows every clash, and who holds the stands then" with scenarios {
-  with_server(() => {
-    (aa, bb) = (player("aa"), player("bb"))
-    two_days = round_trip("astypalaia", fare: 1, days: ["mon", "tue"])
-    expect publish(bb, "BB", 1, two_days).status() == 200
-
-    overlapping = [(1, round_trip("astypalaia", "09:00", "11:00", fare: 1))]
-    reply = send_trial(aa, "AA", overlapping)
-    expect reply.json_at("fits") == "false" and reply.int_at("days.size") == 7
-    expect reply.int_at("clashes.size") == 2
-    for index, weekday in ["mon", "tue"] {
-      expect reply.json_at("clashes.{index}")
-        == `{"airport":"astypalaia","weekday":"`
-          + weekday
-          + `","from":"09:00","through":"10:00","held":[`
-          + `{"from":"08:00","through":"10:00","airline":"BB","plane":1},`
-          + `{"from":"09:00","through":"11:00","airline":"AA","plane":1}]}`
-    }
-
-    expect publish_plan(aa, "AA", overlapping).text_at("error") == "no_stand"
-    touching = trial_of(aa, "AA", [(1, round_trip("astypalaia", "10:00", "12:00", fare: 1))])
-    expect clash_times(touching) == ["mon 10:00 10:00", "tue 10:00 10:00"]
-    expect touching.clashes.all(clash => clash.held.size == 2)
-
-    // Stays that begin together go by code, and one that's clear of the clash isn't listed.
-    together = trial_of(aa, "AA", [
-      (3, round_trip("astypalaia", fare: 1)),
-      (1, round_trip("astypalaia", "10:01", "12:00", fare: 1)),
-    ])
-    expect together.clashes[0].held.map(it => "{it.airline} {it.plane}") == ["AA 3", "BB 1"]
-
-    just_after = [(1, round_trip("astypalaia", "10:01", "12:00", fare: 1))]
-    expect trial_of(aa, "AA", just_after).fits
-    expect publish_plan(aa, "AA", just_after).status() == 200
-  })
-}
-
-// A plan whose plane 1 leaves Paros for Naxos at this time.
-fn onward_from_paros(departs: Str) -> List<(Int, List<Text>)> {
-  [(1, [line(departs, "paros", "naxos", fare: 1), line("10:00", "naxos", "paros", fare: 1)])]
-}
-
-test "a trial shows a connection from a rival, if it has 20 minutes" with scenarios {
-  with_server(() => {
-    (aa, bb) = (player("aa"), player("bb"))
-    expect publish(bb, "BB", 1, round_trip("paros", "08:00", "12:00", fare: 1)).status() == 200
-    reply = send_trial(aa, "AA", onward_from_paros("08:55"))
-    travelers = reply.int_at("days.0.connections.0.travelers")
-    expect travelers >= 1
-    expect reply.json_at("days.0.connections.0")
-      == `{"at":"paros","travelers":`
-        + "{travelers}"
-        + `,"inbound":{"airline":"BB","plane":1,"departs":"08:00","from":"athens","to":"paros"}`
-        + `,"onward":{"airline":"AA","plane":1,"departs":"08:55","from":"paros","to":"naxos"}`
-        + `,"minutes":20}`
-
-    too_soon = trial_of(aa, "AA", onward_from_paros("08:54"))
-    expect too_soon.days.all(it => it.connections.all(change => change.onward.to != :naxos))
-  })
-}
-
-test "a trial wins no traveler by copying a rival's week" with scenarios {
-  with_server(() => {
-    (aa, bb) = (player("aa"), player("bb"))
-    week = round_trip("syros", fare: 90)
-    expect publish(bb, "BB", 1, week).status() == 200
-    expect trial_of(aa, "AA", [(1, week)]).days
-      .all(it => it.flights.map(flight => flight.sold) == [0, 0])
-    expect trial_of(bb, "BB", []).days.any(it => it.flights.any(flight => flight.sold > 0))
-  })
-}
-
-// The seats that an airline's trial sells on its first flight of each weekday.
-fn first_flight_sales(client: TestClient, code: Str, weeks: [(Int, List<Text>)]) -> List<Int> {
-  trial_of(client, code, weeks).days.map(it => it.flights[0].sold)
-}
-
-test "leaving a minute before a rival wins only those who want to leave by then" with scenarios {
-  with_server(() => {
-    (aa, bb) = (player("aa"), player("bb"))
-    at_six = round_trip("naxos", "06:00", "12:00", fare: 90, fare_back: 1_000)
-    a_minute_later = round_trip("naxos", "06:01", "12:00", fare: 90, fare_back: 1_000)
-    expect publish(bb, "BB", 1, a_minute_later).status() == 200
-    expect first_flight_sales(bb, "BB", []) == [12, 6, 7, 10, 18, 12, 14]
-    expect first_flight_sales(aa, "AA", [(1, at_six)]) == [0, 0, 0, 0, 1, 0, 1]
-    expect first_flight_sales(aa, "AA", [(1, a_minute_later)]) == [0, 0, 0, 0, 0, 0, 0]
-
-    expect publish(bb, "BB", 1, at_six).status() == 200
-    expect first_flight_sales(aa, "AA", [(1, a_minute_later)]) == [12, 6, 7, 10, 17, 12, 13]
   })
 }
 
@@ -487,68 +232,6 @@ test "whatever fails, a day is flown once" with scenarios {
     wait(2m)
     expect ann.get("/today").int_at("day") == 2
     expect report_on(ann, "AN", 1).planes[0].flights.size == 2
-  })
-}
-
-test "whatever fails, a plan is saved whole or not at all" with scenarios {
-  set_time_limit(5m)
-  with_server(() => {
-    aa = player("aa")
-    before = publish_plan(aa, "AA", all_to("kos")).body
-    reply = simulate(() => publish_plan(aa, "AA", all_to("rhodes")))
-    wait(2m)
-
-    saved = aa.get("/airlines/AA/planes").body
-    expect saved == before.replace("kos", "rhodes")
-      or (saved == before and reply.end is not :status(200))
-    expect next_fees(aa, ["AA"]) == if saved == before { [360] } else { [720] }
-  })
-}
-
-test "nobody sees half of a plan, and no day flies half of one" with scenarios {
-  set_time_limit(5m)
-  with_server(() => {
-    (aa, bb) = (player("aa"), player("bb"))
-    before = publish_plan(aa, "AA", all_to("kos")).body
-    simulate(only: [], () => {
-      _ = tasks.map_index(3, turn => match turn {
-        0 => move_clock(day)
-        1 => expect publish_plan(aa, "AA", all_to("rhodes")).status() == 200
-        else => {
-          seen = bb.get("/airlines/AA/planes").body
-          expect seen == before or seen == before.replace("kos", "rhodes")
-        }
-      })
-    })
-
-    wait(1m)
-    islands = report_on(aa, "AA", 1).planes.map(plane => plane.flights[0].to)
-    expect islands == [:kos, :kos, :kos] or islands == [:rhodes, :rhodes, :rhodes]
-  })
-}
-
-test "when two plans race for an island's stands, one gets them all" with scenarios {
-  with_server(() => {
-    (players, codes) = ([player("aa"), player("bb")], ["AA", "BB"])
-    statuses = simulate(only: [], () => {
-      tasks.map_index(2, i => publish_plan(players[i], codes[i], all_to("rhodes")).status())
-    })
-
-    expect statuses.sorted() == [200, 409]
-    expect players[0].get("/airports/rhodes/stands/mon").int_at("held.size") == 3
-  })
-}
-
-test "a trial's next day is the next to be flown, whatever its weekday" with scenarios {
-  with_server(() => {
-    aa = player("aa")
-    tuesday = [(1, round_trip("naxos", fare: 1, days: ["tue"]))]
-    for fee in [0, 120, 0] {
-      trial = trial_of(aa, "AA", tuesday)
-      expect trial.next_day_stands == fee
-      expect trial.days.map(it => it.accounts.stands) == [0, 120, 0, 0, 0, 0, 0]
-      end_the_day()
-    }
   })
 }
 

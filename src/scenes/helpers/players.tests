@@ -68,3 +68,8 @@ pub fn next_fees(client: TestClient, codes: [Str]) -> List<Int> {
   end_the_day()
   codes.map(code => report_on(client, code, number).accounts.stands)
 }
+
+// When each of a trial's clashes is, as in "mon 09:00 10:00".
+pub fn clash_times(trial: Trial) -> List<Text> {
+  trial.clashes.map(clash => "{clash.weekday} {clash.from} {clash.through}")
+}

@@ -38,3 +38,8 @@ pub fn plan_of(weeks: [(Int, List<Text>)]) -> Text {
 pub fn all_to(island: Str) -> List<(Int, List<Text>)> {
   [1, 2, 3].map(plane => (plane, round_trip(island)))
 }
+
+// A plan whose plane 1 leaves Paros for Naxos at this time.
+pub fn onward_from_paros(departs: Str) -> List<(Int, List<Text>)> {
+  [(1, [line(departs, "paros", "naxos", fare: 1), line("10:00", "naxos", "paros", fare: 1)])]
+}
