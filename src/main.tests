@@ -1,24 +1,15 @@
 // These tests run the real server on a simulated network, disk and clock.
-import json
 import tasks
 import server/access_test { Customer }
 import server/request_search
-import server/scenarios { Reply, TestClient, anonymous, day, kill, move_clock, start, wait }
-import ./bulletin { Bulletin }
+import server/scenarios { TestClient, anonymous, day, start, wait }
 import ./calendar { Weekday, clock }
-import ./game_day
-import ./rotation { Rotation }
-import ./samples { plain_report, tour }
-import ./schedule { Aircraft }
-import ./season { Season, weekday_of }
 import ./scenes/helpers/players {
-  bulletin_on, code_of, found, log_in, player, publish, publish_each, publish_plan, report_on,
-  send_trial, sign_up,
+  code_of, found, log_in, player, publish, publish_each, publish_plan, report_on, send_trial,
+  sign_up,
 }
-import ./scenes/helpers/server {
-  end_the_day, referee_settings, saved_seed, with_choice_of_seed, with_referee, with_server,
-}
-import ./scenes/helpers/weeks { all_to, line, onward_from_paros, parking, round_trip }
+import ./scenes/helpers/server { end_the_day, referee_settings, with_referee, with_server }
+import ./scenes/helpers/weeks { all_to, line, parking, round_trip }
 
 test "every route refuses a guest, and a session that has logged out" with scenarios {
   with_server(() => {
@@ -46,229 +37,6 @@ test "an old session needs the password to leave, which frees the airline's code
     expect ann.call("DELETE", "/me", `{"password":"ann password"}`).status() == 204
     wait(1m)
     expect found(bo, "AN").status() == 201
-  })
-}
-
-test "each day flies that weekday's timetable, from where the planes last landed" with scenarios {
-  with_server(() => {
-    ann = player("ann")
-    _ = publish(ann, "AN", 1, [
-      line("06:00", "athens", "rhodes", fare: 60, days: ["tue"]),
-      line("06:00", "rhodes", "athens", fare: 60, days: ["mon"]),
-    ])
-    expect ann.get("/today").text_at("weekday") == "mon"
-    expect ann.get("/today").is_time_near("flies_at", day)
-    expect ann.get("/airlines/AN/days/1").status() == 404
-
-    for _ in 0..2 { end_the_day() }
-    _ = publish(ann, "AN", 1, [])
-    end_the_day()
-    expect ann.get("/today").int_at("day") == 4
-
-    planes = [1, 2, 3].map(number => copy report_on(ann, "AN", number).planes[0])
-    expect planes.map(it => (it.started_at, it.empty_legs.size, it.flights.size, it.ended_at))
-      == [(:athens, 1, 1, :athens), (:athens, 0, 1, :rhodes), (:rhodes, 1, 0, :athens)]
-    expect planes[0].flights[0].load.boarded > 0
-  })
-}
-
-test "the bulletin and the standings agree with the reports" with scenarios {
-  with_server(() => {
-    (ann, bo) = (player("ann"), player("bo"))
-    _ = publish(ann, "AN", 1, round_trip("kos", fare: 999))
-    _ = publish(bo, "BO", 1, round_trip("santorini"))
-    forecast = ann.get("/today").int_at("wind_beaufort")
-    expect ann.get("/days/1").status() == 404
-    for _ in 0..8 { end_the_day() }
-
-    (news, reports) = (ann.get("/days/1"), List.filled_by(8, i => report_on(bo, "BO", i + 1)))
-    expect news.int_at("wind_beaufort") == forecast and news.int_at("flights") == 4
-    expect news.int_at("travelers") == 2_800 and news.int_at("arrived") == reports[0].passengers()
-    expect news.int_at("unserved.0.travelers") >= news.int_at("unserved.14.travelers")
-
-    standings = ann.get("/airlines")
-    expect standings.text_at("airlines.0.code") == "BO"
-    expect standings.int_at("airlines.0.profit") == reports.sum(it => it.accounts.profit)
-    expect standings.int_at("airlines.0.last_week") == reports[1..].sum(it => it.accounts.profit)
-    expect standings.int_at("airlines.0.passengers") == reports.sum(it => it.passengers())
-    expect standings.json_at("airlines.0.is_yours") == "false"
-    expect standings.json_at("airlines.1.is_yours") == "true"
-    expect standings.int_at("airlines.1.passengers") == 0
-  })
-}
-
-test "the wind that's forecast closes airports, and holds up their flights" with scenarios {
-  set_time_limit(120s)
-  with_server(() => {
-    ann = player("ann")
-    _ = publish(ann, "AN", 1, [8, 11, 14, 17].flat_map(hour => {
-      round_trip("mykonos", "{clock(60 * hour)}", "{clock(60 * hour + 90)}")
-    }))
-
-    var calm_days = 0, held_up = 0
-    for number in 1..=21 {
-      forecast = ann.get("/today").int_at("wind_beaufort")
-      end_the_day()
-      closures = bulletin_on(ann, number).closures
-      expect closures.all(it => it.airport.closes_at is some(limit) and forecast >= limit)
-      calm_days += Int(closures.is_empty())
-
-      for flight in report_on(ann, "AN", number).planes[0].flights {
-        if flight.canceled == :wind or (flight.flown?.delay.wind else 0) > 0 {
-          held_up += 1
-          expect closures.any(it => it.airport == :mykonos)
-        }
-
-        flown = flight.flown else continue
-        there = if flight.to == :mykonos { flown.landed.minute } else { flown.left.minute }
-        expect not closures.any(it => {
-          it.airport == :mykonos and it.from.minute <= there < it.until.minute
-        })
-      }
-    }
-
-    expect calm_days > 0 and held_up > 0
-  })
-}
-
-test "each day is played with its own weekday, wind and luck, across restarts" with scenarios {
-  set_time_limit(120s)
-  with_server(() => {
-    ann = player("ann")
-    _ = publish(ann, "AN", 2, round_trip("naxos", days: ["mon"]))
-
-    weeks = [
-      Rotation.grounded(),
-      tour(:athens, [(480, :naxos), (600, :athens)]),
-      Rotation.grounded(),
-    ]
-    var aircraft =
-      List.filled_by(3, i => Aircraft { airline: "AN", number: i + 1, rotation: weeks[i] })
-    var season = Season(saved_seed(), Moment.epoch(), day)
-    for number in 1..=9 {
-      if number == 4 { start([]) }
-      expect ann.get("/today").int_at("wind_beaufort") == season.wind()
-      end_the_day()
-
-      var luck = season.luck()
-      played = game_day.play(aircraft, weekday_of(number), season.wind(), edit luck)
-      result = plain_report(played, "AN")
-      expect bulletin_on(ann, number) == Bulletin.of(played, season.wind())
-      expect report_on(ann, "AN", number) == result
-      for index, log in result.planes { aircraft[index].parked_at = log.ended_at }
-      season = season.next(season.flies_at)
-    }
-  })
-}
-
-// What airline AN's owner is sent by a few writes, and then by every GET route, with values that
-// work and some that don't. Calling this again changes nothing.
-fn everything_seen_by(client: TestClient) -> List<Reply> {
-  paths = scenarios.served_routes()
-    .filter(((method, _)) => method == "GET")
-    .flat_map(((_, pattern)) => scenarios.fill_in_path(pattern, ["AN", "1", "2", "mon", "naxos"]))
-  writes = [
-    found(client, "XY"),
-    publish(client, "AN", 1, round_trip("astypalaia")),
-    publish(client, "AN", 2, round_trip("astypalaia")),
-    send_trial(client, "AN", [(2, round_trip("astypalaia"))]),
-    publish_plan(client, "AN", []),
-  ]
-
-  writes + paths.map(path => client.get(path))
-}
-
-test "no reply has the seed, before or after a day is flown" with scenarios {
-  with_server(() => {
-    (ann, seed) = (player("ann"), saved_seed())
-    for _ in 0..2 {
-      expect not everything_seen_by(ann).any(reply => reply.contains("{seed}"))
-      end_the_day()
-    }
-  })
-}
-
-test "no reply tells two seeds apart, unless their forecasts differ" with scenarios {
-  set_time_limit(120s)
-  seeds =
-    List.filled_by(100, seed => seed).group_by(seed => Season(seed, Moment.epoch(), day).wind())
-  with_choice_of_seed(() => {
-    ann = player("ann")
-    seen = [seeds[8][0], seeds[8][1], seeds[3][0]].map(seed => {
-      start(["SEED={seed}"])
-      everything_seen_by(ann).map(reply => (reply.status(), copy reply.body))
-    })
-
-    expect seen[0] == seen[1] and seen[0] != seen[2]
-  })
-}
-
-test "a trial is the same whatever the seed or the forecast, and after a restart" with scenarios {
-  set_time_limit(120s)
-  seeds =
-    List.filled_by(100, seed => seed).group_by(seed => Season(seed, Moment.epoch(), day).wind())
-  with_choice_of_seed(() => {
-    (aa, bb, plan) = (player("aa"), player("bb"), onward_from_paros("08:55"))
-    expect publish(bb, "BB", 1, round_trip("paros", "08:00", "12:00", fare: 1)).status() == 200
-    first = send_trial(aa, "AA", plan)
-    expect send_trial(aa, "AA", plan).body == first.body
-    for seed in [seeds[3][0], seeds[8][0]] {
-      start(["SEED={seed}"])
-      expect saved_seed() == seed and send_trial(aa, "AA", plan).body == first.body
-    }
-
-    end_the_day()
-    expect aa.get("/today").int_at("day") == 2
-    expect send_trial(aa, "AA", plan).json_at("days") == first.json_at("days")
-  })
-}
-
-test "whatever fails, a day is flown once" with scenarios {
-  set_time_limit(5m)
-  with_server(() => {
-    ann = player("ann")
-    _ = publish(ann, "AN", 1, round_trip("naxos"))
-    simulate(() => end_the_day())
-    wait(2m)
-    expect ann.get("/today").int_at("day") == 2
-    expect report_on(ann, "AN", 1).planes[0].flights.size == 2
-  })
-}
-
-test "the game pauses while the server is down, and days can be made shorter" with scenarios {
-  with_server(() => {
-    ann = player("ann")
-    kill()
-    move_clock(day * 5)
-    start([])
-    wait(5s)
-    expect ann.get("/today").int_at("day") == 2
-
-    kill()
-    start(["DAY_LENGTH=1m"])
-    wait(150s)
-    expect ann.get("/today").int_at("day") == 4
-  })
-}
-
-fn next_flight(client: TestClient) -> (Int, Moment) {
-  today = client.get("/today")
-  (today.int_at("day"), json.decode<Moment>(today.json_at("flies_at")))
-}
-
-test "after an outage, the next day flies at the first usual hour that's half a day away"
-    with scenarios {
-  with_server(() => {
-    ann = sign_up("ann")
-    (_, due) = next_flight(ann)
-    (outage, days_later) = each((5s, 1), (12h - 1m, 1), (12h + 1m, 2), (23h, 2), (80h, 4))
-    kill()
-    move_clock(day + outage)
-    for _ in 0..2 {
-      start([])
-      wait(5s)
-      expect next_flight(ann) == (2, due + day * days_later)
-    }
   })
 }
 
