@@ -73,3 +73,24 @@ pub fn next_fees(client: TestClient, codes: [Str]) -> List<Int> {
 pub fn clash_times(trial: Trial) -> List<Text> {
   trial.clashes.map(clash => "{clash.weekday} {clash.from} {clash.through}")
 }
+
+pub fn open_airlines(client: TestClient) -> List<Text> {
+  standings = client.get("/airlines")
+  List.filled_by(standings.int_at("airlines.size"), i => standings.text_at("airlines.{i}.code"))
+}
+
+// Expects that AA is nowhere to be seen, and that a newcomer who founds it again starts afresh.
+pub fn expect_no_trace_of_aa(client: TestClient) {
+  expect not open_airlines(client).has("AA")
+  expect not client.get("/timetable/sun").contains(`"AA"`)
+  expect not client.get("/airports/astypalaia/stands/mon").contains(`"AA"`)
+  expect client.get("/airlines/AA/days/1").status() == 404
+
+  newcomer = sign_up("newcomer")
+  expect found(newcomer, "AA").status() == 201
+  expect newcomer.get("/airlines")
+    .contains(`"code":"AA","name":"Air AA","is_yours":true,"profit":0,"last_week":0,"passengers":0`)
+  for number in 1..=newcomer.get("/today").int_at("day") {
+    expect newcomer.get("/airlines/AA/days/{number}").status() == 404
+  }
+}
