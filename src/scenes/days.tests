@@ -9,7 +9,7 @@ import /src/samples { plain_report, tour }
 import /src/schedule { Aircraft }
 import /src/season { Season, weekday_of }
 import ./helpers/players { bulletin_on, player, publish, report_on, sign_up }
-import ./helpers/server { end_the_day, saved_seed, with_server }
+import ./helpers/server { end_the_day, forecasts, saved_seed, with_choice_of_seed, with_server }
 import ./helpers/weeks { line, round_trip }
 
 test "each day flies that weekday's timetable, from where the planes last landed" with scenarios {
@@ -60,9 +60,19 @@ test "the bulletin and the standings agree with the reports" with scenarios {
   })
 }
 
+// Three weeks of just any seed may never hold up a flight. Force 8 closes Mykonos nine times in
+// ten, for longer than the gap between these flights, and force 3 closes nothing.
+fn seed_with_gales_and_calm() -> Int {
+  List.filled_by(1_000, seed => seed).first_where(seed => {
+    forces = forecasts(seed, 21)
+    forces.count(force => force == 8) >= 6 and forces.has(3)
+  }) else panic("some seed has such weather")
+}
+
 test "the wind that's forecast closes airports, and holds up their flights" with scenarios {
   set_time_limit(120s)
-  with_server(() => {
+  with_choice_of_seed(() => {
+    start(["SEED={seed_with_gales_and_calm()}"])
     ann = player("ann")
     _ = publish(ann, "AN", 1, [8, 11, 14, 17].flat_map(hour => {
       round_trip("mykonos", "{clock(60 * hour)}", "{clock(60 * hour + 90)}")

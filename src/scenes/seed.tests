@@ -1,8 +1,7 @@
 // No reply gives away the seed, which decides every day's luck.
 import server/scenarios { Reply, TestClient, day, start }
-import /src/season { Season }
 import ./helpers/players { found, player, publish, publish_plan, send_trial }
-import ./helpers/server { end_the_day, saved_seed, with_choice_of_seed, with_server }
+import ./helpers/server { end_the_day, forecasts, saved_seed, with_choice_of_seed, with_server }
 import ./helpers/weeks { onward_from_paros, round_trip }
 
 // What airline AN's owner is sent by a few writes, and then by every GET route, with values that
@@ -32,10 +31,13 @@ test "no reply has the seed, before or after a day is flown" with scenarios {
   })
 }
 
+fn seeds_by_first_forecast() -> Map<Int, List<Int>> {
+  List.filled_by(100, seed => seed).group_by(seed => forecasts(seed, 1)[0])
+}
+
 test "no reply tells two seeds apart, unless their forecasts differ" with scenarios {
   set_time_limit(120s)
-  seeds =
-    List.filled_by(100, seed => seed).group_by(seed => Season(seed, Moment.epoch(), day).wind())
+  seeds = seeds_by_first_forecast()
   with_choice_of_seed(() => {
     ann = player("ann")
     seen = [seeds[8][0], seeds[8][1], seeds[3][0]].map(seed => {
@@ -49,8 +51,7 @@ test "no reply tells two seeds apart, unless their forecasts differ" with scenar
 
 test "a trial is the same whatever the seed or the forecast, and after a restart" with scenarios {
   set_time_limit(120s)
-  seeds =
-    List.filled_by(100, seed => seed).group_by(seed => Season(seed, Moment.epoch(), day).wind())
+  seeds = seeds_by_first_forecast()
   with_choice_of_seed(() => {
     (aa, bb, plan) = (player("aa"), player("bb"), onward_from_paros("08:55"))
     expect publish(bb, "BB", 1, round_trip("paros", "08:00", "12:00", fare: 1)).status() == 200

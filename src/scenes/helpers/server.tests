@@ -42,3 +42,14 @@ fn replace_seed() {
     })
   }
 }
+
+// The wind's force on each of the first days of a game with this seed.
+pub fn forecasts(seed: Int, days: Size) -> List<Int> {
+  var season = Season(seed, Moment.epoch(), day), forces = List<Int>()
+  for _ in 0..days {
+    forces.push(season.wind())
+    season = season.next(season.flies_at)
+  }
+
+  forces
+}
