@@ -1,9 +1,9 @@
 // Closing an airline, as its owner leaves or the referee removes them.
 import tasks
-import server/scenarios { anonymous, day, start, wait }
+import server/scenarios { day, start, wait }
 import ./helpers/players {
   expect_no_trace_of_aa, found, log_in, open_airlines, player, publish, publish_each, report_on,
-  sign_up,
+  send_password, sign_up,
 }
 import ./helpers/server { end_the_day, referee_settings, with_referee, with_server }
 import ./helpers/weeks { parking, round_trip }
@@ -30,7 +30,7 @@ test "closing an airline removes its owner's account, and leaves its rival alone
     start(referee_settings.map(it => copy it))
     expect log_in("ref").delete("/airlines/AA").status() == 204
     expect aa.get("/today").status() == 401
-    expect anonymous().post("/login", "name=aa&password=aa+password", :form).status() == 401
+    expect send_password("/login", "aa", "aa password").status() == 401
     wait(1s)
     expect publish(bb, "BB", 1, round_trip("astypalaia")).status() == 200
     expect report_on(bb, "BB", 1) == before

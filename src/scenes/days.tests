@@ -1,6 +1,6 @@
 // Flying each day, when it's due, and reading its results.
 import json
-import server/scenarios { TestClient, day, kill, move_clock, start, wait }
+import server/scenarios { TestClient, day, kill, move_clock, run_command, start, wait }
 import /src/bulletin { Bulletin }
 import /src/calendar { clock }
 import /src/game_day
@@ -159,6 +159,20 @@ test "the game pauses while the server is down, and days can be made shorter" wi
     start(["DAY_LENGTH=1m"])
     wait(150s)
     expect ann.get("/today").int_at("day") == 4
+  })
+}
+
+test "a start with days of under a second is refused, and leaves the game as it was"
+    with scenarios {
+  with_server(() => {
+    ann = sign_up("ann")
+    before = ann.get("/today").body
+    kill()
+    refused = run_command("DAY_LENGTH=999ms")
+    expect refused.exit_code == 2
+    expect refused.stderr.contains("DAY_LENGTH: it has to be at least 1s")
+    start([])
+    expect ann.get("/today").body == before
   })
 }
 

@@ -66,6 +66,23 @@ test "a name that would garble a terminal is refused, and a Greek one isn't" wit
   })
 }
 
+test "a bad name gets its 400 before any 409" with scenarios {
+  with_server(() => {
+    aa = player("aa")
+    _ = player("bb")
+    expect found_as(aa, "BB", "Air\nX").status() == 400
+  })
+}
+
+test "a name can't be blank, and may take 200 bytes" with scenarios {
+  with_server(() => {
+    (ann, longest) = (sign_up("ann"), "Ω".repeat(100))
+    expect found_as(ann, "AN", "   ").status() == 400
+    expect found_as(ann, "AN", longest + "x").status() == 400
+    expect found_as(ann, "AN", longest).status() == 201
+  })
+}
+
 test "the 41st airline is refused, until another closes" with scenarios {
   with_server(() => {
     for first in "abcde".chars {

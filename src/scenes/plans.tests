@@ -3,7 +3,8 @@ import tasks
 import server/scenarios { day, move_clock, wait }
 import /src/calendar { Weekday }
 import ./helpers/players {
-  clash_times, next_fees, player, publish, publish_each, publish_plan, report_on, trial_of,
+  clash_times, next_fees, player, publish, publish_each, publish_plan, report_on, send_trial,
+  trial_of,
 }
 import ./helpers/server { with_server }
 import ./helpers/weeks { all_to, line, parking, plan_of, round_trip }
@@ -126,6 +127,24 @@ test "a bad week in a plan gets a week's own refusal, with its plane's number" w
   })
 }
 
+test "a bad week or plan gets its 400 before any 403 or 404" with scenarios {
+  with_server(() => {
+    _ = player("aa")
+    (bb, week) = (player("bb"), [line("08:00", "kos", "kos")])
+    for code in ["AA", "ZZ"] {
+      refusals = [
+        publish_plan(bb, code, [(1, week)]),
+        send_trial(bb, code, [(1, week)]),
+        publish(bb, code, 1, week),
+      ]
+
+      for refusal in refusals {
+        expect refusal.status() == 400 and refusal.text_at("error") == "same_airport"
+      }
+    }
+  })
+}
+
 test "a plan has room for three of the largest weeks" with scenarios {
   with_server(() => {
     (aa, padded) = (player("aa"), round_trip("kos", fare: 1))
@@ -137,6 +156,16 @@ test "a plan has room for three of the largest weeks" with scenarios {
     expect publish(aa, "AA", 1, [" " + largest[0], largest[1]]).status() == 413
     expect publish_plan(aa, "AA", [1, 2, 3].map(plane => (plane, List<Text>() + largest))).status()
       == 200
+  })
+}
+
+test "a plan or a trial may take 256 KiB, and not a byte more" with scenarios {
+  with_server(() => {
+    (aa, largest) = (player("aa"), `{"planes":[]}`.pad_end(262_144))
+    for (method, path) in [("PUT", "/airlines/AA/planes"), ("POST", "/airlines/AA/trial")] {
+      expect aa.call(method, path, largest).status() == 200
+      expect aa.call(method, path, largest + " ").status() == 413
+    }
   })
 }
 

@@ -1,8 +1,8 @@
 // Who the referee is, and what they may do.
 import server/scenarios { anonymous, start, wait }
 import ./helpers/players {
-  expect_no_trace_of_aa, found, log_in, open_airlines, player, publish, publish_plan, send_trial,
-  sign_up,
+  expect_no_trace_of_aa, found, log_in, open_airlines, player, publish, publish_plan, send_password,
+  send_trial, sign_up,
 }
 import ./helpers/server { referee_settings, with_referee, with_server }
 import ./helpers/weeks { all_to }
@@ -40,6 +40,10 @@ test "nobody becomes the referee by joining, even under the name that's later se
   })
 }
 
+fn start_with_referee(name: Str, password: Str) {
+  start(["REFEREE_NAME={name}", "REFEREE_PASSWORD={password}"])
+}
+
 test "the referee stays through restarts, until a new name replaces them" with scenarios {
   with_referee(() => {
     first = log_in("ref")
@@ -47,10 +51,37 @@ test "the referee stays through restarts, until a new name replaces them" with s
     start([])
     expect first.delete("/airlines/ZZ").status() == 404
 
-    start(["REFEREE_NAME=second", "REFEREE_PASSWORD=second password"])
+    start_with_referee("second", "second password")
     expect first.delete("/airlines/AA").status() == 403
     expect log_in("second").delete("/airlines/AA").status() == 204
     expect first.get("/today").status() == 401
+  })
+}
+
+test "a referee's name works once, so it can't set a new password or bring them back"
+    with scenarios {
+  with_server(() => {
+    start_with_referee("first", "first password")
+    start_with_referee("first", "another password")
+    expect send_password("/login", "first", "another password").status() == 401
+    expect log_in("first").delete("/airlines/ZZ").status() == 404
+    expect send_password("/join", "FIRST", "a long password").status() == 409
+
+    start_with_referee("second", "second password")
+    start_with_referee("first", "first password")
+    expect log_in("first").delete("/airlines/ZZ").status() == 403
+    expect log_in("second").delete("/airlines/ZZ").status() == 404
+  })
+}
+
+test "a weak password adds no referee, and the game starts with the one that it had"
+    with scenarios {
+  with_server(() => {
+    _ = player("aa")
+    start_with_referee("second", "second password")
+    start_with_referee("third", "x")
+    expect send_password("/login", "third", "x").status() == 401
+    expect log_in("second").delete("/airlines/ZZ").status() == 404
   })
 }
 

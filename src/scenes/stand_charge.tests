@@ -77,6 +77,19 @@ test "a refused week costs nothing, and nor does a stand on another weekday" wit
   })
 }
 
+test "a stand that's held just for the night is free, but refuses a rival's night" with scenarios {
+  with_server(() => {
+    (aa, bb) = (player("aa"), player("bb"))
+    publish_each(aa, 1, [round_trip("astypalaia", "20:00", "06:00")])
+    refusal = publish(bb, "BB", 1, round_trip("astypalaia", "19:00", "07:00"))
+    expect refusal.status() == 409
+    expect refusal.text_at("message") == "Every stand at astypalaia is held on mon at 00:00."
+
+    expect publish(bb, "BB", 1, round_trip("astypalaia", "06:01", "19:59")).status() == 200
+    expect next_fees(aa, ["AA", "BB"]) == [0, 838]
+  })
+}
+
 test "republishing keeps one count for each island and minute, until the day flies" with scenarios {
   set_time_limit(120s)
   with_server(() => {

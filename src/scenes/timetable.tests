@@ -60,6 +60,15 @@ test "a week that can't be flown is refused, and the old one stays" with scenari
   })
 }
 
+test "a weekday that's named twice is two flights, which one plane can't fly" with scenarios {
+  with_server(() => {
+    refusal = publish(player("ann"), "AN", 1, round_trip("naxos", days: ["mon", "mon"]))
+    expect refusal.status() == 400 and refusal.text_at("error") == "plane_elsewhere"
+    expect refusal.text_at("message")
+      == "The flight from athens on mon at 08:00 has no plane, which last landed at naxos on mon at 08:40."
+  })
+}
+
 test "a stand belongs to whoever published first, until they give it up" with scenarios {
   with_server(() => {
     (ann, bo) = (player("ann"), player("bo"))

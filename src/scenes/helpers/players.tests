@@ -7,13 +7,17 @@ import /src/trial { Trial }
 import ./server { end_the_day }
 import ./weeks { plan_of }
 
+// `path` is "/join" or "/login".
+pub fn send_password(path: Str, name: Str, password: Str) -> Reply {
+  anonymous().post(path, "name={name}&password={password.replace(" ", "+")}", :form)
+}
+
 pub fn sign_up(name: Str) -> TestClient {
-  as_user(name).with_login(anonymous().post("/join", "name={name}&password={name}+password", :form))
+  as_user(name).with_login(send_password("/join", name, "{name} password"))
 }
 
 pub fn log_in(name: Str) -> TestClient {
-  as_user(name)
-    .with_login(anonymous().post("/login", "name={name}&password={name}+password", :form))
+  as_user(name).with_login(send_password("/login", name, "{name} password"))
 }
 
 pub fn found_as(client: TestClient, code: Str, name: Str) -> Reply {
