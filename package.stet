@@ -10,5 +10,5 @@ limits src/main.stet
   only src/daily may use src/season.Season.luck
   // It takes one of these to remove another member, which closes their airline, or to give a role.
   only src/referee may use members.allowed_by_app, members.as_staff
-  // The rules in src/state.stet are proved for every change.
+  // The rules in src/state_rules.stet are proved for every change.
   nobody may use saved_state.Tx.skip_proof

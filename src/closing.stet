@@ -5,7 +5,8 @@ part of state
 // A change holds each report that it removes in memory, so none may remove more than a day writes.
 const max_reports_removed = max_airlines
 
-// A code's reports from before `first_day` are a closed airline's. Any others are a new one's.
+// A code's reports from before `first_day` are a closed airline's, and are hidden until they're
+// erased. Any others are a new airline's.
 pub data Erasure { first_day: Day, due: Moment }
 
 pub data ErasureIndexes { due: store.Due }
@@ -14,23 +15,26 @@ pub ErasureIndexes is store.Indexes<Text, Erasure> {
   fn add_keys(edit self, _code: Text, erasure: Erasure) { @due.add(erasure.due) }
 }
 
-fn State.first_day(self, code: Str) -> Day { @erasures.get(code)?.first_day else 1 }
+// A code's reports from before this day are hidden. It's 1, which hides none, unless a closed
+// airline's are still being erased.
+fn State.hidden_before(self, code: Str) -> Day { @erasures.get(code)?.first_day else 1 }
 
 pub fn State.report(self, code: Str, day: Day) -> Report? {
-  if day < @first_day(code) { none } else { @reports.get((code, day)) }
+  if day < @hidden_before(code) { none } else { @reports.get((code, day)) }
 }
 
 pub fn State.latest_reports(self, code: Str, count: Int) -> List<Report> {
-  @reports.all().under(code).from((code, @first_day(code))).reversed().limit(count).values()
+  @reports.all().under(code).from((code, @hidden_before(code))).reversed().limit(count).values()
 }
 
 // Every report is of a day that has been flown, and only an open airline has any on show. None of
 // the days to come is hidden.
 spec fn State.shows_own_reports(self) -> Bool {
   today = @seasons.row(season_key)?.day else 1
-  (every code: Text { @first_day(code) <= today }) and every key: (Text, Int) {
+  (every code: Text { @hidden_before(code) <= today }) and every key: (Text, Int) {
     @reports.row(key) is none
-      or (1 <= key.1 < today and (key.1 < @first_day(key.0) or @airlines.row(key.0) is not none))
+      or (1 <= key.1 < today
+        and (key.1 < @hidden_before(key.0) or @airlines.row(key.0) is not none))
   }
 }
 

@@ -1,6 +1,6 @@
 // Island Hopper Airlines: a game in which each member runs an airline of three small planes.
 //
-// What must never happen, and what stops it:
+// What must never happen, and what stops it (`State.rules` is in state_rules.stet):
 // - A plane departs from the wrong airport, or too soon. See the claims on Rotation for the
 //   timetable, those on Plane for the day, and records.stet for the night between two days.
 // - An airport holds more planes than it has stands. `State.rules` proves that every change keeps
@@ -14,7 +14,7 @@
 // - Someone changes another member's airline. `State.rules` proves that no route does.
 // - Someone but its owner or the referee closes an airline. It closes only as its owner's account
 //   is removed, and package.stet lets only the referee's route remove someone else's.
-// - A closed airline leaves something behind, or is too old to close. `State.rules` proves that
+// - A closed airline leaves something on show, or is too old to close. `State.rules` proves that
 //   its reports are hidden at once, and that no change removes more than a few. See closing.stet.
 // - A new airline has a rival's name, or one that garbles a terminal. See `State.rules` again.
 // - An airline keeps a stand from its rivals without paying. `State.rules` proves that it stays

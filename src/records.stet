@@ -98,7 +98,7 @@ spec fn State.all_follow_on(self, before: State, day: Int) -> Bool {
   }
 }
 
-// This and the next are what the guard in `State.rules` runs.
+// This and the next are what the guard in `result_rules` runs.
 fn State.check_all_follow_on(self, before: State, day: Int) -> Bool {
   claim result == @all_follow_on(before, day)
 

@@ -1,5 +1,5 @@
-// The stored data, and the rules that every change to it follows.
-part closing, records
+// The stored data. The rules that every change to it follows are in state_rules.stet.
+part closing, records, state_rules
 
 import server/saved_state { Tx }
 import server/store
@@ -96,21 +96,6 @@ pub fn State.stands_owed(self, code: Str, day: Day) -> HeldStands {
   earlier.including(airline.rotations, weekday_of(day))
 }
 
-// Whether an airline owes for all that it did `before` and for its weeks now, and for nothing else.
-// One that has closed owes nothing.
-fn State.still_owes(self, before: State, code: Str, day: Day) -> Bool {
-  airline = @airlines.get(code) else return not @earlier_stands.has(code)
-  @stands_owed(code, day)
-    == before.stands_owed(code, day).including(airline.rotations, weekday_of(day))
-}
-
-fn State.all_still_owe(self, before: State, day: Day) -> Bool {
-  @airlines.all_changes(before.airlines, (code, _, _) => @still_owes(before, code, day))
-    and @earlier_stands.all_changes(before.earlier_stands, (code, _, _) => {
-      @still_owes(before, code, day)
-    })
-}
-
 pub fn State.count_named(self, name: Str) -> Int {
   @airlines.count_by(it => it.name, names.key(name))
 }
@@ -199,16 +184,6 @@ pub spec fn State.fits_stands(self) -> Bool {
   }
 }
 
-// What's true of a new game, and is proved to stay true after every change.
-spec fn State.is_valid(self) -> Bool {
-  @airlines.size() <= max_airlines
-    and @fits_stands()
-    and @has_whole_books()
-    and @shows_own_reports()
-}
-
-pub proof fn new_game_is_valid() { claim State {}.is_valid() }
-
 // A new airline's planes wait in Athens, which has a stand for every plane in a full game.
 pub fn State.found_airline(edit self, code: Code, owner: Str, name: AirlineName) {
   require @airlines.size() < max_airlines
@@ -246,135 +221,4 @@ pub fn State.with_weeks(self, code: Str, plan: Plan) -> State {
   var game = copy self
   game.replace_weeks(code, plan)
   game
-}
-
-pub State is saved_state.Stored {
-  keeps_members = true
-
-  fn rules(before: State, after: State, edit tx: Tx) {
-    // A new table won't compile until it's listed here.
-    State { airlines, books, earlier_stands, reports, erasures, bulletins, seasons } = after
-
-    only_owner = airlines.all_old_rows(before.airlines, airline => airline.owner == tx.user_id)
-      and airlines.all_new_values(before.airlines, airline => airline.owner, id => id == tx.user_id)
-    kept_only_owner = tx.keeps_rule("only its owner can change an airline", only_owner)
-    proved require kept_only_owner
-
-    // An airline from an old game keeps its name, whatever that is.
-    fair_names = airlines.all_new_values(
-      before.airlines,
-      airline => airline.name,
-      name => { not names.has_control(name) and after.count_named(name) == 1 },
-    )
-
-    kept_fair_names = tx.keeps_rule("a new name has no controls, and isn't a rival's", fair_names)
-    proved require kept_fair_names
-
-    has_room = airlines.size() <= max_airlines
-    tx.guard_rule("the game has a limited number of airlines", has_room)
-
-    // A change that adds no flight needs no island's stand, and Athens has room for every plane.
-    // That only saves the guard some time. The proof covers those changes too.
-    adds_no_flight = airlines.all_changes(before.airlines, (_, _, airline) => {
-      airline is not some(saved) or saved.rotations.all(rotation => rotation.flights.is_empty())
-    })
-
-    fits = adds_no_flight or stands.find_clash(after.rotations()) is none
-    tx.guard_rule("the timetable needs no more stands than an airport has", fits)
-
-    in_order = seasons.all_changes(before.seasons, (_, was, now) => match (was?.day, now?.day) {
-      (some(old_day), some(day)) => day == old_day or day == old_day + 1
-      (_, day) => day == 1
-    })
-
-    kept_in_order = tx.keeps_rule("days are flown in order", in_order)
-    proved require kept_in_order
-
-    gives_notice = seasons.all_changes(before.seasons, (_, was, now) => {
-      season = now else return true
-      is_as_it_was = was?.day == season.day and was?.flies_at == season.flies_at
-      is_as_it_was or season.flies_at >= tx.now + season.day_length / 2
-    })
-
-    kept_gives_notice = tx.keeps_rule("a day's time is set at least half a day ahead", gives_notice)
-    proved require kept_gives_notice
-
-    today = before.seasons.get(season_key)?.day
-    flown = if seasons.get(season_key)?.day != today { today } else { none }
-    is_final = reports.all_changes(before.reports, ((code, day), was, now) => {
-      if now is none { return day < before.first_day(code) }
-      was is none and flown == day and airlines.has(code)
-    })
-
-    kept_is_final =
-      tx.keeps_rule("a report is written as its day is flown, and never changes", is_final)
-    proved require kept_is_final
-
-    is_small = before.reports.size() - reports.size() <= max_reports_removed
-    kept_is_small = tx.keeps_rule("a change removes few reports, however old the game", is_small)
-    proved require kept_is_small
-
-    is_news = bulletins.all_changes(before.bulletins, (day, was, _) => was is none and flown == day)
-    kept_is_news =
-      tx.keeps_rule("a bulletin is written as its day is flown, and never changes", is_news)
-    proved require kept_is_news
-
-    all_move_on = flown is not some(day) or after.check_all_follow_on(before, day)
-    tx.guard_rule("every plane starts a day where it ended the last", all_move_on)
-
-    only_by_flying = books.all_changes(before.books, (code, _, now) => {
-      if now is none { not airlines.has(code) } else { flown is not none and airlines.has(code) }
-    })
-
-    kept_only_by_flying =
-      tx.keeps_rule("planes and money only move as a day is flown", only_by_flying)
-    proved require kept_only_by_flying
-
-    stays_owed = today is not some(day) or flown is not none or after.all_still_owe(before, day)
-    kept_stays_owed = tx.keeps_rule("a stand that was held is owed until its day", stays_owed)
-    proved require kept_stays_owed
-
-    is_charged = reports.all_changes(before.reports, ((code, day), _, now) => {
-      now is not some(saved)
-        or saved.accounts.stands == costs.of_stands(before.stands_owed(code, day))
-    })
-
-    kept_is_charged = tx.keeps_rule("a day charges for the stands that are owed", is_charged)
-    proved require kept_is_charged
-
-    is_settled = flown is none or earlier_stands.size() == 0
-    kept_is_settled = tx.keeps_rule("a stand that was given up is paid for once", is_settled)
-    proved require kept_is_settled
-
-    leaves_nothing = airlines.all_changes(before.airlines, (code, _, now) => {
-      shows_none = reports.count_under(code) == 0 or today == after.first_day(code)
-      now is not none or (not books.has(code) and shows_none)
-    })
-
-    kept_leaves_nothing =
-      tx.keeps_rule("a closed airline leaves no books or reports", leaves_nothing)
-    proved require kept_leaves_nothing
-
-    erases_fairly = erasures.all_changes(before.erasures, (code, _, now) => {
-      if now is none {
-        return not after.has_report_before(code, before.first_day(code))
-      }
-
-      after.first_day(code) == before.first_day(code)
-        or (not airlines.has(code) and today == after.first_day(code))
-    })
-
-    kept_erases_fairly = tx.keeps_rule(
-      "only a closed airline's reports are hidden, until they're erased",
-      erases_fairly,
-    )
-    proved require kept_erases_fairly
-
-    // The other three rules are proved too, for any game that started out new.
-    if not tx.skips_proof {
-      proved require if before.is_valid() { after.is_valid() }
-      proved require if before.is_valid() { has_room and fits }
-      proved require if before.is_valid() { all_move_on }
-    }
-  }
 }
