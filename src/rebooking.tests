@@ -177,7 +177,9 @@ fn crowded_day(seed: Int, wind: Beaufort) -> GameDay {
   var rng = random.new(seed), weeks = random_timetable(edit rng, 15)
   for _ in 0..15 {
     week = shuttle(edit rng)
-    weeks.push(if stands.find_clash(weeks + [week]) is none { week } else { Rotation.grounded() })
+    weeks.push(
+      if stands.find_clash_minute(weeks + [week]) is none { week } else { Rotation.grounded() }
+    )
   }
 
   aircraft = List.filled_by(weeks.size, index => {

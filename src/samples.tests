@@ -42,7 +42,7 @@ pub fn random_timetable(edit rng: Rng, planes: Size) -> List<Rotation> {
   var rotations = List.filled(planes, Rotation.grounded())
   for plane in 0..planes {
     rotations[plane] = random_rotation(edit rng)
-    if stands.find_clash(rotations) is not none { rotations[plane] = Rotation.grounded() }
+    if stands.find_clash_minute(rotations) is not none { rotations[plane] = Rotation.grounded() }
   }
 
   rotations

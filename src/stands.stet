@@ -74,11 +74,12 @@ pub fn stays_at(aircraft: [Aircraft], airport: Airport, weekday: Weekday) -> Lis
   held.sorted_by(stay => stay.from.minute)
 }
 
-// A time at which an airport would need more stands than it has.
-pub data Clash { airport: Airport, weekday: Weekday, minute: Minute }
+// One minute in which an airport would need more stands than it has. A `clashes.Clash` is a whole
+// run of these.
+pub data ClashMinute { airport: Airport, weekday: Weekday, minute: Minute }
 
 // Returns none if all of these planes can be given the stands that they need.
-pub fn find_clash(rotations: [Rotation]) -> Clash? {
+pub fn find_clash_minute(rotations: [Rotation]) -> ClashMinute? {
   claim if result is none {
     every airport: Airport {
       every minute in 0..calendar.minutes_per_week {
@@ -92,13 +93,13 @@ pub fn find_clash(rotations: [Rotation]) -> Clash? {
   }
 
   if Airport.all.first_where(it => stands_held(rotations, it, 0) > it.stands) is some(airport) {
-    return Clash { airport, weekday: :mon, minute: 0 }
+    return ClashMinute { airport, weekday: :mon, minute: 0 }
   }
 
   // An airport only gets fuller when a plane leaves for it.
   for rotation in rotations {
     if rotation.flights.first_where(it => not has_stand(rotations, it)) is some(flight) {
-      return Clash { airport: flight.to, weekday: flight.weekday, minute: flight.departs }
+      return ClashMinute { airport: flight.to, weekday: flight.weekday, minute: flight.departs }
     }
   }
 

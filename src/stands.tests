@@ -17,22 +17,22 @@ fn visit(out: (Weekday, Int), back: (Weekday, Int)) -> Rotation {
 
 test "a stand is free from the minute after its plane leaves" {
   first = visit((:mon, 480), (:mon, 600))
-  expect find_clash([first, visit((:mon, 601), (:mon, 700))]) is none
-  expect find_clash([first, visit((:mon, 600), (:mon, 700))])
-    == Clash { airport: :astypalaia, weekday: :mon, minute: 600 }
+  expect find_clash_minute([first, visit((:mon, 601), (:mon, 700))]) is none
+  expect find_clash_minute([first, visit((:mon, 600), (:mon, 700))])
+    == ClashMinute { airport: :astypalaia, weekday: :mon, minute: 600 }
 }
 
 test "a stand is held overnight, and over the end of the week" {
   weekend = visit((:sat, 480), (:tue, 600))
-  expect find_clash([weekend, visit((:wed, 480), (:fri, 600))]) is none
+  expect find_clash_minute([weekend, visit((:wed, 480), (:fri, 600))]) is none
   for day in [Weekday.sun, Weekday.mon] {
-    expect find_clash([weekend, visit((day, 480), (day, 600))]) is not none
+    expect find_clash_minute([weekend, visit((day, 480), (day, 600))]) is not none
   }
 }
 
 test "Athens has a stand for every plane in the game" {
   expect Airport.athens.stands >= state.max_airlines * state.planes_per_airline
-  expect find_clash(List.filled(120, Rotation.grounded())) is none
+  expect find_clash_minute(List.filled(120, Rotation.grounded())) is none
 }
 
 test "the stays that players see are the stands that are counted" (seed: Int, minute: Minute) {

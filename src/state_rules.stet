@@ -138,7 +138,7 @@ fn stand_rules(before: State, after: State, edit tx: Tx) {
     airline is not some(saved) or saved.rotations.all(rotation => rotation.flights.is_empty())
   })
 
-  fits = adds_no_flight or stands.find_clash(after.rotations()) is none
+  fits = adds_no_flight or stands.find_clash_minute(after.rotations()) is none
   tx.guard_rule("the timetable needs no more stands than an airport has", fits)
   if not tx.skips_proof {
     proved require if before.is_valid() { fits }

@@ -7,7 +7,7 @@ import ./airports { Airport }
 import ./calendar { ClockTime, Weekday, clock }
 import ./rotation { Departure, Fare, Flight, Gap, Rotation, turnaround }
 import ./schedule { Schedule, Service }
-import ./stands { Clash, StayView }
+import ./stands { ClashMinute, StayView }
 import ./state { Plan, PlaneNumber, State, database }
 
 pub fn add_routes(edit router: http.Router<Text>) {
@@ -82,7 +82,7 @@ fn explain_gap(gap: Gap, prefix: error.Sentence) -> error.Error {
   }
 }
 
-fn explain_clash(clash: Clash) -> error.Error {
+fn explain_clash(clash: ClashMinute) -> error.Error {
   error.conflict(
     "Every stand at {clash.airport} is held on {at(clash.weekday, clash.minute)}.",
     code: "no_stand",
@@ -104,7 +104,7 @@ pub fn publish_weeks(edit state: State, code: Str, plan: Plan) {
   claim succeeds == (old state).with_weeks(code, plan).fits_stands()
 
   state.replace_weeks(code, plan)
-  if stands.find_clash(state.rotations()) is some(clash) { fail explain_clash(clash) }
+  if stands.find_clash_minute(state.rotations()) is some(clash) { fail explain_clash(clash) }
 }
 
 fn publish(

@@ -5,7 +5,7 @@ import ./calendar { ClockTime, Weekday, clock }
 import ./costs
 import ./estimate { Estimate, sample_crowd }
 import ./schedule { Aircraft }
-import ./shortages { Shortage }
+import ./clashes { Clash }
 import ./stands { StayView }
 import ./state { Plan, State }
 
@@ -27,8 +27,8 @@ pub data ClashView {
   held: List<StayView>,
 }
 
-fn ClashView.of(shortage: Shortage, aircraft: [Aircraft]) -> ClashView {
-  Shortage { airport, weekday, from, through } = shortage
+fn ClashView.of(clash: Clash, aircraft: [Aircraft]) -> ClashView {
+  Clash { airport, weekday, from, through } = clash
   held = stands.stays_at(aircraft, airport, weekday)
     .filter(stay => stay.from.minute <= through and from <= stay.through.minute)
   ClashView { airport, weekday, from: clock(from), through: clock(through), held }
@@ -41,11 +41,11 @@ pub fn Trial.of(state: State, code: Str, plan: Plan) -> Trial {
   tried = state.with_weeks(code, plan)
   aircraft = tried.aircraft()
 
-  clashes = shortages.find(tried.rotations()).map(shortage => ClashView.of(shortage, aircraft))
+  views = clashes.find(tried.rotations()).map(clash => ClashView.of(clash, aircraft))
   days = Weekday.all.map(weekday => Estimate.of(aircraft, code, weekday, sample_crowd(weekday)))
   Trial {
-    fits: clashes.is_empty(),
-    clashes,
+    fits: views.is_empty(),
+    clashes: views,
     next_day_stands: costs.of_stands(tried.stands_owed(code, tried.season().day)),
     days,
     profit: days.sum(day => day.accounts.profit),

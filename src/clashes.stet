@@ -1,11 +1,12 @@
-// Every time at which a timetable lacks stands, where `stands.find_clash` stops at the first.
+// Every clash in a timetable, for a trial to show. To refuse a week, it's enough to find one minute
+// of one, which `stands.find_clash_minute` does much sooner.
 import ./airports { Airport }
 import ./calendar { Minute, Weekday, minutes_per_day }
 import ./rotation { Rotation }
 import ./stands { holds_stand, stands_held }
 
 // A longest run of minutes, within one weekday, in which an airport needs more stands than it has.
-pub data Shortage { airport: Airport, weekday: Weekday, from: Minute, through: Minute }
+pub data Clash { airport: Airport, weekday: Weekday, from: Minute, through: Minute }
 
 spec fn lacks_stands(
   rotations: [Rotation],
@@ -18,14 +19,14 @@ spec fn lacks_stands(
 }
 
 // Whether stands are lacking in all of its minutes, and not in the one before or after.
-spec fn Shortage.is_exact(self, rotations: [Rotation]) -> Bool {
+spec fn Clash.is_exact(self, rotations: [Rotation]) -> Bool {
   @from <= @through
     and not lacks_stands(rotations, @airport, @weekday, @from - 1)
     and not lacks_stands(rotations, @airport, @weekday, @through + 1)
     and every minute in @from..=@through { lacks_stands(rotations, @airport, @weekday, minute) }
 }
 
-spec fn covers(found: [Shortage], airport: Airport, weekday: Weekday, minute: Int) -> Bool {
+spec fn covers(found: [Clash], airport: Airport, weekday: Weekday, minute: Int) -> Bool {
   any it in found {
     it.airport == airport and it.weekday == weekday and it.from <= minute <= it.through
   }
@@ -33,7 +34,7 @@ spec fn covers(found: [Shortage], airport: Airport, weekday: Weekday, minute: In
 
 // Whether these have every minute of that day in which the airport lacks stands.
 spec fn covers_day(
-  found: [Shortage],
+  found: [Clash],
   rotations: [Rotation],
   airport: Airport,
   weekday: Weekday,
@@ -44,8 +45,8 @@ spec fn covers_day(
 }
 
 // Returns them by weekday, start and airport's name.
-pub fn find(rotations: [Rotation]) -> List<Shortage> {
-  claim every shortage in result { shortage.is_exact(rotations) }
+pub fn find(rotations: [Rotation]) -> List<Clash> {
+  claim every clash in result { clash.is_exact(rotations) }
   claim every weekday: Weekday {
     every airport: Airport { covers_day(result, rotations, airport, weekday) }
   }
@@ -56,7 +57,7 @@ pub fn find(rotations: [Rotation]) -> List<Shortage> {
     }
   }
 
-  var all = List<Shortage>()
+  var all = List<Clash>()
   for weekday in Weekday.all { all.append(find_on(rotations, weekday)) }
 
   prove if all.first() is some(first) {
@@ -66,11 +67,11 @@ pub fn find(rotations: [Rotation]) -> List<Shortage> {
   all.sorted_by(it => (Int(it.weekday), it.from, it.airport.name))
 }
 
-fn find_on(rotations: [Rotation], weekday: Weekday) -> List<Shortage> {
-  claim every shortage in result { shortage.is_exact(rotations) }
+fn find_on(rotations: [Rotation], weekday: Weekday) -> List<Clash> {
+  claim every clash in result { clash.is_exact(rotations) }
   claim every airport: Airport { covers_day(result, rotations, airport, weekday) }
 
-  var all = List<Shortage>()
+  var all = List<Clash>()
   for done, airport in Airport.all {
     invariant every earlier in Airport.all[..done] { covers_day(all, rotations, earlier, weekday) }
 
@@ -80,32 +81,32 @@ fn find_on(rotations: [Rotation], weekday: Weekday) -> List<Shortage> {
   all
 }
 
-fn find_at(rotations: [Rotation], airport: Airport, weekday: Weekday) -> List<Shortage> {
-  claim every shortage in result { shortage.is_exact(rotations) }
+fn find_at(rotations: [Rotation], airport: Airport, weekday: Weekday) -> List<Clash> {
+  claim every clash in result { clash.is_exact(rotations) }
   claim covers_day(result, rotations, airport, weekday)
 
-  is_short = short_minutes(rotations, airport, weekday)
-  var found = List<Shortage>(), from: Minute = 0
+  in_clash = clashing_minutes(rotations, airport, weekday)
+  var found = List<Clash>(), from: Minute = 0
   for minute in 0..minutes_per_day {
-    invariant if 0 < minute < minutes_per_day and is_short[minute - 1] and is_short[minute] {
+    invariant if 0 < minute < minutes_per_day and in_clash[minute - 1] and in_clash[minute] {
       from < minute
-        and (from == 0 or not is_short[from - 1])
-        and every earlier in from..minute { is_short[earlier] }
+        and (from == 0 or not in_clash[from - 1])
+        and every earlier in from..minute { in_clash[earlier] }
     }
 
     invariant every earlier in 0..minute {
-      not is_short[earlier]
+      not in_clash[earlier]
         or covers(found, airport, weekday, earlier)
         or (minute < minutes_per_day
-          and is_short[minute - 1]
-          and is_short[minute]
+          and in_clash[minute - 1]
+          and in_clash[minute]
           and from <= earlier)
     }
 
-    if not is_short[minute] { continue }
-    if minute == 0 or not is_short[minute - 1] { from = minute }
-    if minute == minutes_per_day - 1 or not is_short[minute + 1] {
-      found.push(Shortage { airport, weekday, from, through: minute })
+    if not in_clash[minute] { continue }
+    if minute == 0 or not in_clash[minute - 1] { from = minute }
+    if minute == minutes_per_day - 1 or not in_clash[minute + 1] {
+      found.push(Clash { airport, weekday, from, through: minute })
     }
   }
 
@@ -114,7 +115,7 @@ fn find_at(rotations: [Rotation], airport: Airport, weekday: Weekday) -> List<Sh
 
 // Whether the airport lacks stands, in each minute of the day. Counting is slow, so it's only done
 // when the count may have changed.
-fn short_minutes(rotations: [Rotation], airport: Airport, weekday: Weekday) -> List<Bool> {
+fn clashing_minutes(rotations: [Rotation], airport: Airport, weekday: Weekday) -> List<Bool> {
   claim result.size == minutes_per_day
   claim every minute in 0..minutes_per_day {
     result[minute] == lacks_stands(rotations, airport, weekday, minute)
@@ -130,19 +131,19 @@ fn short_minutes(rotations: [Rotation], airport: Airport, weekday: Weekday) -> L
     changes.extend(changes_of(rotation, airport, weekday))
   }
 
-  var minutes = List<Bool>(), is_short = false
+  var minutes = List<Bool>(), in_clash = false
   for minute in 0..minutes_per_day {
     invariant minutes.size == minute
-      and is_short == lacks_stands(rotations, airport, weekday, minute - 1)
+      and in_clash == lacks_stands(rotations, airport, weekday, minute - 1)
     invariant every earlier in 0..minute {
       minutes[earlier] == lacks_stands(rotations, airport, weekday, earlier)
     }
 
     if minute == 0 or changes.has(minute) {
-      is_short = stands_held(rotations, airport, weekday.at(minute)) > airport.stands
+      in_clash = stands_held(rotations, airport, weekday.at(minute)) > airport.stands
     }
 
-    minutes.push(is_short)
+    minutes.push(in_clash)
   }
 
   minutes
