@@ -3,7 +3,7 @@
 import ./airports { Airport }
 import ./calendar { Minute, Weekday, minutes_per_day }
 import ./rotation { Rotation }
-import ./stands { holds_stand, stands_held }
+import ./stands { holds_stand, planes_holding }
 
 // A longest run of minutes, within one weekday, in which an airport needs more stands than it has.
 pub data Clash { airport: Airport, weekday: Weekday, from: Minute, through: Minute }
@@ -15,7 +15,7 @@ spec fn lacks_stands(
   minute: Int,
 ) -> Bool {
   0 <= minute < minutes_per_day
-    and stands_held(rotations, airport, weekday.at(minute)) > airport.stands
+    and planes_holding(rotations, airport, weekday.at(minute)) > airport.stands
 }
 
 // Whether stands are lacking in all of its minutes, and not in the one before or after.
@@ -53,7 +53,7 @@ pub fn find(rotations: [Rotation]) -> List<Clash> {
 
   claim result.is_empty() == every airport: Airport {
     every minute in 0..calendar.minutes_per_week {
-      stands_held(rotations, airport, minute) <= airport.stands
+      planes_holding(rotations, airport, minute) <= airport.stands
     }
   }
 
@@ -61,7 +61,7 @@ pub fn find(rotations: [Rotation]) -> List<Clash> {
   for weekday in Weekday.all { all.append(find_on(rotations, weekday)) }
 
   prove if all.first() is some(first) {
-    stands_held(rotations, first.airport, first.weekday.at(first.from)) > first.airport.stands
+    planes_holding(rotations, first.airport, first.weekday.at(first.from)) > first.airport.stands
   }
 
   all.sorted_by(it => (Int(it.weekday), it.from, it.airport.name))
@@ -140,7 +140,7 @@ fn clashing_minutes(rotations: [Rotation], airport: Airport, weekday: Weekday) -
     }
 
     if minute == 0 or changes.has(minute) {
-      in_clash = stands_held(rotations, airport, weekday.at(minute)) > airport.stands
+      in_clash = planes_holding(rotations, airport, weekday.at(minute)) > airport.stands
     }
 
     minutes.push(in_clash)

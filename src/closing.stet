@@ -5,9 +5,10 @@ part of state
 // A change holds each report that it removes in memory, so none may remove more than a day writes.
 const max_reports_removed = max_airlines
 
-// A code's reports from before `first_day` are a closed airline's, and are hidden until they're
+// A code's reports from before `hidden_before` are a closed airline's, and are waiting to be
 // erased. Any others are a new airline's.
-pub data Erasure { first_day: Day, due: Moment }
+pub data Erasure { hidden_before: Day, due: Moment }
+pub Erasure is store.Row { hidden_before as "first_day" }
 
 pub data ErasureIndexes { due: store.Due }
 
@@ -17,7 +18,7 @@ pub ErasureIndexes is store.Indexes<Text, Erasure> {
 
 // A code's reports from before this day are hidden. It's 1, which hides none, unless a closed
 // airline's are still being erased.
-fn State.hidden_before(self, code: Str) -> Day { @erasures.get(code)?.first_day else 1 }
+fn State.hidden_before(self, code: Str) -> Day { @erasures.get(code)?.hidden_before else 1 }
 
 pub fn State.report(self, code: Str, day: Day) -> Report? {
   if day < @hidden_before(code) { none } else { @reports.get((code, day)) }
@@ -44,7 +45,7 @@ pub fn State.remove_member(edit self, edit tx: Tx, _member_id: Str) {
   State {
     airlines: _,
     books: _,
-    earlier_stands: _,
+    replaced_week_bills: _,
     reports: _,
     erasures: _,
     bulletins: _,
@@ -55,8 +56,8 @@ pub fn State.remove_member(edit self, edit tx: Tx, _member_id: Str) {
   tx.allow_when_full()
   @airlines.remove(code)
   @books.remove(code)
-  @earlier_stands.remove(code)
-  @erasures.put(code, Erasure { first_day: @season().day, due: tx.now })
+  @replaced_week_bills.remove(code)
+  @erasures.put(code, Erasure { hidden_before: @season().day, due: tx.now })
 }
 
 fn State.has_report_before(self, code: Str, day: Day) -> Bool {
@@ -71,8 +72,8 @@ fn State.has_report_before(self, code: Str, day: Day) -> Bool {
 pub fn State.erase_some_reports(edit self, edit tx: Tx, code: Str) {
   erasure = @erasures.get(code) else panic("a row that's due is there")
   tx.allow_when_full()
-  @remove_some_reports(code, erasure.first_day)
-  if @has_report_before(code, erasure.first_day) {
+  @remove_some_reports(code, erasure.hidden_before)
+  if @has_report_before(code, erasure.hidden_before) {
     @erasures.put(code, Erasure { ..erasure, due: erasure.due + 1ms })
   } else {
     @erasures.remove(code)

@@ -1,6 +1,6 @@
 // What it costs to run an airline, in euros.
 import ./fleet { Hop }
-import ./held_stands { HeldStands }
+import ./stand_bill { StandBill }
 
 const per_landing = 100
 const per_minute_flown = 10
@@ -13,4 +13,4 @@ pub fn of_flying(minutes: Int) -> Int { per_landing + per_minute_flown * minutes
 
 pub fn of_hop(hop: Hop) -> Int { of_flying(hop.lands - hop.departs) }
 
-pub fn of_stands(held: HeldStands) -> Int { held.total_minutes() * per_minute_on_island_stand }
+pub fn of_stands(bill: StandBill) -> Int { bill.total_minutes() * per_minute_on_island_stand }

@@ -3,10 +3,10 @@ import random
 import ./airports { Airport, flight_minutes }
 import ./calendar { ClockTime, Weekday, clock }
 import ./costs
-import ./held_stands { HeldStands }
 import ./report { FlightName }
 import ./sales { Ticket }
 import ./schedule { Aircraft, Schedule, Service }
+import ./stand_bill { StandBill }
 import ./travelers { Traveler }
 import ./trips { Connection }
 
@@ -59,7 +59,7 @@ pub fn Estimate.of(all: [Aircraft], airline: Str, weekday: Weekday, crowd: [Trav
   weeks = aircraft.filter(plane => plane.airline == airline).map(plane => plane.rotation)
   fares = flights.sum(flight => flight.fare * flight.sold)
   flying = flights.sum(flight => costs.of_flying(flight_minutes(flight.from, flight.to)))
-  stands = costs.of_stands(HeldStands().including(weeks, weekday))
+  stands = costs.of_stands(StandBill().including(weeks, weekday))
   accounts = CalmAccounts { fares, flying, stands, profit: fares - flying - stands }
   Estimate { weekday, flights, connections, accounts }
 }

@@ -32,7 +32,7 @@ pub fn State.record(edit self, number: Day, day: GameDay) {
 
   claim every key: (Text, Int) {
     if (old self).reports.row(key) is none and @reports.row(key) is some(saved) {
-      saved.accounts.stands == costs.of_stands((old self).stands_owed(key.0, number))
+      saved.accounts.stands == costs.of_stands((old self).whole_bill(key.0, number))
     }
   }
 
@@ -45,10 +45,10 @@ pub fn State.record(edit self, number: Day, day: GameDay) {
       every i in 0..done { @follows_on(old self, codes[i], number) }
     }
 
-    @add_report(code, number, Report.of(day, code, @stands_owed(code, number), missed))
+    @add_report(code, number, Report.of(day, code, @whole_bill(code, number), missed))
   }
 
-  @earlier_stands.clear()
+  @replaced_week_bills.clear()
 }
 
 fn State.add_report(edit self, code: Str, day: Int, report: Report) {

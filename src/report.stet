@@ -5,8 +5,8 @@ import ./calendar { ClockTime, clock }
 import ./costs
 import ./dispatch { Cause, Delay }
 import ./game_day { GameDay }
-import ./held_stands { HeldStands }
 import ./schedule { Aircraft, Service, lineup }
+import ./stand_bill { StandBill }
 import ./trips { Connection, Load, Miss }
 
 pub data Report { accounts: Accounts, planes: List<PlaneLog>, missed_connections: List<Missed> }
@@ -93,7 +93,7 @@ spec fn is_at_fault(day: GameDay, connection: Connection, airline: Str) -> Bool 
 }
 
 // `all_missed` is the day's `missed_connections`.
-pub fn Report.of(day: GameDay, airline: Str, held: HeldStands, all_missed: [Missed]) -> Report {
+pub fn Report.of(day: GameDay, airline: Str, bill: StandBill, all_missed: [Missed]) -> Report {
   proved require day.flown.fleet.starts() == day.aircraft.map(plane => plane.parked_at)
 
   proved require every it in all_missed {
@@ -102,7 +102,7 @@ pub fn Report.of(day: GameDay, airline: Str, held: HeldStands, all_missed: [Miss
 
   claim result.lists(lineup(day.aircraft, airline))
   claim every log in result.planes { log.ends_as_flown(day, airline) }
-  claim result.accounts.stands == costs.of_stands(held)
+  claim result.accounts.stands == costs.of_stands(bill)
   claim result.accounts.compensation == 40 * charged_to(all_missed, airline)
 
   var planes = List<PlaneLog>(), flying = 0
@@ -119,7 +119,7 @@ pub fn Report.of(day: GameDay, airline: Str, held: HeldStands, all_missed: [Miss
   let_down = missed.filter(it => it.at_fault == airline).sum(it => it.travelers)
   compensation = let_down * costs.per_missed_connection
   fares = planes.sum(plane => plane.flights.sum(flight => flight.fares()))
-  stands = costs.of_stands(held)
+  stands = costs.of_stands(bill)
   profit = fares - flying - stands - compensation
   Report {
     accounts: Accounts { fares, flying, stands, compensation, profit },

@@ -2,9 +2,9 @@
 import random { Rng }
 import ./airports { Airport, flight_minutes }
 import ./game_day { GameDay }
-import ./held_stands { HeldStands }
 import ./report { Report }
 import ./rotation { Flight, Rotation, last_departure, turnaround }
+import ./stand_bill { StandBill }
 import ./stands
 
 // A plane that flies from `start` to each airport in turn, leaving at these minutes on Monday.
@@ -51,6 +51,6 @@ pub fn random_timetable(edit rng: Rng, planes: Size) -> List<Rotation> {
 // The report of an airline that has held no stands but those of the weeks that it flew.
 pub fn plain_report(day: GameDay, airline: Str) -> Report {
   weeks = day.aircraft.filter(plane => plane.airline == airline).map(plane => plane.rotation)
-  held = HeldStands().including(weeks, day.weekday)
-  Report.of(day, airline, held, report.missed_connections(day))
+  bill = StandBill().including(weeks, day.weekday)
+  Report.of(day, airline, bill, report.missed_connections(day))
 }

@@ -39,7 +39,8 @@ pub proof fn parked_plane_holds_stand(rotation: Rotation, minute: Int) {
   }
 }
 
-pub fn stands_held(rotations: [Rotation], airport: Airport, minute: Int) -> Int {
+// How many of these planes hold a stand at the airport in that minute.
+pub fn planes_holding(rotations: [Rotation], airport: Airport, minute: Int) -> Int {
   rotations.count(rotation => holds_stand(rotation, airport, minute))
 }
 
@@ -83,16 +84,16 @@ pub fn find_clash_minute(rotations: [Rotation]) -> ClashMinute? {
   claim if result is none {
     every airport: Airport {
       every minute in 0..calendar.minutes_per_week {
-        stands_held(rotations, airport, minute) <= airport.stands
+        planes_holding(rotations, airport, minute) <= airport.stands
       }
     }
   }
 
   claim if result is some(clash) {
-    stands_held(rotations, clash.airport, clash.weekday.at(clash.minute)) > clash.airport.stands
+    planes_holding(rotations, clash.airport, clash.weekday.at(clash.minute)) > clash.airport.stands
   }
 
-  if Airport.all.first_where(it => stands_held(rotations, it, 0) > it.stands) is some(airport) {
+  if Airport.all.first_where(it => planes_holding(rotations, it, 0) > it.stands) is some(airport) {
     return ClashMinute { airport, weekday: :mon, minute: 0 }
   }
 
@@ -105,7 +106,7 @@ pub fn find_clash_minute(rotations: [Rotation]) -> ClashMinute? {
 
   prove every airport: Airport {
     every minute in 0..calendar.minutes_per_week {
-      stands_held(rotations, airport, minute) <= airport.stands
+      planes_holding(rotations, airport, minute) <= airport.stands
     }
   } by {
     departures_suffice(rotations, airport, minute)
@@ -115,17 +116,17 @@ pub fn find_clash_minute(rotations: [Rotation]) -> ClashMinute? {
 }
 
 fn has_stand(rotations: [Rotation], flight: Flight) -> Bool {
-  stands_held(rotations, flight.to, flight.departs_in_week()) <= flight.to.stands
+  planes_holding(rotations, flight.to, flight.departs_in_week()) <= flight.to.stands
 }
 
 proof fn departures_suffice(rotations: [Rotation], airport: Airport, minute: Int) {
   require 0 <= minute < calendar.minutes_per_week
-  require stands_held(rotations, airport, 0) <= airport.stands
+  require planes_holding(rotations, airport, 0) <= airport.stands
   require every rotation in rotations {
     every flight in rotation.flights { has_stand(rotations, flight) }
   }
 
-  claim stands_held(rotations, airport, minute) <= airport.stands
+  claim planes_holding(rotations, airport, minute) <= airport.stands
 
   is_departure = any rotation in rotations {
     any flight in rotation.flights { flight.to == airport and flight.departs_in_week() == minute }

@@ -7,12 +7,12 @@ import ./airports { Airport }
 import ./bulletin { Bulletin }
 import ./costs
 import ./game_day { GameDay }
-import ./held_stands { HeldStands }
 import ./names
 import ./report { Report }
 import ./rotation { Rotation }
 import ./schedule { Aircraft, lineup }
 import ./season { Day, Season, weekday_of }
+import ./stand_bill { StandBill }
 import ./stands
 import ./calendar
 
@@ -70,8 +70,8 @@ pub SeasonIndexes is store.Indexes<Int, Season> {
 pub type State {
   pub airlines: store.Table<Text, Airline, store.InMemory, AirlineIndexes> = store.Table(),
   pub books: store.Table<Text, Books> = store.Table(),
-  // What the weeks that were replaced since the last day held, on the next day to be flown.
-  pub earlier_stands: store.Table<Text, HeldStands> = store.Table(),
+  // The part of the next day's bill that's for weeks which have been replaced since the last day.
+  pub replaced_week_bills: store.Table<Text, StandBill> = store.Table(),
   // Some may be a closed airline's, so other modules go through `report` and `latest_reports`.
   reports: store.Table<(Text, Int), Report> = store.Table(),
   pub erasures: store.Table<Text, Erasure, store.InMemory, ErasureIndexes> = store.Table(),
@@ -79,7 +79,8 @@ pub type State {
   pub seasons: store.Table<Int, Season, store.InMemory, SeasonIndexes> = store.Table(),
 }
 
-pub State is store.Tables
+// Saved games have that table under its first name.
+pub State is store.Tables { replaced_week_bills as "earlier_stands" }
 
 pub const database = saved_state.Database<State>.new()
 
@@ -89,11 +90,12 @@ pub fn State.season(self) -> Season {
 
 pub fn State.books_of(self, code: Str) -> Books { @books.get(code) else Books {} }
 
-// The stands that an airline has to pay for on `day`, which is the next to be flown.
-pub fn State.stands_owed(self, code: Str, day: Day) -> HeldStands {
-  earlier = @earlier_stands.get(code) else HeldStands()
-  airline = @airlines.get(code) else return earlier
-  earlier.including(airline.rotations, weekday_of(day))
+// An airline's bill for `day`, which is the next to be flown: for the weeks that it has replaced,
+// and for those that it has now.
+pub fn State.whole_bill(self, code: Str, day: Day) -> StandBill {
+  replaced = @replaced_week_bills.get(code) else StandBill()
+  airline = @airlines.get(code) else return replaced
+  replaced.including(airline.rotations, weekday_of(day))
 }
 
 pub fn State.count_named(self, name: Str) -> Int {
@@ -149,7 +151,7 @@ fn State.aircraft_of(self, code: Str, airline: Airline) -> List<Aircraft> {
 pub fn State.rotations(self) -> List<Rotation> {
   claim every airport: Airport {
     every minute: Int {
-      stands.stands_held(result, airport, minute) == @stands_held(airport, minute)
+      stands.planes_holding(result, airport, minute) == @planes_holding(airport, minute)
     }
   }
 
@@ -158,8 +160,8 @@ pub fn State.rotations(self) -> List<Rotation> {
   for done, (_, airline) in rows {
     invariant every airport: Airport {
       every minute: Int {
-        stands.stands_held(all, airport, minute)
-          == rows[..done].sum(row => row.1.stands_held(airport, minute))
+        stands.planes_holding(all, airport, minute)
+          == rows[..done].sum(row => row.1.planes_holding(airport, minute))
       }
     }
 
@@ -169,18 +171,20 @@ pub fn State.rotations(self) -> List<Rotation> {
   all
 }
 
-spec fn Airline.stands_held(self, airport: Airport, minute: Int) -> Int {
+spec fn Airline.planes_holding(self, airport: Airport, minute: Int) -> Int {
   @rotations.count(rotation => stands.holds_stand(rotation, airport, minute))
 }
 
-spec fn State.stands_held(self, airport: Airport, minute: Int) -> Int {
-  @airlines.entries().sum(row => row.1.stands_held(airport, minute))
+spec fn State.planes_holding(self, airport: Airport, minute: Int) -> Int {
+  @airlines.entries().sum(row => row.1.planes_holding(airport, minute))
 }
 
 // In no minute of the week does the saved timetable need more stands than an airport has.
 pub spec fn State.fits_stands(self) -> Bool {
   every airport: Airport {
-    every minute in 0..calendar.minutes_per_week { @stands_held(airport, minute) <= airport.stands }
+    every minute in 0..calendar.minutes_per_week {
+      @planes_holding(airport, minute) <= airport.stands
+    }
   }
 }
 
@@ -191,7 +195,7 @@ pub fn State.found_airline(edit self, code: Code, owner: Str, name: AirlineName)
 
   @airlines.insert(code, Airline { owner, name })
   prove every minute: Int {
-    @stands_held(:athens, minute) <= planes_per_airline * @airlines.entries().size
+    @planes_holding(:athens, minute) <= planes_per_airline * @airlines.entries().size
   }
 }
 
@@ -208,7 +212,7 @@ pub fn State.replace_weeks(edit self, code: Str, plan: Plan) {
     }
 
   var airline = @airlines.get(code) else panic("the caller has found the airline")
-  @earlier_stands.put(code, @stands_owed(code, @season().day))
+  @replaced_week_bills.put(code, @whole_bill(code, @season().day))
   for plane in 1..=planes_per_airline {
     if plan.get(plane) is some(week) { airline.rotations[plane - 1] = week }
   }

@@ -195,8 +195,8 @@ test "what's owed for a stand that was given up can't be dropped, passed on or c
   var before = with_a_stand()
   give_up_stand(edit before)
   expect broken_rule(before, "ann", state => match each(1, 2, 3) {
-    1 => state.earlier_stands.remove("AN")
-    2 => state.earlier_stands.put(each("BO", "CY"), before.stands_owed("AN", 1))
+    1 => state.replaced_week_bills.remove("AN")
+    2 => state.replaced_week_bills.put(each("BO", "CY"), before.whole_bill("AN", 1))
     else => state.airlines.remove("AN")
   }) == "a stand that was held is owed until its day"
 
@@ -234,20 +234,20 @@ test "a closed airline leaves nothing for the next one that takes its code" {
     match each(1, 2, 3) {
       1 => state.books.put("AN", after_one_day().books_of("AN"))
       2 => state.erasures.remove("AN")
-      else => state.erasures.put("AN", Erasure { first_day: each(1, 3), due: Moment.epoch() })
+      else => state.erasures.put("AN", Erasure { hidden_before: each(1, 3), due: Moment.epoch() })
     }
   })
 }
 
 test "only a closed airline's reports are hidden, until they're erased" {
-  hiding = Erasure { first_day: 2, due: Moment.epoch() }
+  hiding = Erasure { hidden_before: 2, due: Moment.epoch() }
   expect breaks("are hidden", "ann", state => state.erasures.put("AN", hiding))
 
   var closed = after_one_day()
   close_an(edit closed)
   expect broken_rule(closed, "", state => match each(1, 2) {
     1 => state.erasures.remove("AN")
-    else => state.erasures.put("AN", Erasure { ..hiding, first_day: each(1, 3) })
+    else => state.erasures.put("AN", Erasure { ..hiding, hidden_before: each(1, 3) })
   }) == "only a closed airline's reports are hidden, until they're erased"
 }
 

@@ -11,7 +11,7 @@ pub State is saved_state.Stored {
     State {
       airlines: _,
       books: _,
-      earlier_stands: _,
+      replaced_week_bills: _,
       reports: _,
       erasures: _,
       bulletins: _,
@@ -129,7 +129,7 @@ fn result_rules(before: State, after: State, edit tx: Tx) {
 }
 
 fn stand_rules(before: State, after: State, edit tx: Tx) {
-  State { airlines, earlier_stands, reports, .. } = after
+  State { airlines, replaced_week_bills, reports, .. } = after
   (today, flown) = (before.today(), day_flown(before, after))
 
   // A change that adds no flight needs no island's stand, and Athens has room for every plane.
@@ -149,14 +149,13 @@ fn stand_rules(before: State, after: State, edit tx: Tx) {
   proved require kept_stays_owed
 
   is_charged = reports.all_changes(before.reports, ((code, day), _, now) => {
-    now is not some(saved)
-      or saved.accounts.stands == costs.of_stands(before.stands_owed(code, day))
+    now is not some(saved) or saved.accounts.stands == costs.of_stands(before.whole_bill(code, day))
   })
 
   kept_is_charged = tx.keeps_rule("a day charges for the stands that are owed", is_charged)
   proved require kept_is_charged
 
-  is_settled = flown is none or earlier_stands.size() == 0
+  is_settled = flown is none or replaced_week_bills.size() == 0
   kept_is_settled = tx.keeps_rule("a stand that was given up is paid for once", is_settled)
   proved require kept_is_settled
 }
@@ -164,14 +163,14 @@ fn stand_rules(before: State, after: State, edit tx: Tx) {
 // Whether an airline owes for all that it did `before` and for its weeks now, and for nothing else.
 // One that has closed owes nothing.
 fn State.still_owes(self, before: State, code: Str, day: Day) -> Bool {
-  airline = @airlines.get(code) else return not @earlier_stands.has(code)
-  @stands_owed(code, day)
-    == before.stands_owed(code, day).including(airline.rotations, weekday_of(day))
+  airline = @airlines.get(code) else return not @replaced_week_bills.has(code)
+  @whole_bill(code, day)
+    == before.whole_bill(code, day).including(airline.rotations, weekday_of(day))
 }
 
 fn State.all_still_owe(self, before: State, day: Day) -> Bool {
   @airlines.all_changes(before.airlines, (code, _, _) => @still_owes(before, code, day))
-    and @earlier_stands.all_changes(before.earlier_stands, (code, _, _) => {
+    and @replaced_week_bills.all_changes(before.replaced_week_bills, (code, _, _) => {
       @still_owes(before, code, day)
     })
 }

@@ -46,7 +46,7 @@ pub fn Trial.of(state: State, code: Str, plan: Plan) -> Trial {
   Trial {
     fits: views.is_empty(),
     clashes: views,
-    next_day_stands: costs.of_stands(tried.stands_owed(code, tried.season().day)),
+    next_day_stands: costs.of_stands(tried.whole_bill(code, tried.season().day)),
     days,
     profit: days.sum(day => day.accounts.profit),
   }

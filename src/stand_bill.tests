@@ -3,10 +3,10 @@ import ./samples { random_timetable }
 
 test "an airline pays for the most stands that it kept from its rivals at once" (seed: Int) {
   set_time_limit(120s)
-  var rng = random.new(seed), held = HeldStands()
+  var rng = random.new(seed), bill = StandBill()
   weekday = [Weekday.mon, Weekday.tue, Weekday.sun][seed.floor_mod(3)]
   timetables = List.filled_by(3, _ => random_timetable(edit rng, 3))
-  for rotations in timetables { held = held.including(rotations, weekday) }
+  for rotations in timetables { bill = bill.including(rotations, weekday) }
 
   // This goes by `holds_stand`, which is what refuses a rival's week.
   var minutes = 0
@@ -20,6 +20,6 @@ test "an airline pays for the most stands that it kept from its rivals at once" 
     }
   }
 
-  expect held.total_minutes() == minutes
-  expect held.including(timetables[0], weekday) == held
+  expect bill.total_minutes() == minutes
+  expect bill.including(timetables[0], weekday) == bill
 }

@@ -11,15 +11,16 @@ const paid_minutes = last_departure - first_departure
 // How many stands were held on one island, in each paid minute.
 type Counts = List<Int> where it.size == paid_minutes
 
-// The most that its planes held at once. It has just the islands where they held any.
-pub type HeldStands { most: Map<Airport, Counts> = Map() }
+// The most stands that its planes held at once. It has just the islands where they held any, and
+// `costs.of_stands` gives its price.
+pub type StandBill { most: Map<Airport, Counts> = Map() }
 
-pub HeldStands is store.Row
+pub StandBill is store.Row
 
-pub fn HeldStands.new() -> HeldStands { HeldStands {} }
+pub fn StandBill.new() -> StandBill { StandBill {} }
 
 // `minute` counts from the first that's paid for, here and below.
-fn HeldStands.at(self, island: Airport, minute: Int) -> Int {
+fn StandBill.at(self, island: Airport, minute: Int) -> Int {
   require 0 <= minute < paid_minutes
 
   counts = @most.get(island) else return 0
@@ -34,7 +35,7 @@ fn count_at(stays: [Stay], island: Airport, minute: Int) -> Int {
 }
 
 // Also counts the stands of planes that have these weeks, all at the same time.
-pub fn HeldStands.including(self, rotations: [Rotation], weekday: Weekday) -> HeldStands {
+pub fn StandBill.including(self, rotations: [Rotation], weekday: Weekday) -> StandBill {
   // No stand that was held is forgotten.
   claim every island: Airport {
     every minute in 0..paid_minutes { result.at(island, minute) >= @at(island, minute) }
@@ -49,7 +50,7 @@ pub fn HeldStands.including(self, rotations: [Rotation], weekday: Weekday) -> He
     })
   }
 
-  HeldStands { most }
+  StandBill { most }
 }
 
-pub fn HeldStands.total_minutes(self) -> Int { @most.values().sum(counts => counts.sum()) }
+pub fn StandBill.total_minutes(self) -> Int { @most.values().sum(counts => counts.sum()) }
