@@ -1,4 +1,5 @@
 // The game's days and times. All of its airports are in one time zone.
+import error
 import json { Json }
 
 pub const minutes_per_day = 24 * 60
@@ -35,9 +36,21 @@ pub ClockTime is FromText {
 
 pub fn clock(minute: Minute) -> ClockTime { ClockTime { minute } }
 
+// A time such as "mon at 08:05", for an error's message. A Sentence can hold numbers and cases but
+// no text, which rules out a ClockTime or `zero_pad`, so this puts in one digit at a time.
+pub fn in_words(weekday: Weekday, minute: Minute) -> error.Sentence {
+  "{weekday} at {minute / 600}{minute / 60 % 10}:{minute % 60 / 10}{minute % 10}"
+}
+
 expect "{clock(485)}" == "08:05"
 expect ClockTime.read(each("8:05", "24:00", "08:60", "+8:05", "08:05:00", "0805", "")) is none
 
 test "every time reads back" {
   for minute in 0..minutes_per_day { expect ClockTime.read("{clock(minute)}") == clock(minute) }
+}
+
+test "an error shows every time as a ClockTime does" {
+  for minute in 0..minutes_per_day {
+    expect "{in_words(:mon, minute)}" == "mon at {clock(minute)}"
+  }
 }

@@ -45,6 +45,7 @@ import ./result_routes
 import ./season { DayLength }
 import ./state { database }
 import ./timetable_routes
+import ./week { max_week_bytes }
 
 fn add_routes(edit router: http.Router<Text>) {
   accounts.add_routes(edit router)
@@ -72,7 +73,8 @@ fn main() {
   day_length = DayLength.of(settings.duration("DAY_LENGTH") else 24h)
     else fail settings.invalid("DAY_LENGTH", "it has to be at least 1s")
 
-  http_config = http.Config { max_body: 65_536, staff_role: referee.role }
+  // Only a plan needs more room than a week, and its routes set their own limit.
+  http_config = http.Config { max_body: max_week_bytes, staff_role: referee.role }
 
   // Check the settings first, since opening the data may upgrade it, and that can't be undone.
   http_config.validate(host)

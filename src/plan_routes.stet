@@ -3,13 +3,14 @@ import error
 import json { Json }
 import server/http { Later, Request, Response, SignedIn }
 import server/verbs { Verbs }
+import ./publishing { check_owner, publish_weeks }
 import ./season { Season }
 import ./state { Plan, PlaneNumber, State, database, planes_per_airline }
-import ./timetable_routes { Line, Week, check_owner, publish_weeks }
 import ./trial { Trial }
+import ./week { Line, Week, max_week_bytes }
 
-// Room for three weeks of the 64 KiB that main allows for one, and for what's around them.
-const max_plan_bytes = 4 * 65_536
+// Room for three of the largest weeks, and for what's around them.
+const max_plan_bytes = 4 * max_week_bytes
 
 pub fn add_routes(edit router: http.Router<Text>) {
   router.read("GET /airlines/:code/planes", show_weeks)
