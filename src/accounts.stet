@@ -1,10 +1,9 @@
 // Signing up, logging in and leaving.
 import server/account
 import server/http { Anyone, NoLimit, Request, Response, SignedIn }
-import server/jobs
 import server/members
 import server/verbs { Verbs }
-import ./state { database, State }
+import ./state { database }
 
 pub fn add_routes(edit router: http.Router<Text>) {
   router.write("POST /logout", log_out)
@@ -15,11 +14,6 @@ pub fn add_routes(edit router: http.Router<Text>) {
     group.write("POST /login", log_in)
     group.write("DELETE /me", leave)
   })
-
-  members.on_removed(edit router, database, State.remove_member)
-  router.background(
-    () => jobs.when_due(database, s => s.erasures.times(it => it.due), State.erase_some_reports)
-  )
 }
 
 // server/members limits these two itself. Give any other route that lets anyone write a rate limit
@@ -36,7 +30,8 @@ fn log_out(caller: SignedIn<Text>, request: Request) -> Response {
   members.log_out(request, caller, database)
 }
 
-// Ten minutes after logging in, a member has to send their password to do this.
+// Ten minutes after logging in, a member has to send their password to do this. One of the
+// closing_jobs then closes their airline.
 fn leave(caller: SignedIn<Text>, request: Request) -> Response {
   password = account.password_if_sent(request)
   members.delete_account(request, caller, password, database, password_grace: 600s)

@@ -37,6 +37,7 @@ import server/members
 import server/saved_state
 import ./accounts
 import ./airline_routes
+import ./closing_jobs
 import ./daily
 import ./map_routes
 import ./plan_routes
@@ -55,6 +56,7 @@ fn add_routes(edit router: http.Router<Text>) {
   timetable_routes.add_routes(edit router)
   plan_routes.add_routes(edit router)
   result_routes.add_routes(edit router)
+  closing_jobs.add_jobs(edit router)
   daily.add_job(edit router)
   router.health("/healthz", () => true)
 }
