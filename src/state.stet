@@ -190,7 +190,7 @@ pub spec fn State.fits_stands(self) -> Bool {
 
 // A new airline's planes wait in Athens, which has a stand for every plane in a full game.
 pub fn State.found_airline(edit self, code: Code, owner: Str, name: AirlineName) {
-  require @airlines.size() < max_airlines
+  proved require @airlines.size() < max_airlines
   claim if (old self).fits_stands() { @fits_stands() }
 
   @airlines.insert(code, Airline { owner, name })
