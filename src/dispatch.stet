@@ -113,7 +113,8 @@ type Dispatcher {
 // stands, so one stops in Athens. It has a stand in the second wave, since the timetable fits.
 fn Dispatcher.position_overnight(edit self, dawn: [Airport]) {
   loop {
-    waiting = @moves_to(dawn).filter(move => @fleet.planes[move.plane].hops.is_empty())
+    // A plane that was sent to Athens still has a move to make, but not until the second wave.
+    waiting = @moves_to(dawn).filter(move => not @has_taken_off(move.plane))
     ready = waiting.filter(move => @fleet.obstacle(move.plane, move.to) is none)
 
     // Planes that trade places in a ring go first. They need a free stand to start, and leave one
@@ -131,6 +132,8 @@ fn Dispatcher.position_overnight(edit self, dawn: [Airport]) {
     if @fleet.obstacle(plane, to) is none { @fly_empty(plane, to) }
   }
 }
+
+fn Dispatcher.has_taken_off(self, plane: Size) -> Bool { not @fleet.planes[plane].hops.is_empty() }
 
 // A plane that isn't where its day begins.
 data Move { plane: Size, from: Airport, to: Airport }

@@ -47,7 +47,8 @@ pub fn sample_crowd(weekday: Weekday) -> List<Traveler> {
 }
 
 pub fn Estimate.of(all: [Aircraft], airline: Str, weekday: Weekday, crowd: [Traveler]) -> Estimate {
-  // A tie for a traveler goes to the earlier plane, so an airline wins none against a rival.
+  // Between flights of the same minute, a tie for a traveler goes to the earlier plane. This
+  // airline's planes go last, so it wins no such tie against a rival.
   aircraft = all.sorted_by(plane => (plane.airline == airline, plane.airline[..], plane.number))
   services = Schedule.of(aircraft.map(plane => plane.rotation), weekday).services
   tickets = sales.sell(services.map(service => service.flight), crowd).tickets

@@ -18,7 +18,7 @@ test "each weekday's sample crowd is its own, of the usual size" {
   expect Set.of(crowds.map(crowd => crowd[0])).size == 7
 }
 
-test "a tie goes to a rival, and then to the plane with the lower number" {
+test "a tie in the same minute goes to a rival, and then to the plane with the lower number" {
   week = tour(:athens, [(480, :naxos), (600, :athens)])
   aircraft = [plane("MM", 2, week), plane("MM", 1, week), plane(each("AA", "ZZ"), 3, week)]
   estimate = Estimate.of(aircraft, "MM", :mon, [traveler(:athens, :naxos); 40])

@@ -56,7 +56,8 @@ pub fn play(
   closures = weather.draw(edit rng, wind)
   public = travelers.draw(edit rng, weekday)
 
-  // Ties for a traveler or a stand go to the earlier plane, so each day has its own order.
+  // Between flights of the same minute, a tie for a traveler or a stand goes to the earlier plane.
+  // So each day has its own order of planes.
   rng.shuffle(edit aircraft)
   flight_count = aircraft.sum(plane => plane.rotation.flights_on(weekday).size)
   overruns = List.filled_by(flight_count, _ => dispatch.draw_overrun(edit rng))

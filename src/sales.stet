@@ -1,7 +1,7 @@
 // Lets each traveler put together their own journey from every airline's published flights.
 import ./airports { Airport }
 import ./rotation { Flight }
-import ./travelers { Traveler }
+import ./travelers { HalfCents, Traveler }
 
 pub const seats = 19
 
@@ -66,7 +66,7 @@ fn take_seats(edit sold: [Int], legs: [Size]) {
 }
 
 // A journey, or the start of one, with what it has cost the traveler so far.
-data Offer { legs: List<Size>, cost: Int }
+data Offer { legs: List<Size>, cost: HalfCents }
 
 spec fn is_on_sale(flights: [Flight], sold: [Int], origin: Airport, legs: [Size]) -> Bool {
   is_journey(flights, origin, legs) and every leg in legs { leg < sold.size and sold[leg] < seats }
@@ -106,7 +106,7 @@ fn best_way_onto(
   leg: Size,
   traveler: Traveler,
   arrivals: [Offer],
-  to_beat: Int,
+  to_beat: HalfCents,
 ) -> Offer? {
   proved require leg < flights.size and leg < sold.size and sold[leg] < seats
   proved require every offer in arrivals { is_on_sale(flights, sold, traveler.from, offer.legs) }
