@@ -1,11 +1,11 @@
 import random
-import ./samples { tour }
+import ./samples { tour, traveler }
 import ./schedule { Aircraft }
 import ./travelers { Traveler }
 import ./weather { Closure, Weather }
 
 fn party(size: Size, from: Airport, to: Airport) -> List<Traveler> {
-  List.filled(size, Traveler { from, to, wants_to_leave: 480, time_value: 60 })
+  List.filled(size, traveler(from, to))
 }
 
 test "the bulletin counts each kind of flight and traveler" {

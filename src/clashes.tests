@@ -1,9 +1,5 @@
 import random
-import ./samples { random_timetable, tour }
-
-fn visit(island: Airport, out: Int, back: Int) -> Rotation {
-  tour(:athens, [(out, island), (back, :athens)])
-}
+import ./samples { random_timetable, visit }
 
 fn on_monday(airport: Airport, from: Minute, through: Minute) -> Clash {
   Clash { airport, weekday: :mon, from, through }

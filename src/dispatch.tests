@@ -19,12 +19,12 @@ fn FlownDay.delay(self, index: Size) -> Delay {
 }
 
 // Its third turnaround has 20 minutes to spare, and the others have none.
-fn shuttle() -> Rotation {
+fn tight_tour() -> Rotation {
   tour(:athens, [(480, :naxos), (545, :paros), (585, :naxos), (645, :athens)])
 }
 
 test "a late turnaround is carried into the next flights, until slack absorbs it" {
-  day = fly_monday([shuttle()], [0, 30, 0, 0])
+  day = fly_monday([tight_tour()], [0, 30, 0, 0])
   expect [0, 1, 2, 3].map(index => day.delay(index))
     == [Delay {}, Delay { turnaround: 30 }, Delay { carried: 30 }, Delay { carried: 10 }]
 }
@@ -38,8 +38,8 @@ test "one turnaround in four runs late, and a few of those by up to an hour" {
 
 test "a flight waits two hours for the wind to drop, and no longer" {
   closure = Closure { airport: :naxos, from: 500, until: 640 }
-  expect fly_monday([shuttle()], [0; 4], [closure]).delay(0) == Delay { wind: 120 }
-  expect fly_monday([shuttle()], [0; 4], [Closure { ..closure, until: 641 }]).outcomes[0]
+  expect fly_monday([tight_tour()], [0; 4], [closure]).delay(0) == Delay { wind: 120 }
+  expect fly_monday([tight_tour()], [0; 4], [Closure { ..closure, until: 641 }]).outcomes[0]
     == :canceled(:wind)
 }
 
@@ -54,7 +54,7 @@ test "after a cancellation, a plane flies empty to the first flight that it can 
 // late, until 11:55. So the flight at 09:05 is canceled at 11:05.
 test "canceling a flight doesn't cut its plane's late turnaround short" {
   leaves_empty = tour(:athens, [(480, :naxos), (545, :paros), (800, :athens)])
-  leaves_full = shuttle()
+  leaves_full = tight_tour()
   week = each(leaves_empty, leaves_full)
   overruns = week.flights.map(flight => Overrun(if flight.departs == 545 { 60 } else { 0 }))
   day = fly_monday([week], overruns, [Closure { airport: :naxos, from: 500, until: 630 }])
@@ -66,7 +66,7 @@ test "canceling a flight doesn't cut its plane's late turnaround short" {
 
 test "a plane that turned around for a canceled flight is ready for its next one" {
   day = fly_monday(
-    [shuttle()],
+    [tight_tour()],
     [0, 0, 0, 60],
     [
       Closure { airport: :naxos, from: 500, until: 630 },
@@ -113,9 +113,9 @@ test "a flight that never gets a stand is canceled for that" {
 }
 
 test "a cancellation is blamed on the late plane or its turnaround, whichever took longer" {
-  expect fly_monday([shuttle()], [0, 121, 0, 0]).outcomes[1] == :canceled(:turnaround)
-  expect fly_monday([shuttle()], [0, 60, 61, 0]).outcomes[2] == :canceled(:turnaround)
-  expect fly_monday([shuttle()], [0, 61, 60, 0]).outcomes[2] == :canceled(:late_plane)
+  expect fly_monday([tight_tour()], [0, 121, 0, 0]).outcomes[1] == :canceled(:turnaround)
+  expect fly_monday([tight_tour()], [0, 60, 61, 0]).outcomes[2] == :canceled(:turnaround)
+  expect fly_monday([tight_tour()], [0, 61, 60, 0]).outcomes[2] == :canceled(:late_plane)
 }
 
 test "a tie for the blame goes to the wind, then the stand, then the turnaround" {

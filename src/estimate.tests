@@ -1,16 +1,7 @@
 import ./fleet { Overrun }
 import ./game_day
-import ./rotation { Rotation }
-import ./samples { plain_report, random_timetable, tour }
+import ./samples { plain_report, plane, random_timetable, tour, traveler }
 import ./weather { Weather }
-
-fn plane(airline: Str, number: Int, rotation: Rotation) -> Aircraft {
-  Aircraft { airline, number, rotation }
-}
-
-fn traveler(from: Airport, to: Airport) -> Traveler {
-  Traveler { from, to, wants_to_leave: 480, time_value: 60 }
-}
 
 test "each weekday's sample crowd is its own, of the usual size" {
   crowds = Weekday.all.map(weekday => sample_crowd(weekday))
@@ -49,8 +40,7 @@ test "an estimate agrees with a calm day that's really flown for the same crowd"
   set_time_limit(120s)
   var rng = random.new(seed), aircraft = List<Aircraft>()
   for index, rotation in random_timetable(edit rng, 12) {
-    (airline, parked_at) = (["AA", "CC", "DD", "BB"][index / 3], rotation.airport_at_dawn(:mon))
-    aircraft.push(Aircraft { airline, number: index % 3 + 1, rotation, parked_at })
+    aircraft.push(plane(["AA", "CC", "DD", "BB"][index / 3], index % 3 + 1, rotation))
   }
 
   crowd = sample_crowd(:mon).first_items(600)

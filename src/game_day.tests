@@ -1,6 +1,6 @@
 import ./airports { Airport }
 import ./report { Report }
-import ./samples { plain_report, random_timetable, tour }
+import ./samples { plain_report, random_timetable, tour, traveler }
 import ./rotation { Rotation }
 
 // The game is dull if nearly everyone flies direct, as they did when every ferry was direct too.
@@ -59,8 +59,13 @@ fn departure_taken(wants_to_leave: Int, departures: [Int; 2]) -> Int {
     rotation: tour(:athens, [(departs, :naxos), (1200, :athens)]),
   })
 
-  traveler = Traveler { from: :athens, to: :naxos, wants_to_leave, time_value: 60 }
-  day = play_out(aircraft, :mon, [traveler], Weather { closures: [] }, [0; 4])
+  day = play_out(
+    aircraft,
+    :mon,
+    [traveler(:athens, :naxos, wants_to_leave: wants_to_leave)],
+    Weather { closures: [] },
+    [0; 4],
+  )
   day.schedule.services[day.sales.tickets[0].legs[0]].flight.departs
 }
 

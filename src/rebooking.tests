@@ -7,25 +7,20 @@ import ./fleet { Overrun }
 import ./game_day { GameDay }
 import ./report { FlightLog, FlightName, Missed }
 import ./rotation { Rotation }
-import ./samples { plain_report, random_timetable, tour }
+import ./samples { plain_report, plane, random_timetable, tour, traveler }
 import ./schedule { Aircraft, Schedule }
 import ./stands
 import ./state { Books }
-import ./travelers { Traveler }
 import ./trips { Load }
 import ./weather { Beaufort, Closure, Weather }
 
-fn plane(airline: Str, rotation: Rotation) -> Aircraft {
-  Aircraft { airline, number: 1, rotation, parked_at: rotation.airport_at_dawn(:mon) }
-}
-
 // Nobody buys this flight, at its price.
 fn dear_flight(airline: Str, departs: Int, from: Airport, to: Airport) -> Aircraft {
-  plane(airline, tour(from, [(departs, to), (1200, from)], fare: 1_000))
+  plane(airline, 1, tour(from, [(departs, to), (1200, from)], fare: 1_000))
 }
 
-const aa = plane("AA", tour(:syros, [(480, :athens), (1200, :syros)]))
-const bb = plane("BB", tour(:athens, [(540, :mykonos), (1200, :athens)]))
+const aa = plane("AA", 1, tour(:syros, [(480, :athens), (1200, :syros)]))
+const bb = plane("BB", 1, tour(:athens, [(540, :mykonos), (1200, :athens)]))
 const cc = dear_flight("CC", 600, :athens, :mykonos)
 
 fn syros_closed(until: Int) -> Closure { Closure { airport: :syros, from: 420, until } }
@@ -38,13 +33,12 @@ fn fly(
   to: Airport = :mykonos,
   overrun: Overrun = 0,
 ) -> GameDay {
-  traveler = Traveler { from: :syros, to, wants_to_leave: 480, time_value: 60 }
   services = Schedule.of(aircraft.map(it => it.rotation), :mon).services
   overruns = services.map(it => if it.flight.departs == 600 { overrun } else { Overrun(0) })
   day = game_day.play_out(
     copy aircraft,
     :mon,
-    [traveler; 3],
+    [traveler(:syros, to); 3],
     Weather { closures: [closure] },
     overruns,
   )
@@ -102,7 +96,7 @@ test "with 20 minutes to change they go on, and with 19 they're stranded" {
 
 test "a late turnaround can give them the minute that they lacked" {
   stops = [(535, Airport.athens), (600, Airport.mykonos), (1200, Airport.paros)]
-  from_paros = plane("CC", tour(:paros, stops, fare: 1_000))
+  from_paros = plane("CC", 1, tour(:paros, stops, fare: 1_000))
   day = fly([aa, bb, from_paros], syros_closed(551), overrun: 6)
   flight = plain_report(day, "CC").planes[0].flights[1]
   expect flight.flown?.left.minute == 601 and flight.load.rebooked == 3
@@ -136,7 +130,7 @@ test "an airline that carries those it made late both pays and earns" {
 }
 
 test "only a flight to their final destination takes them" {
-  by_mykonos = plane("BB", tour(:athens, [(540, :mykonos), (600, :kos), (1200, :athens)]))
+  by_mykonos = plane("BB", 1, tour(:athens, [(540, :mykonos), (600, :kos), (1200, :athens)]))
   stranded = fly([aa, by_mykonos, cc], syros_closed(500), to: :kos)
   expect not mentions_rebooking(stranded) and arrived(stranded) == 0
 
@@ -160,7 +154,7 @@ test "someone whose first flight is canceled isn't rebooked" {
 const codes = ["AA", "BB", "CC", "DD", "EE", "FF", "GG", "HH", "II", "JJ"]
 
 // A plane that goes between Athens and one island all day, with little time to spare.
-fn shuttle(edit rng: random.Rng) -> Rotation {
+fn random_shuttle(edit rng: random.Rng) -> Rotation {
   island = Airport.all[rng.between(1, Airport.all.size - 1)]
   gap = flight_minutes(:athens, island) + 25 + 5 * rng.below(3)
   var stops = List<(Int, Airport)>(), out = 360 + 5 * rng.below(60)
@@ -176,7 +170,7 @@ fn shuttle(edit rng: random.Rng) -> Rotation {
 fn crowded_day(seed: Int, wind: Beaufort) -> GameDay {
   var rng = random.new(seed), weeks = random_timetable(edit rng, 15)
   for _ in 0..15 {
-    week = shuttle(edit rng)
+    week = random_shuttle(edit rng)
     weeks.push(
       if stands.find_clash_minute(weeks + [week]) is none { week } else { Rotation.grounded() }
     )

@@ -1,9 +1,8 @@
 import random
 import ./calendar { Weekday }
 import ./rotation { Rotation }
-import ./samples { plain_report, random_timetable, tour }
+import ./samples { plain_report, random_timetable, tour, traveler }
 import ./schedule { Aircraft }
-import ./travelers { Traveler }
 import ./weather { Beaufort, Closure, Weather }
 
 // Three travelers go from Paros to Athens. AN takes them to Naxos, where they have 20 minutes to
@@ -16,9 +15,13 @@ fn reports(overrun: Int, closures: [Closure] = []) -> (Report, Report) {
     Aircraft { airline: "BO", number: 2, rotation: trunk },
   ]
 
-  traveler = Traveler { from: :paros, to: :athens, wants_to_leave: 480, time_value: 60 }
   weather = Weather { closures: copy closures }
-  day = game_day.play_out(aircraft, :mon, [traveler; 3], weather, [0, overrun, 0, 0])
+  day = game_day.play_out(aircraft, :mon, [traveler(:paros, :athens); 3], weather, [
+    0,
+    overrun,
+    0,
+    0,
+  ])
   (plain_report(day, "AN"), plain_report(day, "BO"))
 }
 

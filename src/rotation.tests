@@ -1,6 +1,4 @@
-fn flight(weekday: Weekday, departs: Departure, from: Airport, to: Airport) -> Flight {
-  Flight { weekday, departs, from, to, fare: 50 }
-}
+import ./samples { flight }
 
 const to_naxos = flight(:mon, 480, :athens, :naxos)  // It lands at 520.
 

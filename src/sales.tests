@@ -1,39 +1,33 @@
 import random
 import ./airports { flight_minutes }
-import ./samples { random_timetable }
+import ./samples { flight, random_timetable, traveler }
 import ./schedule { Schedule }
-
-fn flight(departs: Int, from: Airport, to: Airport, fare: Int) -> Flight {
-  Flight { weekday: :mon, departs, from, to, fare }
-}
-
-fn traveler(to: Airport, time_value: Int = 30) -> Traveler {
-  Traveler { from: :athens, to, wants_to_leave: 480, time_value }
-}
 
 fn choice(flights: [Flight], traveler: Traveler) -> List<Size>? {
   sell(flights, [traveler]).tickets.first()?.legs
 }
 
 test "a connection is sold with 20 minutes to change planes, and not with 19" {
-  first = flight(480, :athens, :naxos, 30)  // It lands at 520.
-  expect choice([first, flight(540, :naxos, :paros, 20)], traveler(:paros)) == [0, 1]
-  expect choice([first, flight(each(500, 520, 539), :naxos, :paros, 20)], traveler(:paros)) is none
+  first = flight(:mon, 480, :athens, :naxos, 30)  // It lands at 520.
+  to_paros = traveler(:athens, :paros, time_value: 30)
+  expect choice([first, flight(:mon, 540, :naxos, :paros, 20)], to_paros) == [0, 1]
+  expect choice([first, flight(:mon, each(500, 520, 539), :naxos, :paros, 20)], to_paros) is none
 }
 
 test "one traveler pays to leave on time, and another waits for the cheaper flight" {
-  flights = [flight(480, :athens, :naxos, 70), flight(720, :athens, :naxos, 40)]
-  expect choice(flights, traveler(:naxos, time_value: 60)) == [0]
-  expect choice(flights, traveler(:naxos, time_value: 10)) == [1]
+  flights = [flight(:mon, 480, :athens, :naxos, 70), flight(:mon, 720, :athens, :naxos, 40)]
+  expect choice(flights, traveler(:athens, :naxos, time_value: 60)) == [0]
+  expect choice(flights, traveler(:athens, :naxos, time_value: 10)) == [1]
 }
 
 test "a fare that's too high sends a traveler to the ferry" {
-  expect sell([flight(480, :athens, :naxos, 300)], [traveler(:naxos)]).by_ferry.size == 1
+  dear = flight(:mon, 480, :athens, :naxos, 300)
+  expect sell([dear], [traveler(:athens, :naxos, time_value: 30)]).by_ferry.size == 1
 }
 
 test "once a flight is full, travelers take the next best" {
-  flights = [flight(480, :athens, :naxos, 40), flight(500, :athens, :naxos, 50)]
-  sales = sell(flights, List.filled(40, traveler(:naxos)))
+  flights = [flight(:mon, 480, :athens, :naxos, 40), flight(:mon, 500, :athens, :naxos, 50)]
+  sales = sell(flights, List.filled(40, traveler(:athens, :naxos, time_value: 30)))
   expect sales.tickets.map(it => it.legs[0]) == List.filled(19, Size(0)) + List.filled(19, Size(1))
   expect sales.by_ferry.size == 2
 }

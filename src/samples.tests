@@ -1,11 +1,52 @@
-// Timetables and reports for the tests.
+// Flights, timetables, planes, travelers and reports for the tests.
 import random { Rng }
 import ./airports { Airport, flight_minutes }
+import ./calendar { Weekday }
 import ./game_day { GameDay }
 import ./report { Report }
 import ./rotation { Flight, Rotation, last_departure, turnaround }
+import ./schedule { Aircraft }
 import ./stand_bill { StandBill }
 import ./stands
+import ./travelers { Traveler }
+
+pub fn flight(
+  weekday: Weekday,
+  departs: Int,
+  from: Airport,
+  to: Airport,
+  fare: Int = 50,
+) -> Flight {
+  Flight { weekday, departs, from, to, fare }
+}
+
+pub fn traveler(
+  from: Airport,
+  to: Airport,
+  time_value: Int = 60,
+  wants_to_leave: Int = 480,
+) -> Traveler {
+  Traveler { from, to, wants_to_leave, time_value }
+}
+
+// A plane that's parked where its week begins.
+pub fn plane(airline: Str, number: Int, rotation: Rotation) -> Aircraft {
+  Aircraft { airline, number, rotation, parked_at: rotation.airport_at_dawn(:mon) }
+}
+
+// A plane that leaves Athens for an island at the minute `out`, and leaves there at `back`.
+pub fn visit(
+  island: Airport,
+  out: Int,
+  back: Int,
+  out_on: Weekday = :mon,
+  back_on: Weekday = :mon,
+) -> Rotation {
+  flights = [flight(out_on, out, :athens, island), flight(back_on, back, island, :athens)]
+  Rotation.of(flights.sorted_by(it => it.departs_in_week())) catch _ {
+    panic("a plane can't make that visit")
+  }
+}
 
 // A plane that flies from `start` to each airport in turn, leaving at these minutes on Monday.
 pub fn tour(start: Airport, stops: [(Int, Airport)], fare: Int = 50) -> Rotation {

@@ -3,7 +3,7 @@
 import random
 import ./game_day
 import ./report { Accounts, PlaneLog }
-import ./rotation { Flight }
+import ./samples { visit }
 
 // Returns the name of the first rule that refuses this edit by `user_id`.
 fn broken_rule(before: State, user_id: Str, make_edit: fn(edit State)) -> Text? {
@@ -65,9 +65,7 @@ test "an airline from an old game plays on with a name that would now be refused
 }
 
 fn visit_astypalaia(edit state: State, code: Str) {
-  out = Flight { weekday: :mon, departs: 480, from: :athens, to: :astypalaia, fare: 50 }
-  back = Flight { ..out, departs: 600, from: :astypalaia, to: :athens }
-  week = Rotation.of([out, back]) catch _ { panic("a plane can fly that") }
+  week = visit(:astypalaia, 480, 600)
   expect state.airlines.update(code, airline => { airline.rotations[2] = week })
 }
 

@@ -1,6 +1,6 @@
 import ./dispatch { Delay }
 import ./fleet { Hop }
-import ./travelers { Traveler }
+import ./samples { flight, traveler }
 
 // Only the times matter here.
 fn flown(departs: Int) -> Outcome {
@@ -9,10 +9,9 @@ fn flown(departs: Int) -> Outcome {
 
 // One traveler has a ticket for all of these flights, and none of them goes where they're going.
 fn follow_one(outcomes: [Outcome]) -> Trips {
-  flights =
-    outcomes.map(_ => Flight { weekday: :mon, departs: 480, from: :athens, to: :naxos, fare: 50 })
-  traveler = Traveler { from: :athens, to: :kos, wants_to_leave: 480, time_value: 30 }
-  follow([Ticket { traveler, legs: List.filled_by(outcomes.size, leg => leg) }], flights, outcomes)
+  flights = outcomes.map(_ => flight(:mon, 480, :athens, :naxos))
+  legs = List.filled_by(outcomes.size, leg => Size(leg))
+  follow([Ticket { traveler: traveler(:athens, :kos), legs }], flights, outcomes)
 }
 
 const aboard = Load { sold: 1, boarded: 1, missed: 0 }
@@ -50,28 +49,15 @@ data Leg { departs: Int, from: Airport = :athens, to: Airport = :kos, late: Int?
 
 // Each party is a number of travelers to Kos, and their ticket's legs.
 fn follow_parties(legs: [Leg], parties: [(Size, List<Size>)]) -> Trips {
-  flights = legs.map(it => Flight {
-    weekday: :mon,
-    departs: it.departs,
-    from: it.from,
-    to: it.to,
-    fare: 50,
-  })
-
+  flights = legs.map(it => flight(:mon, it.departs, it.from, it.to))
   outcomes = legs.map(it => {
     departs = it.departs + (it.late else return Outcome.canceled(:wind))
     Outcome.flown(Hop { from: it.from, to: it.to, departs, lands: departs + 30 }, Delay {})
   })
 
   tickets = parties.flat_map(((size, ticket_legs)) => {
-    traveler = Traveler {
-      from: legs[ticket_legs[0]].from,
-      to: :kos,
-      wants_to_leave: 480,
-      time_value: 30,
-    }
-
-    List.filled(size, Ticket { traveler, legs: ticket_legs })
+    from = legs[ticket_legs[0]].from
+    List.filled(size, Ticket { traveler: traveler(from, :kos), legs: ticket_legs })
   })
 
   follow(tickets, flights, outcomes)

@@ -20,7 +20,7 @@ data Standing { code: Text }
 data Standings is Json { airlines: List<Standing> }
 
 // Six round trips a day between Athens and Mykonos.
-fn shuttle(first_departure: Int) -> Week {
+fn mykonos_week(first_departure: Int) -> Week {
   trips = List.filled_by(6, trip => first_departure + 140 * trip)
   flights = trips.flat_map(out => [
     line(out, "athens", "mykonos", fare: 45),
@@ -58,7 +58,7 @@ fn leave(api: web.Client) { _ = api.request("/me", web.Request { method: "DELETE
 fn wait_until_alone(rival: web.Client, code: Str) {
   deadline = Clock.monotonic() + 10s
   loop {
-    publish(rival, code, 1, shuttle(430))
+    publish(rival, code, 1, mykonos_week(430))
     if rival.get_json<Standings>("/airlines").airlines == [Standing { code }] { return }
     if Clock.monotonic() > deadline { panic("an airline didn't close in ten seconds") }
     _ = tasks.sleep(50ms)
@@ -81,8 +81,8 @@ fn main() {
   var server = start("STET_MEMORY", "64M")
   (aa, ab) = (join(url, "AA"), join(url, "AB"))
   for plane in 1..=3 {
-    publish(aa, "AA", plane, shuttle(360))
-    publish(ab, "AB", plane, shuttle(430))
+    publish(aa, "AA", plane, mykonos_week(360))
+    publish(ab, "AB", plane, mykonos_week(430))
   }
 
   _ = exec.stop(server, :term, 10s)
