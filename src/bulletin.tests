@@ -1,4 +1,5 @@
 import random
+import ../test/calm_day { on_time }
 import ./samples { tour, traveler }
 import ./schedule { Aircraft }
 import ./travelers { Traveler }
@@ -24,7 +25,8 @@ test "the bulletin counts each kind of flight and traveler" {
   blown_out = party(2, :athens, :milos)
   by_ferry = party(1, :kos, :rhodes) + party(5, :rhodes, :kos)
   gale = Weather { closures: [Closure { airport: :milos, from: 420, until: 700 }] }
-  day = game_day.play_out(aircraft, :mon, connecting + direct + blown_out + by_ferry, gale, [0; 6])
+  crowd = connecting + direct + blown_out + by_ferry
+  day = game_day.play_out(aircraft, :mon, crowd, gale, on_time(weeks, :mon))
 
   expect Bulletin.of(day, 7) == Bulletin {
     weekday: :mon,

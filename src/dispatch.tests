@@ -1,16 +1,18 @@
+import ../test/calm_day { on_time }
 import ./rotation { Rotation }
 import ./samples { random_timetable, tour }
 import ./weather { Closure, Weather }
 
+// Unless it's given `overruns`, no turnaround runs late.
 fn fly_monday(
   rotations: [Rotation],
-  overruns: [Overrun],
+  overruns: List<Overrun>? = none,
   closures: [Closure] = [],
   starts: List<Airport>? = none,
 ) -> FlownDay {
   schedule = Schedule.of(rotations, :mon)
   fleet = Fleet.at_midnight(starts else schedule.dawn, Weather { closures: copy closures })
-  fly(fleet else panic("the planes fit"), schedule, overruns)
+  fly(fleet else panic("the planes fit"), schedule, overruns else on_time(rotations, :mon))
 }
 
 fn FlownDay.delay(self, index: Size) -> Delay {
@@ -38,14 +40,14 @@ test "one turnaround in four runs late, and a few of those by up to an hour" {
 
 test "a flight waits two hours for the wind to drop, and no longer" {
   closure = Closure { airport: :naxos, from: 500, until: 640 }
-  expect fly_monday([tight_tour()], [0; 4], [closure]).delay(0) == Delay { wind: 120 }
-  expect fly_monday([tight_tour()], [0; 4], [Closure { ..closure, until: 641 }]).outcomes[0]
+  expect fly_monday([tight_tour()], closures: [closure]).delay(0) == Delay { wind: 120 }
+  expect fly_monday([tight_tour()], closures: [Closure { ..closure, until: 641 }]).outcomes[0]
     == :canceled(:wind)
 }
 
 test "after a cancellation, a plane flies empty to the first flight that it can still make" {
   week = tour(:athens, [(480, :naxos), (545, :paros), (800, :athens)])
-  day = fly_monday([week], [0; 3], [Closure { airport: :naxos, from: 420, until: 1200 }])
+  day = fly_monday([week], closures: [Closure { airport: :naxos, from: 420, until: 1200 }])
   expect day.outcomes[1] == :canceled(:plane_elsewhere) and day.delay(2) == Delay {}
   expect day.empty_legs.map(leg => (leg.hop.from, leg.hop.to)) == [(:athens, :paros)]
 }
@@ -109,7 +111,7 @@ test "a free stand goes to an empty plane last, even if its flight was due first
 test "a flight that never gets a stand is canceled for that" {
   all_day = tour(:astypalaia, [(1100, :athens), (1200, :astypalaia)])
   visitor = tour(:athens, [(480, :astypalaia), (600, :athens)])
-  expect fly_monday([all_day, visitor], [0; 4]).outcomes[0] == :canceled(:stand)
+  expect fly_monday([all_day, visitor]).outcomes[0] == :canceled(:stand)
 }
 
 test "a cancellation is blamed on the late plane or its turnaround, whichever took longer" {
@@ -129,7 +131,7 @@ test "planes on each other's full islands change places overnight, by way of Ath
     (360, :athens),
     (600, island),
   ]))
-  day = fly_monday(on, [0; 6], starts: [:naxos, :astypalaia, :naxos])
+  day = fly_monday(on, starts: [:naxos, :astypalaia, :naxos])
   expect day.empty_legs.map(leg => (leg.plane, leg.hop.to))
     == [(0, :athens), (1, :naxos), (0, :astypalaia)]
 }
@@ -204,14 +206,13 @@ test "a free stand goes first to a plane that's holding up a trade" {
   moves.swap(0, each(0..3))
   moves.swap(1, each(1..3))
   weeks = moves.map(((_, island)) => tour(island, [(360, :athens), (600, island)]))
-  expect fly_monday(weeks, [0; 6], starts: moves.map(it => it.0)).empty_legs.size == 3
+  expect fly_monday(weeks, starts: moves.map(it => it.0)).empty_legs.size == 3
 }
 
 test "on a calm day, any timetable that fits runs on time, wherever its planes were" (seed: Int) {
   var rng = random.new(seed)
   (yesterday, rotations) = (random_timetable(edit rng, 12), random_timetable(edit rng, 12))
-  overruns = Schedule.of(rotations, :mon).services.map(_ => Overrun(0))
-  day = fly_monday(rotations, overruns, starts: Schedule.of(yesterday, :tue).dawn)
+  day = fly_monday(rotations, starts: Schedule.of(yesterday, :tue).dawn)
   expect day.outcomes.all(outcome => outcome is :flown(_, delay) and delay == Delay {})
 }
 

@@ -1,7 +1,5 @@
-import ./fleet { Overrun }
-import ./game_day
+import ../test/calm_day
 import ./samples { plain_report, plane, random_timetable, tour, traveler }
-import ./weather { Weather }
 
 test "each weekday's sample crowd is its own, of the usual size" {
   crowds = Weekday.all.map(weekday => sample_crowd(weekday))
@@ -44,8 +42,7 @@ test "an estimate agrees with a calm day that's really flown for the same crowd"
   }
 
   crowd = sample_crowd(:mon).first_items(600)
-  on_time = aircraft.flat_map(it => it.rotation.flights_on(:mon)).map(_ => Overrun(0))
-  day = game_day.play_out(aircraft, :mon, crowd, Weather { closures: [] }, on_time)
+  day = calm_day.play(aircraft, :mon, crowd)
   flown = plain_report(day, "BB")
   rng.shuffle(edit aircraft)
   estimate = Estimate.of(aircraft, "BB", :mon, crowd)

@@ -1,3 +1,4 @@
+import ../test/calm_day
 import ./airports { Airport }
 import ./report { Report }
 import ./samples { plain_report, random_timetable, tour, traveler }
@@ -59,13 +60,7 @@ fn departure_taken(wants_to_leave: Int, departures: [Int; 2]) -> Int {
     rotation: tour(:athens, [(departs, :naxos), (1200, :athens)]),
   })
 
-  day = play_out(
-    aircraft,
-    :mon,
-    [traveler(:athens, :naxos, wants_to_leave: wants_to_leave)],
-    Weather { closures: [] },
-    [0; 4],
-  )
+  day = calm_day.play(aircraft, :mon, [traveler(:athens, :naxos, wants_to_leave: wants_to_leave)])
   day.schedule.services[day.sales.tickets[0].legs[0]].flight.departs
 }
 
@@ -85,8 +80,7 @@ fn day_after_trading(nights: [(Airport, Airport)]) -> Report {
     parked_at: nights[index].0,
   })
 
-  on_time = List.filled(2 * nights.size, Overrun(0))
-  plain_report(play_out(aircraft, :mon, [], Weather { closures: [] }, on_time), "AA")
+  plain_report(calm_day.play(aircraft, :mon, []), "AA")
 }
 
 test "two planes that trade Rhodes and Astypalaia both go straight, in either order" {

@@ -7,12 +7,10 @@ import tasks
 import web
 import server/rules
 import server/saved_state
-import ../src/fleet { Overrun }
-import ../src/game_day
 import ../src/season { weekday_of }
 import ../src/state { State, database, season_key }
-import ../src/weather { Weather }
 import ./built_server { Week, join, line, publish, start }
+import ./calm_day
 
 const days = 10_000
 
@@ -33,13 +31,8 @@ fn mykonos_week(first_departure: Int) -> Week {
 // Selling takes most of a real day's time, so this one has no travelers. Its reports take as much
 // memory to read as real ones.
 fn fly_quiet_day(edit state: State, now: Moment) {
-  (season, aircraft) = (state.season(), state.aircraft())
-  weekday = weekday_of(season.day)
-  on_time = aircraft.flat_map(it => it.rotation.flights_on(weekday)).map(_ => Overrun(0))
-  state.record(
-    season.day,
-    game_day.play_out(aircraft, weekday, [], Weather { closures: [] }, on_time),
-  )
+  season = state.season()
+  state.record(season.day, calm_day.play(state.aircraft(), weekday_of(season.day), []))
   state.seasons.put(season_key, season.next(now))
 }
 
