@@ -72,8 +72,53 @@ fn try_busiest_plan(api: web.Client, code: Str) -> Duration {
   Clock.monotonic() - started
 }
 
-// Returns how many travelers were rebooked on this day.
-fn check_rebooking(api: web.Client, day: Int) -> Int {
+// This needs an optimized server, which only `stet test --thorough --scripts` builds. Without
+// `--thorough`, a script gets a development build, whose trials take over a second, so this fails.
+fn check_trial_speed(players: [web.Client]) {
+  // One quick trial of three is enough, since other tests share the machine.
+  if [1, 2, 3].all(_ => try_busiest_plan(players[39], code_of(39)) >= 1s) {
+    panic("a trial took a second, which is to be expected only without --thorough")
+  }
+}
+
+fn check_trials_at_once(players: [web.Client]) {
+  _ = tasks.map_index(8, number => try_busiest_plan(players[number], code_of(number)))
+}
+
+fn check_republishing(players: [web.Client]) {
+  for number, player in players {
+    path: Url = "/airlines/{code_of(number)}/planes"
+    published = player.get_json<json.RawJson>(path)
+    _ = player.request(path, web.Request { method: "PUT", body: :json(json.encode(published)) })
+  }
+}
+
+fn wait_for_a_week(api: web.Client) {
+  deadline = Clock.monotonic() + 60s
+  while api.get_json<Today>("/today").day <= 7 {
+    if Clock.monotonic() > deadline { panic("a week wasn't flown in a minute") }
+    _ = tasks.sleep(200ms)
+  }
+}
+
+fn check_flights_and_sales(api: web.Client, weeks: [Week]) {
+  sunday = api.get_json<Bulletin>("/days/7")
+  if sunday.flights != weeks.sum(week => week.flights.size) { panic("flights were lost") }
+  if sunday.tickets < 3_000 or sunday.with_connections < 1_000 {
+    panic("too few tickets were sold")
+  }
+}
+
+// The islands have 24 stands, if none is counted as having more than an airline's three planes.
+fn check_stand_charges(api: web.Client) {
+  for number in 0..40 {
+    monday = api.get_json<Report>("/airlines/{code_of(number)}/days/1")
+    if monday.accounts.stands != 24 * 840 { panic("stands that were given up weren't charged") }
+  }
+}
+
+// Returns how many travelers were rebooked on this day, and checks that each was paid for.
+fn count_rebooked(api: web.Client, day: Int) -> Int {
   var carried = 0, paid_for = 0
   for number in 0..40 {
     code = code_of(number)
@@ -91,6 +136,27 @@ fn check_rebooking(api: web.Client, day: Int) -> Int {
   carried
 }
 
+fn check_rebooking(api: web.Client) {
+  rebooked = [1, 2, 3, 4, 5, 6, 7].map(day => count_rebooked(api, day))
+  if rebooked.sum() == 0 { panic("nobody was rebooked all week") }
+}
+
+// `get` fails unless the reply is a success.
+fn check_largest_pages(api: web.Client) {
+  _ = api.get("/airlines")
+  _ = api.get("/airlines/AA/days/7")
+  _ = api.get("/timetable/sun")
+  _ = api.get("/airports/athens/stands/sun")
+}
+
+fn check_clean_stop(server: exec.Child) {
+  // On Windows, :term is a kill.
+  stopped = exec.stop(server, :term, 10s)
+  if stopped is not :exited(0) and Process.system() is not :windows {
+    panic("the server didn't stop cleanly")
+  }
+}
+
 fn main() {
   url = settings.url("URL") else panic("URL isn't set")
   var server = start("DAY_LENGTH", "24h")
@@ -103,50 +169,18 @@ fn main() {
     publish(players[index % 40], code_of(index % 40), index / 40 + 1, week)
   }
 
-  // One quick trial of three is enough, since other tests share the machine.
-  if [1, 2, 3].all(_ => try_busiest_plan(players[39], code_of(39)) >= 1s) {
-    panic("a trial took a second")
-  }
+  check_trial_speed(players)
+  check_trials_at_once(players)
+  check_republishing(players)
 
-  _ = tasks.map_index(8, number => try_busiest_plan(players[number], code_of(number)))
-  for number, player in players {
-    path: Url = "/airlines/{code_of(number)}/planes"
-    published = player.get_json<json.RawJson>(path)
-    _ = player.request(path, web.Request { method: "PUT", body: :json(json.encode(published)) })
-  }
-
-  // The timetables are really on the disk, and a week of them can be flown.
+  // The checks after this kill also show that the timetables and bills were really on the disk.
   _ = exec.stop(server, :kill, 0s)
   server = start("DAY_LENGTH", "1s")
-  deadline = Clock.monotonic() + 60s
-  while api.get_json<Today>("/today").day <= 7 {
-    if Clock.monotonic() > deadline { panic("a week wasn't flown in a minute") }
-    _ = tasks.sleep(200ms)
-  }
+  wait_for_a_week(api)
 
-  sunday = api.get_json<Bulletin>("/days/7")
-  if sunday.flights != weeks.sum(week => week.flights.size) { panic("flights were lost") }
-  if sunday.tickets < 3_000 or sunday.with_connections < 1_000 {
-    panic("too few tickets were sold")
-  }
-
-  // The islands have 24 stands, if none is counted as having more than an airline's three planes.
-  for number in 0..40 {
-    monday = api.get_json<Report>("/airlines/{code_of(number)}/days/1")
-    if monday.accounts.stands != 24 * 840 { panic("stands that were given up weren't charged") }
-  }
-
-  rebooked = [1, 2, 3, 4, 5, 6, 7].map(day => check_rebooking(api, day))
-  if rebooked.sum() == 0 { panic("nobody was rebooked all week") }
-
-  _ = api.get("/airlines")
-  _ = api.get("/airlines/AA/days/7")
-  _ = api.get("/timetable/sun")
-  _ = api.get("/airports/athens/stands/sun")
-
-  // On Windows, :term is a kill.
-  stopped = exec.stop(server, :term, 10s)
-  if stopped is not :exited(0) and Process.system() is not :windows {
-    panic("the server didn't stop cleanly")
-  }
+  check_flights_and_sales(api, weeks)
+  check_stand_charges(api)
+  check_rebooking(api)
+  check_largest_pages(api)
+  check_clean_stop(server)
 }
