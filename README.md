@@ -1,55 +1,29 @@
 # Island Hopper Airlines
 
-An HTTP game in which each player runs an airline of three 19-seat planes between Athens and ten
-Greek islands. You publish each plane's week and its fares, and compete for the islands' few stands.
-Every day about 3,000 travelers put together their own journeys across all the airlines, by price
-and time. Then the schedule is flown through wind closures and late turnarounds, and you come back
-to your loads, missed connections and delays.
+Island Hopper Airlines is a summer game for the staff of a Greek island airport, which they play over HTTP.
+Each player runs an airline of three 19-seat planes between Athens and ten islands. You publish each plane's
+week and its fares, and compete for the islands' few parking stands. Every day about 3,000 travelers put together
+their own journeys across all the airlines, by price and time. Then the schedule is flown through wind closures
+and late turnarounds, and you come back to your loads, missed connections and delays.
 
-## Running it
+## Your first day
+
+You need `stet`, `curl` and `jq`. Run these commands in one shell, from the project's folder.
+
+Build the server, and start a throwaway game in which a day takes a minute. Its log goes to tmp/server.log.
 
     stet build
-    DAY_LENGTH=1m tmp/main
+    DATA=$(mktemp -d) DAY_LENGTH=1m tmp/main > tmp/server.log 2>&1 &
+    server=$!
+    until curl -fs -o /dev/null 127.0.0.1:8080/healthz; do sleep 1; done
 
-It listens on `HOST` and `PORT` (127.0.0.1:8080), and saves the game in `DATA` (data/). `DAY_LENGTH`
-is the real time between two of the game's days, which is 24h unless you set it. After an outage, the overdue
-day flies at once, and the next at the first usual hour that's at least half a `DAY_LENGTH` later.
+Join the game. The reply has a token, which `api` then sends with each request.
 
-**Keep it on the staff's own network.** Anyone who can reach the server may join, so one person could
-take all 40 airlines under different names. Only the referee can close another's airline, and nobody can
-reset a password.
-
-The game has no last day, and a new one takes an empty data folder. Every report stays in memory, so a
-full game with one-minute days grows by over 100 MB every 24 hours.
-
-With 40 airlines and every stand busy, each day takes about 60 ms and 80 KB of memory. A trial in that game
-takes about 0.2 s, and 0.45 s with the slowest fares that were tried. Trials that are sent together share the
-machine's cores, so 40 at once took up to 4.5 s on four.
-
-### The referee
-
-To set up a referee, in a new or a saved game, start the server with a name and a password for them:
-
-    REFEREE_NAME=referee REFEREE_PASSWORD='a long password' tmp/main
-
-They log in like any member, at `POST /login`. Their one power is `DELETE /airlines/:code`, which does just what
-the owner's leaving does. It removes the owner's account, and closes the airline a moment later.
-
-- **Choose a name that no member has.** Nobody who joined is ever made the referee. If the name is taken or the
-  password is too weak, a game that has members starts anyway, and its log says why nobody was added.
-- The referee is saved with the game, so later starts don't need the two settings.
-- **Each name is used once,** so starting with the same one doesn't change the password, or bring back a referee
-  who left or was replaced. For those, start with a new name. The earlier referee becomes an ordinary member.
-
-## Playing
-
-Join, and put the `token` that comes back in `TOKEN`:
-
-    curl 127.0.0.1:8080/join --json '{"name": "ann", "password": "a long password"}'
+    token=$(curl -s 127.0.0.1:8080/join --json '{"name": "ann", "password": "a long password"}' | jq -r .token)
+    api() { curl -s -w '\n' -H "Authorization: Bearer $token" "127.0.0.1:8080$@"; }
 
 Found an airline, and publish a week for its first plane. A flight without `days` flies every day.
 
-    api() { curl -H "Authorization: Bearer $TOKEN" "127.0.0.1:8080$@"; }
     api /airlines --json '{"code": "MA", "name": "Meltemi Air"}'
     api /airlines/MA/planes/1 -X PUT --json '{"flights": [
       {"departs": "08:00", "from": "athens", "to": "mykonos", "fare": 65},
@@ -58,10 +32,15 @@ Found an airline, and publish a week for its first plane. A flight without `days
       {"days": ["fri"], "departs": "17:00", "from": "athens", "to": "naxos", "fare": 70},
       {"days": ["sat"], "departs": "06:30", "from": "naxos", "to": "athens", "fare": 55}]}'
 
-`/today` says which day is next, and when it flies. Once day 1 has flown, see how it went:
+`/today` says which day is next, and when it flies. That's day 1, unless your first minute has already passed.
+Wait for that day to fly, and then read your airline's report:
 
     api /today
-    api /airlines/MA/days/1
+    day=$(api /today | jq .day)
+    until [ "$(api /today | jq .day)" -gt "$day" ]; do sleep 2; done
+    api /airlines/MA/days/$day | jq .
+
+The report has your `accounts` in euros, and the `load` and the `delay` of each flight that flew.
 
 To plan all three planes at once, try a plan, and publish it when you like what you see. A plane that's
 left out keeps its week.
@@ -73,6 +52,12 @@ left out keeps its week.
       {"plane": 3, "flights": []}]}'
     api /airlines/MA/trial --json "$plan"
     api /airlines/MA/planes -X PUT --json "$plan"
+
+When you've finished, stop the server:
+
+    kill $server
+
+## Playing
 
 | Route | What it's for |
 |-|-|
@@ -86,14 +71,13 @@ left out keeps its week.
 | `GET /timetable/:weekday` | Every airline's flights on `mon` to `sun` |
 | `GET /airports/:airport/stands/:weekday` | Who holds its stands, and when |
 | `GET /today` | The next day to be flown, and its wind forecast |
-| `GET /airlines/:code/days/:day` | An airline's accounts, loads, delays and missed connections |
+| `GET /airlines/:code/days/:day` | Any airline's accounts, loads, delays and missed connections |
 | `GET /days/:day` | The day's closures and totals, and the routes that most lacked a flight |
 | `GET /airlines` | The standings, by profit |
 
 - **A name** gets 400 if it has a control character (U+0000 to U+001F, U+007F to U+009F) or a direction
   control (U+202A to U+202E, U+2066 to U+2069). It gets 409 `name_taken` if it equals another airline's,
-  ignoring spaces (U+0020) and the case of A to Z. Other look-alikes, such as a Greek "Α" for an "A" or
-  an invisible character, aren't caught, so go by an airline's code.
+  ignoring spaces (U+0020) and the case of A to Z.
 - **A week** repeats, so it has to end where it began. Flights depart from 06:00 to 20:00, at least 25
   minutes after the plane lands. A fare is 1 to 1,000 euros.
 - **A stand** is held from the minute that a plane leaves for it, through the minute that it leaves
@@ -141,7 +125,7 @@ A plan is published whole or not at all. Only the final timetable has to fit the
 can trade them, and the stand charge counts the plan as one change. A bad week gets its usual 400, with
 the plane's number in the message.
 
-A trial is free, and gives 200 even if stands clash:
+A trial is free, and gives 200 even if stands clash. Its estimates have [limits](#limits-of-a-trial).
 
 | Field | What it has |
 |-|-|
@@ -151,7 +135,135 @@ A trial is free, and gives 200 even if stands clash:
 | `days` | An estimate for each weekday: your `flights` and their seats sold, the `connections` to and from them, and your `accounts` |
 | `profit` | The sum of the seven days' profits |
 
-**An estimate is of a calm day, so a real one usually earns less.** It leaves out:
+## Hosting a game
+
+Run tmp/main with these settings, and read the [limits](#limits) first. A new game takes an empty data folder.
+
+| Setting | What it's for | Unless you set it |
+|-|-|-|
+| `HOST`, `PORT` | Where the server listens | 127.0.0.1:8080 |
+| `DATA` | The folder in which it saves the game | data/ |
+| `DAY_LENGTH` | The real time between two of the game's days | 24h |
+
+After an outage, the overdue day flies at once, and the next at the first usual hour that's at least half a
+`DAY_LENGTH` later.
+
+### The referee
+
+To set up a referee, in a new or a saved game, start the server with a name and a password for them:
+
+    REFEREE_NAME=referee REFEREE_PASSWORD='a long password' tmp/main
+
+They log in like any member, at `POST /login`. Their one power is `DELETE /airlines/:code`, which does just what
+the owner's leaving does. It removes the owner's account, and closes the airline a moment later.
+
+- **Choose a name that no member has.** Nobody who joined is ever made the referee. If the name is taken or the
+  password is too weak, a game that has members starts anyway, and its log says why nobody was added.
+- The referee is saved with the game, so later starts don't need the two settings.
+- **Each name is used once,** so starting with the same one doesn't change the password, or bring back a referee
+  who left or was replaced. For those, start with a new name. The earlier referee becomes an ordinary member.
+
+## What's proved
+
+`stet prove --thorough` proves these for every input, within the [limits of the proofs](#limits-of-the-proofs).
+The rules for the saved game are proved for every route and job, and are also checked as each change runs.
+
+**Publishing**
+- Any list of flights that a plane can fly makes a valid week, and no other list does.
+- A week or a plan is refused for a stand just when an airport would lack one, so the saved timetable always fits.
+- A plan gives each plane that it names its new week, and leaves the others alone.
+
+**Selling**
+- A day sells that weekday's published flights and no others, and at most 19 seats on each.
+- Each ticket goes from its traveler's origin to their destination, with 20 minutes for every connection.
+- Of two first flights that differ only in their time, a traveler rates the one nearer their chosen time higher.
+
+**Flying**
+- A plane departs only from where it last landed, after its full turnaround, however late that runs. The night
+  is long enough for one that runs an hour late.
+- No airport ever holds more planes than it has stands, and no plane takes off or lands during a closure.
+- A flight that counts as flown was made by its own plane, on its route, and not early.
+
+**Rebooking**
+- A rebooked traveler's flight really leaves from where they landed, at least 20 minutes later, and lands at their
+  destination. It was published to depart after the one that they missed.
+- A traveler gets the first such flight that isn't full, and counts on just that one. They're stranded only if
+  there's none.
+- Rebooking never takes a flight over 19 aboard, or takes a seat from a ticket holder.
+- An airline's `compensation` is €40 for each traveler whose missed connection was its fault.
+
+**Days and results**
+- Days go in order, and each one's time is set at least half a `DAY_LENGTH` ahead. A restart with the same length
+  works out the same time, unless the clock was set back.
+- Each day gives every airline a report, in which each plane starts where it ended the last, and ends where it
+  last landed. Nothing else moves a plane or an open airline's totals.
+- A saved bulletin or report never changes, though a closed airline's reports are erased.
+- An open airline can't lower its bill for the next day's stands, only its own accepted weeks add to it, and the
+  day's report charges it once.
+
+**Airlines**
+- An airline is changed or closed only in its owner's name, and a game has at most 40.
+- A new airline's name has no control characters, and isn't the same as a rival's.
+- Closing an airline removes its totals and its bill, and hides all of its reports until they're erased. No other
+  report is hidden or erased, even of a new airline with that code.
+- No one change cuts the number of saved reports by more than 40, however old the game.
+
+**Trials and the seed,** which decides each day's luck
+- A trial says that a plan fits exactly when the stands would let it be published in the same game.
+- Each clash that's found is a longest run of minutes in which its airport lacks stands, and none is missed.
+- A trial saves nothing, takes no fresh random numbers, and never asks for a day's wind or luck.
+- `/today` shows nothing of the seed but the wind's force. Only src/season.stet can read the seed, and only the
+  job that flies a day can ask for its luck.
+
+## What's only tested
+
+`stet test --thorough --scripts` tests these, but nothing proves them. Several are what the proofs above start from.
+
+- **Publishing.** Tests cover reading a week or a plan from a request, and saving one that fits. They show that
+  republishing doesn't grow the game, that a refused plan saves nothing, and that nobody sees or flies half of
+  one, even through crashes and races.
+- **Selling.** Tests show that no flight is on sale twice, and that travelers get their best journey, with exact
+  half minutes and ties as above.
+- **Flying.** Tests show that a day uses the saved weeks, its own weekday and the wind that was forecast, that a
+  calm day runs on time, and that a flight takes its published minutes. They cover how late turnarounds run (never
+  over an hour), who gets a free stand, the day's order of planes, and the causes of delays and cancellations. They
+  show that no plane goes by Athens in the night unless it has to.
+- **Rebooking.** Tests cover who missed a connection, how many ticket holders boarded, ties between flights, who
+  gets the last seat, and adding the €40 to the carrier's `fares`.
+- **Days and results.** Tests show that a day waits for its time, which is the first usual hour, and is flown once
+  through crashes. They cover a bill's minutes and price, and that the saved report is the one made from that day.
+  They cover the rest of a report (flights, loads, missed connections and money, including `profit`), the bulletin,
+  the standings, and games that older builds saved.
+- **Airlines.** Tests cover who becomes the referee, and that nobody else can remove an owner's account. They cover
+  which characters are controls, and which names count as the same. They show that closing takes under ten
+  seconds, that the erasing finishes, and that no reply shows a hidden report.
+- **Trials and the seed.** Tests cover the estimates, `next_day_stands`, and how clashes and their stays are listed.
+  They show that games with different seeds give the same trial, and that no other reply gives the seed away.
+
+## Limits
+
+### Limits of the server
+
+- **Keep it on the staff's own network.** Anyone who can reach the server may join, so one person could take every
+  airline under different names. Only the referee can close another's airline.
+- **Nobody can reset a password.** Even the referee needs a new name to get a new one.
+- **A game has at most 40 airlines,** one to a member. A name may take 200 bytes, a week's request 64 KiB, and a
+  plan's or a trial's 256 KiB. `DAY_LENGTH` has to be at least 1s.
+- **Names can still look alike.** A Greek "Α" for an "A", or an invisible character, isn't caught, so go by an
+  airline's code.
+- **A game only grows.** It has no last day, and every report stays in memory, so a full game with one-minute days
+  grows by over 100 MB every 24 hours.
+- **A game that fills its memory refuses publishing,** with 507, and its days then stall.
+- **When memory is nearly full, logging in can get 503,** even while publishing works. A referee who's already
+  logged in can still close an airline.
+- **A full game takes time.** With 40 airlines and every stand busy, each day takes about 60 ms and 80 KB of memory.
+  A trial takes about 0.2 s, and 0.45 s with the slowest fares that were tried. Trials that are sent together share
+  the machine's cores, so 40 at once took up to 4.5 s on four.
+
+### Limits of a trial
+
+**An estimate is of a calm day, so a real one usually earns less.** It sells tickets by the same code as a real
+day, but leaves out:
 
 - The wind, late turnarounds and waits for a stand, and so every cancellation, missed connection,
   rebooking and payment of compensation. Every stand is granted, even one that clashes.
@@ -172,75 +284,12 @@ A trial is free, and gives 200 even if stands clash:
 - **Closing an airline cancels its bill.** So a player with no profit to lose can block an island, leave
   just before the day flies, and join again. Nothing links the new member to the old one.
 
-## What's proved
+### Limits of the proofs
 
-**Of each published week and each flown day:**
-
-- A plane departs only from where it last landed, after its full turnaround: 25 minutes, and on the day
-  however much longer that runs. The night is long enough for one that runs an hour late.
-- A list of flights that a plane can fly is accepted as its week, stands aside.
-- In no minute of a flown day does an airport hold more planes than it has stands, and no plane takes
-  off or lands during one of the day's closures.
-- A day sells that weekday's published flights and no others. Each ticket goes from its traveler's
-  origin to their destination, with 20 minutes for every connection, and no flight is sold more than 19 seats.
-- Of two first flights that differ only in when they leave, a traveler rates the one nearer their chosen time
-  higher, if only by a minute.
-- A flight that counts as flown was made by its own plane, on its route, and not early.
-- A day's report ends each plane where it last landed.
-- A week is refused for a stand only if an airport would lack one.
-
-**Of rebooking:**
-
-- A rebooked traveler's flight really leaves from where they landed, at least 20 minutes later, and lands at
-  their ticket's destination. It was published to depart after the flight that they missed.
-- A traveler gets the first such flight that isn't full, and is stranded only if there's none.
-- Rebooking never takes a flight over 19 aboard, or takes a seat from a ticket holder.
-- Each rebooked traveler is counted on just one flight.
-- An airline's `compensation` is €40 for each traveler whose missed connection was its fault, rebooked or not.
-
-These start from who missed a connection, and how many ticket holders boarded each flight. Working those out is
-only tested. So are ties between flights, who gets the last seat, and adding the €40 to the carrier's `fares`.
-
-**Of every change to the saved game,** by any route or job. Each change is also checked as it runs.
-
-- The timetable needs no more stands than an airport has, in any minute of the week.
-- When a day is flown, every airline gets a report, in which each plane starts where its last report
-  ended. Nothing else moves a plane or an airline's totals.
-- An airline that stays open can't lower what it owes for stands on the next day, and only its own accepted
-  weeks add to that. The day's report charges it once. Working out the minutes and their price is only tested.
-- An airline is changed or closed only in its owner's name, and a game has at most 40. The referee closes one by
-  removing its owner's account. That nobody else can do so, and who becomes the referee, are only tested.
-- A new airline's name has no control characters, and isn't the same as a rival's. Which characters are
-  controls, and which names count as the same, are only tested.
-- Days go in order. A day's bulletin and reports never change, except that closing an airline removes its
-  totals and what it owed, and hides all of its reports until they're erased. No other report is hidden or
-  erased, not even those of a new airline with that code.
-- The next day's time is always set at least half a `DAY_LENGTH` ahead. A restart with the same length works out
-  the same time, unless the clock was set back. That it's the first usual hour, and that a day waits for it, are
-  only tested.
-- No change erases more than 40 reports, however old the game. That closing takes under ten seconds, that the
-  erasing finishes, and that no reply shows a hidden report, are only tested.
-
-**Of plans and trials:**
-
-- A trial says that a plan fits exactly when the stands would let it be published in the same game.
-- Each clash that's found is a longest run of minutes in which its airport lacks stands, and no such
-  minute is missed. How a trial lists them, and the stays shown with them, are only tested.
-- A plan gives each plane that it names its new week, and leaves every other plane's alone.
-  That a refused plan saves nothing, and that nobody sees or flies half of one, rest on the server
-  library, and are tested with crashes and races.
-- A trial saves nothing, takes no fresh random numbers, and never asks for a day's wind or luck. The compiler
-  checks those. That two games with different seeds give the same reply is only tested.
-
-**Of the seed,** which decides each day's luck: `/today` shows nothing of it but the wind's force. Only
-src/season.stet can read the seed, and only the job that flies a day can ask for that day's luck.
-
-**Where the proofs stop:**
-
-- They take flight times, the numbers of stands, and the 25, 20 and 19 above from the code. Tests pin
-  those numbers, and sample the flight times.
-- They also take from the code when a published week holds a stand. It's proved that a parked plane always
-  holds one. That it holds one on its way there, and at no other time, is only tested. Refusals, clashes and a
+- They take flight times, the numbers of stands, the 25-minute turnaround, the 20 minutes to change and the 19 seats
+  from the code. Tests pin those numbers, and sample the flight times.
+- They also take from the code when a published week holds a stand. It's proved that a parked plane always holds
+  one, but not that it holds one on its way there, or at no other time, which tests cover. Refusals, clashes and a
   trial's `fits` all depend on that.
 - The proofs of the stands, the nights, whose reports are hidden and the 40 airlines start from a new game, and
   assume that the map stays the same. If a release took away a stand, a saved timetable might no longer fit.
@@ -250,19 +299,3 @@ src/season.stet can read the seed, and only the job that flies a day can ask for
   time**, as are a few steps in flying a day. If one failed, that day wouldn't be flown or saved.
 - The seed is 63 random bits, but its generator isn't cryptographic. Nothing shows that it can't be
   worked out from the forecasts and the days that have been flown.
-
-**Also only tested:**
-
-- **Publishing:** reading a week or a plan from a request, saving one that fits, and that republishing doesn't
-  grow the game.
-- **Selling:** that no flight is on sale twice, and that travelers get their best journey, with exact half
-  minutes and ties as above.
-- **Flying:** that a day is played with the saved weeks, its own weekday and the wind that was forecast, and is
-  flown once through crashes. That a calm day runs on time, and a flight takes its published minutes. How
-  late each turnaround runs, and that it's never over an hour. Who gets a free stand, and the day's order of
-  planes. That no plane goes by Athens in the night unless it has to. Delays, cancellations and their causes.
-- **Results:** that the report that's saved is the one made from that day. Its flights, loads and missed
-  connections, and the rest of its money, including `profit`. The bulletin and the standings. That a game from
-  before rebooking reads as it did.
-- **Trials:** the estimates, which sell tickets by the same code as a real day, and `next_day_stands`.
-- **The seed:** that no other reply gives it away.
