@@ -60,15 +60,15 @@
 - A plane takes its flights in order, and doesn't know when a closure will end. So a flight that could
   leave waits, as `carried`, until those before it are canceled, and a plane may fly empty to a flight
   that's then canceled.
-- A plane turns around once after each landing, and one turnaround in four runs late. Canceling a flight neither
-  shortens it nor starts another.
+- A plane turns around once after each landing, and one turnaround in four runs late, by up to an hour.
+  Canceling a flight neither shortens it nor starts another.
 - A plane waits on the ground until both airports are open and it has a stand to land on, so none is
   diverted. A late or stuck plane keeps its stand, even if a rival's timetable needs it.
 - On the day, a free stand goes to the flight that was due first, and to an empty plane last.
 - A canceled flight is blamed on whatever held it up longest. A tie goes to the wind, then the stand,
   then the turnaround.
-- The day's order of planes also settles ties for a stand, and which plane goes by Athens in the night. In a
-  trial, that order has every rival's plane before mine, and it also sorts connections that tie on both
+- Between planes that tie, the first in the day's order gets a stand, and is the one to go by Athens in the night.
+  In a trial, that order has every rival's plane before mine, and it also sorts connections that tie on both
   departures, by the onward flight and then the inbound.
 
 ### Travelers

@@ -24,6 +24,7 @@ pub State is saved_state.Stored {
     stand_rules(before, after, edit tx)
     closing_rules(before, after, edit tx)
 
+    // Only a function with a `proved require` of its own passes its helpers' on to each route.
     if not tx.skips_proof {
       proved require if before.is_valid() { after.is_valid() }
     }
